@@ -1,0 +1,24 @@
+# Notes
+
+## Open questions
+SPEC.md is silent on these. Each has the answer that the library gives today.
+
+- **May a member vote by proxy?** No. "Each member counts once" is read as one ballot for each
+  member who is there, in the room or remotely.
+- **Does a vote stand if the quorum is lost while it's open?** Yes, since the spec asks for the
+  quorum when a vote opens. The chair can cancel the vote instead, and take it again later.
+- **May members move and debate without a quorum?** Yes. Only the vote waits.
+- **Does the chair break a tie?** No. A tie rejects the question.
+
+## Rules that must always hold
+1. **Amendments first.** An amendment is settled before the motion that it changes.
+2. **Quorum.** No vote opens without the required number of members present.
+3. **Counted once.** Each member counts once, toward the quorum and in a vote, and nobody else
+   counts at all.
+4. **New voices first.** Someone who hasn't spoken on the question goes ahead of someone who has.
+5. **Faithful wording.** A question's wording changes only when an amendment to it is adopted, and
+   then just as that amendment says.
+6. **Majority.** Nothing is adopted without the majority that the bylaws ask for.
+7. **Harmless refusals.** A report that's out of order changes nothing.
+
+## Other rules
