@@ -1,0 +1,66 @@
+// Tests what only C can show: the layout of arguments and results, who frees what, and that bad
+// input from the network is refused without aborting the process.
+
+#include "chair.h"
+
+#include <stdio.h>
+#include <stdlib.h>
+#include <string.h>
+
+#define CHECK(condition)                                                      \
+  do {                                                                        \
+    if (!(condition)) {                                                       \
+      fprintf(stderr, "%s:%d: failed: %s\n", __FILE__, __LINE__, #condition); \
+      exit(1);                                                                \
+    }                                                                         \
+  } while (0)
+
+// Each call that can be refused has a result type of its own, and they all number their cases alike.
+#define ACCEPTED(call)                                 \
+  ({                                                   \
+    __auto_type accepted = (call);                     \
+    CHECK(accepted.kind == chair_NothingOrRefusal_ok); \
+    accepted;                                          \
+  })
+
+#define REFUSED(call, reason)                             \
+  do {                                                    \
+    __auto_type refused = (call);                         \
+    CHECK(refused.kind == chair_NothingOrRefusal_failed); \
+    CHECK(refused.failed == chair_Refusal_##reason);      \
+  } while (0)
+
+static const chair_Bylaws usual = {
+    .quorum = 2,
+};
+static const int64_t roll[] = {1, 2, 3};
+
+static bool says(chair_Str text, const char *expected) {
+  return text.size == strlen(expected) && memcmp(text.data, expected, text.size) == 0;
+}
+
+// Returns an assembly at which members 1 to 3 are all present.
+static chair_Assembly full_house(void) {
+  chair_AssemblyOrBadBylaws made = chair_Assembly_new(&usual, (chair_IntSlice){roll, 3});
+  CHECK(made.kind == chair_AssemblyOrBadBylaws_ok);
+  for (int64_t member = 1; member <= 3; member++) ACCEPTED(chair_Assembly_arrive(&made.ok, member));
+  return made.ok;
+}
+
+static void test_bylaws_left_at_zero_are_refused(void) {
+  chair_AssemblyOrBadBylaws made = chair_Assembly_new(&(chair_Bylaws){0}, (chair_IntSlice){roll, 3});
+  CHECK(made.kind == chair_AssemblyOrBadBylaws_failed && made.failed == chair_BadBylaws_quorum);
+}
+
+static void test_a_refusal_says_why(void) {
+  chair_Assembly assembly = full_house();
+  REFUSED(chair_Assembly_arrive(&assembly, INT64_MIN), not_a_member);
+  CHECK(says(chair_Refusal_message(chair_Refusal_not_a_member), "that person isn't on the roll"));
+  CHECK(chair_Assembly_present_count(&assembly) == 3);
+  chair_drop_Assembly(&assembly);
+}
+
+int main(void) {
+  test_bylaws_left_at_zero_are_refused();
+  test_a_refusal_says_why();
+}

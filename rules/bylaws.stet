@@ -1,0 +1,17 @@
+// The settings that the server supplies. They're plain numbers that `check` tests, because a ranged
+// type would abort the server for a mistake in its configuration.
+
+pub data Bylaws {
+  // How many members must be present for a vote to open, from 1 to the size of the roll.
+  quorum: Int,
+  // The quorum once the server reports the second call, from 1 to `quorum`, if there is one.
+  second_call_quorum: Int?,
+}
+
+// The setting that's out of range.
+pub type BadBylaws = quorum | second_call_quorum
+
+pub fn Bylaws.check(self, roll_size: Int) fails BadBylaws {
+  if not 1 <= @quorum <= roll_size { fail :quorum }
+  if @second_call_quorum is some(lower) and not 1 <= lower <= @quorum { fail :second_call_quorum }
+}
