@@ -22,3 +22,5 @@ SPEC.md is silent on these. Each has the answer that the library gives today.
 7. **Harmless refusals.** A report that's out of order changes nothing.
 
 ## Other rules
+- The roll is fixed when the assembly begins.
+- A question and its seconds stand when the members who gave them leave.

@@ -1,15 +1,40 @@
 // Keeps the order of business in a cooperative's assembly. The meeting server reports what happens,
 // and keeps the connections, the clock and the minutes.
+//
+// A report names the question that it's about. So one that a slow connection delivers late is
+// refused, and never applied to whatever is pending by then.
 
 // A panic would abort the server in the middle of a meeting.
 must only panic explicitly
 
 import ./rules/attendance { Attendance, Member }
 import ./rules/bylaws { BadBylaws, Bylaws }
+import ./rules/question { Question, QuestionId, is_blank, read_words }
 import ./rules/refusal { Refusal }
 
+// What's in order next.
+pub type Next =
+  // Nothing is pending.
+  | await_motion
+  // The pending question needs this many more seconds, or else the chair drops it.
+  | await_seconds(Int)
+  // The pending question must be voted on, once this many more members are present.
+  | await_quorum(Int)
+  // This question must be voted on.
+  | open_vote(QuestionId)
+
+// A question that hasn't been settled, and how far it has come.
+type Business { question: Question, seconders: Set<Member> = Set() }
+
 // One meeting. Nothing else may use it while a call edits it.
-pub type Assembly { bylaws: Bylaws, attendance: Attendance, is_second_call: Bool = false }
+pub type Assembly {
+  bylaws: Bylaws,
+  attendance: Attendance,
+  is_second_call: Bool = false,
+  // The motion is first, and the pending question is last.
+  stack: List<Business> = [],
+  questions_moved: Int = 0,
+}
   // **Harmless refusals.**
   claim every pub method {
     if fails { identical(self, old self) }
@@ -83,4 +108,78 @@ export fn Assembly.present_count(self) -> Int { @attendance.present.size }
 // Returns how many members must be present for a vote to open now.
 export fn Assembly.quorum(self) -> Int {
   if @is_second_call and @bylaws.second_call_quorum is some(lower) { lower } else { @bylaws.quorum }
+}
+
+// Returns what's in order next. Ask again after each report.
+export fn Assembly.next(self) -> Next {
+  pending = @stack.last() else return :await_motion
+  if not @is_seconded(pending) {
+    return :await_seconds(@bylaws.seconds_needed - pending.seconders.size)
+  }
+
+  if @present_count() < @quorum() { return :await_quorum(@quorum() - @present_count()) }
+  :open_vote(pending.question.id)
+}
+
+// Returns how many questions haven't been settled.
+export fn Assembly.depth(self) -> Int { @stack.size }
+
+// Returns a copy of a question from the stack, where the motion is at level 0.
+export fn Assembly.question_at(self, level: Int) -> Question? { (try @stack.get(level)).question }
+
+// Returns a copy of the question that has to be settled first.
+export fn Assembly.pending(self) -> Question? { @question_at(@depth() - 1) }
+
+// Reports a motion, which is in order when nothing is pending.
+export fn Assembly.move(edit self, mover: Member, words: [u8]) -> QuestionId fails Refusal {
+  @check_present(mover)
+  if not @stack.is_empty() { fail :business_pending }
+  wording = read_words(words)
+  if is_blank(wording) { fail :blank_motion }
+  @push_question(mover, wording)
+}
+
+// Reports that a member seconds the pending question. Doing so again changes nothing.
+export fn Assembly.second(edit self, member: Member, question: QuestionId) fails Refusal {
+  @check_present(member)
+  top = @pending_level(question)
+  if member == @stack[top].question.mover { fail :own_question }
+  @stack[top].seconders.add(member)
+}
+
+// Drops the pending question, once the chair has waited long enough for its seconds.
+export fn Assembly.drop_unseconded(edit self, question: QuestionId) fails Refusal {
+  top = @pending_level(question)
+  if @is_seconded(@stack[top]) { fail :already_seconded }
+  @stack.truncate(top)
+}
+
+// Reports that the mover takes back the pending question.
+export fn Assembly.withdraw(edit self, member: Member, question: QuestionId) fails Refusal {
+  @check_present(member)
+  top = @pending_level(question)
+  if member != @stack[top].question.mover { fail :not_the_mover }
+  @stack.truncate(top)
+}
+
+fn Assembly.push_question(edit self, mover: Member, wording: Str) -> QuestionId {
+  @questions_moved += 1
+  @stack.push(Business { question: Question { id: @questions_moved, mover, wording } })
+  @questions_moved
+}
+
+// Returns where a question is in the stack, if it's the pending one.
+fn Assembly.pending_level(self, question: QuestionId) -> Size fails Refusal {
+  pending = @stack.last() else fail :not_pending
+  if pending.question.id != question { fail :not_pending }
+  @stack.size - 1
+}
+
+fn Assembly.is_seconded(self, business: Business) -> Bool {
+  business.seconders.size >= @bylaws.seconds_needed
+}
+
+fn Assembly.check_present(self, member: Member) fails Refusal {
+  if not @attendance.roll.has(member) { fail :not_a_member }
+  if not @is_present(member) { fail :not_present }
 }

@@ -6,12 +6,15 @@ pub data Bylaws {
   quorum: Int,
   // The quorum once the server reports the second call, from 1 to `quorum`, if there is one.
   second_call_quorum: Int?,
+  // How many members besides the mover must second a question, which may be 0.
+  seconds_needed: Int,
 }
 
 // The setting that's out of range.
-pub type BadBylaws = quorum | second_call_quorum
+pub type BadBylaws = quorum | second_call_quorum | seconds_needed
 
 pub fn Bylaws.check(self, roll_size: Int) fails BadBylaws {
   if not 1 <= @quorum <= roll_size { fail :quorum }
   if @second_call_quorum is some(lower) and not 1 <= lower <= @quorum { fail :second_call_quorum }
+  if not 0 <= @seconds_needed < roll_size { fail :seconds_needed }
 }

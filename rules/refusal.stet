@@ -1,7 +1,15 @@
 // Why the library turned down a report. To show these in Spanish, a server switches on the case.
-pub table Refusal | description: Str {
-  not_a_member    | "that person isn't on the roll"
-  no_second_call  | "the bylaws have no second call"
+pub table Refusal  | description: Str {
+  not_a_member     | "that person isn't on the roll"
+  no_second_call   | "the bylaws have no second call"
+  not_present      | "that member isn't present"
+  not_utf8         | "the words aren't valid UTF-8"
+  blank_motion     | "a motion can't be blank"
+  business_pending | "the pending question has to be settled first"
+  not_pending      | "that isn't the pending question"
+  own_question     | "the mover can't second their own question"
+  already_seconded | "the question has the seconds that it needs"
+  not_the_mover    | "only the mover can withdraw a question"
 }
 
 // Returns the reason in English. The text is static, and has no zero byte after it.

@@ -35,6 +35,10 @@ static const chair_Bylaws usual = {
 };
 static const int64_t roll[] = {1, 2, 3};
 
+static chair_Bytes bytes(const char *text) { return (chair_Bytes){(const uint8_t *)text, strlen(text)}; }
+
+static chair_Str borrow(chair_Text text) { return (chair_Str){text.data, text.size}; }
+
 static bool says(chair_Str text, const char *expected) {
   return text.size == strlen(expected) && memcmp(text.data, expected, text.size) == 0;
 }
@@ -60,7 +64,30 @@ static void test_a_refusal_says_why(void) {
   chair_drop_Assembly(&assembly);
 }
 
+static void test_the_library_keeps_its_own_copy_of_a_motion(void) {
+  chair_Assembly assembly = full_house();
+  char packet[] = "Cerrar el año";
+  int64_t motion = ACCEPTED(chair_Assembly_move(&assembly, 1, bytes(packet))).ok;
+  memset(packet, 0, sizeof packet);
+
+  chair_QuestionOrNone pending = chair_Assembly_pending(&assembly);
+  chair_drop_Assembly(&assembly);
+  CHECK(pending.is_some && pending.value.id == motion);
+  CHECK(says(borrow(pending.value.wording), "Cerrar el año"));
+  chair_drop_Question(&pending.value);
+}
+
+static void test_malformed_words_are_refused(void) {
+  chair_Assembly assembly = full_house();
+  REFUSED(chair_Assembly_move(&assembly, 1, bytes("Cerrar el a\xf1o")), not_utf8);
+  REFUSED(chair_Assembly_move(&assembly, 1, (chair_Bytes){NULL, 0}), blank_motion);
+  CHECK(chair_Assembly_next(&assembly).kind == chair_Next_await_motion);
+  chair_drop_Assembly(&assembly);
+}
+
 int main(void) {
   test_bylaws_left_at_zero_are_refused();
   test_a_refusal_says_why();
+  test_the_library_keeps_its_own_copy_of_a_motion();
+  test_malformed_words_are_refused();
 }
