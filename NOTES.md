@@ -24,3 +24,9 @@ SPEC.md is silent on these. Each has the answer that the library gives today.
 ## Other rules
 - The roll is fixed when the assembly begins.
 - A question and its seconds stand when the members who gave them leave.
+- A vote's voters are the members present when it opens. One who drops out may vote on returning,
+  and one who wasn't there waits for the next vote.
+- A ballot can't be changed, and stands if its member leaves.
+- The server may close a vote with ballots missing. Those members count as abstaining, and are
+  reported apart. Nothing is adopted without at least one yes.
+- Bylaws are refused if a tie or a minority could adopt a question, or if nothing could.

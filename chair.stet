@@ -1,16 +1,18 @@
 // Keeps the order of business in a cooperative's assembly. The meeting server reports what happens,
 // and keeps the connections, the clock and the minutes.
 //
-// A report names the question that it's about. So one that a slow connection delivers late is
-// refused, and never applied to whatever is pending by then.
+// A report names the question or the vote that it's about. So one that a slow connection delivers
+// late is refused, and never applied to whatever is pending by then.
 
 // A panic would abort the server in the middle of a meeting.
 must only panic explicitly
 
 import ./rules/attendance { Attendance, Member }
 import ./rules/bylaws { BadBylaws, Bylaws }
-import ./rules/question { Question, QuestionId, is_blank, read_words }
+import ./rules/majority { Tally }
+import ./rules/question { Matter, Purpose, Question, QuestionId, is_blank, read_words }
 import ./rules/refusal { Refusal }
+import ./rules/vote { Choice, Vote, VoteId }
 
 // What's in order next.
 pub type Next =
@@ -22,6 +24,16 @@ pub type Next =
   | await_quorum(Int)
   // This question must be voted on.
   | open_vote(QuestionId)
+  // This vote is waiting for ballots, until the server's clock says to close it.
+  | await_ballots(VoteId)
+  // Every ballot of this vote is in.
+  | close_vote(VoteId)
+
+// How a vote came out, for the minutes.
+pub data Decision { question: Question, tally: Tally, is_adopted: Bool }
+
+// What's happening on the pending question.
+type Floor = free | voting(Vote)
 
 // A question that hasn't been settled, and how far it has come.
 type Business { question: Question, seconders: Set<Member> = Set() }
@@ -33,8 +45,11 @@ pub type Assembly {
   is_second_call: Bool = false,
   // The motion is first, and the pending question is last.
   stack: List<Business> = [],
+  floor: Floor = :free,
   questions_moved: Int = 0,
+  votes_opened: Int = 0,
 }
+  claim @floor is :free or @stack.size > 0
   // **Harmless refusals.**
   claim every pub method {
     if fails { identical(self, old self) }
@@ -46,6 +61,18 @@ pub type Assembly {
   claim every pub method except [begin_second_call] { @quorum() == (old self).quorum() }
   // **Counted once.** Nobody comes or goes unless the server says so.
   claim every pub method except [arrive, leave] { identical(@attendance, old @attendance) }
+  // **Quorum.** There's just one way to open a vote.
+  claim every pub method except [open_vote] {
+    if @floor is :voting(_) { old @floor is :voting(_) }
+  }
+  // **Counted once.** There's just one way to change its ballots.
+  claim every pub method except [open_vote, cast] {
+    if @floor is :voting(_) { identical(@floor, old @floor) }
+  }
+  // The question stays as it is while members vote on it.
+  claim every pub method except [close_vote] {
+    if old @floor is :voting(_) { identical(@stack, old @stack) }
+  }
 
 // Begins an assembly with nobody present. The roll lists everyone who may vote, and a member who's
 // on it twice counts once.
@@ -113,6 +140,10 @@ export fn Assembly.quorum(self) -> Int {
 // Returns what's in order next. Ask again after each report.
 export fn Assembly.next(self) -> Next {
   pending = @stack.last() else return :await_motion
+  if @floor is :voting(vote) {
+    return if vote.silent_count() > 0 { :await_ballots(vote.id) } else { :close_vote(vote.id) }
+  }
+
   if not @is_seconded(pending) {
     return :await_seconds(@bylaws.seconds_needed - pending.seconders.size)
   }
@@ -131,18 +162,24 @@ export fn Assembly.question_at(self, level: Int) -> Question? { (try @stack.get(
 export fn Assembly.pending(self) -> Question? { @question_at(@depth() - 1) }
 
 // Reports a motion, which is in order when nothing is pending.
-export fn Assembly.move(edit self, mover: Member, words: [u8]) -> QuestionId fails Refusal {
+export fn Assembly.move(
+  edit self,
+  mover: Member,
+  words: [u8],
+  matter: Matter = :ordinary,
+) -> QuestionId fails Refusal {
   @check_present(mover)
   if not @stack.is_empty() { fail :business_pending }
   wording = read_words(words)
   if is_blank(wording) { fail :blank_motion }
-  @push_question(mover, wording)
+  @push_question(mover, :motion(matter), wording)
 }
 
 // Reports that a member seconds the pending question. Doing so again changes nothing.
 export fn Assembly.second(edit self, member: Member, question: QuestionId) fails Refusal {
   @check_present(member)
   top = @pending_level(question)
+  @check_not_voting()
   if member == @stack[top].question.mover { fail :own_question }
   @stack[top].seconders.add(member)
 }
@@ -150,6 +187,7 @@ export fn Assembly.second(edit self, member: Member, question: QuestionId) fails
 // Drops the pending question, once the chair has waited long enough for its seconds.
 export fn Assembly.drop_unseconded(edit self, question: QuestionId) fails Refusal {
   top = @pending_level(question)
+  @check_not_voting()
   if @is_seconded(@stack[top]) { fail :already_seconded }
   @stack.truncate(top)
 }
@@ -158,13 +196,89 @@ export fn Assembly.drop_unseconded(edit self, question: QuestionId) fails Refusa
 export fn Assembly.withdraw(edit self, member: Member, question: QuestionId) fails Refusal {
   @check_present(member)
   top = @pending_level(question)
+  @check_not_voting()
   if member != @stack[top].question.mover { fail :not_the_mover }
   @stack.truncate(top)
 }
 
-fn Assembly.push_question(edit self, mover: Member, wording: Str) -> QuestionId {
+// Opens the vote on the pending question. The members who are present now are its voters.
+export fn Assembly.open_vote(edit self, question: QuestionId) -> VoteId fails Refusal {
+  // **Quorum.**
+  claim if succeeds { @present_count() >= @quorum() }
+  claim succeeds == ((old self).next() == :open_vote(question))
+  claim if succeeds {
+    @floor is :voting(vote)
+      and vote.id == result
+      and vote.voters == @attendance.present
+      and vote.ballots.is_empty()
+  }
+
+  top = @pending_level(question)
+  @check_not_voting()
+  if not @is_seconded(@stack[top]) { fail :needs_seconds }
+  if @present_count() < @quorum() { fail :no_quorum }
+
+  @votes_opened += 1
+  @floor = :voting(Vote(@votes_opened, @attendance.present))
+  @votes_opened
+}
+
+// Reports a member's ballot. Their first one stands, even if they then leave.
+export fn Assembly.cast(edit self, member: Member, vote: VoteId, choice: Choice) fails Refusal {
+  // **Counted once.** Each voter who's present gets one ballot, and it changes nobody else's.
+  claim succeeds
+    == (old @floor is :voting(before)
+      and before.id == vote
+      and @is_present(member)
+      and before.voters.has(member)
+      and not before.ballots.has(member))
+  claim if succeeds and old @floor is :voting(before) {
+    @floor is :voting(after)
+      and after.id == vote
+      and after.voters == before.voters
+      and every voter: Member {
+        after.ballots.get(voter)
+          == if voter == member { some(choice) } else { before.ballots.get(voter) }
+      }
+  }
+
+  @check_present(member)
+  if edit @floor is :voting(open) and open.id == vote {
+    open.cast(member, choice)
+  } else {
+    fail :vote_not_open
+  }
+}
+
+// Closes a vote and settles its question, whether or not every ballot is in.
+export fn Assembly.close_vote(edit self, vote: VoteId) -> Decision fails Refusal {
+  claim succeeds == (old @floor is :voting(open) and open.id == vote)
+  claim if succeeds {
+    (old self).pending() == result.question and @depth() == (old self).depth() - 1
+  }
+
+  // **Majority.**
+  claim if succeeds and old @floor is :voting(open) { result.tally == open.tally() }
+  claim if succeeds {
+    result.is_adopted == @bylaws.majority_for(result.question.purpose).is_reached(result.tally)
+  }
+
+  tally = @current_vote(vote).tally()
+  @floor = :free
+  Business { question, .. } = @stack.pop() else panic("a vote is always on a pending question")
+  is_adopted = @bylaws.majority_for(question.purpose).is_reached(tally)
+  Decision { question, tally, is_adopted }
+}
+
+// Throws a vote's ballots away and leaves its question pending, as when the remote link has failed.
+export fn Assembly.cancel_vote(edit self, vote: VoteId) fails Refusal {
+  _ = @current_vote(vote)
+  @floor = :free
+}
+
+fn Assembly.push_question(edit self, mover: Member, purpose: Purpose, wording: Str) -> QuestionId {
   @questions_moved += 1
-  @stack.push(Business { question: Question { id: @questions_moved, mover, wording } })
+  @stack.push(Business { question: Question { id: @questions_moved, mover, purpose, wording } })
   @questions_moved
 }
 
@@ -175,6 +289,10 @@ fn Assembly.pending_level(self, question: QuestionId) -> Size fails Refusal {
   @stack.size - 1
 }
 
+fn Assembly.current_vote(self, id: VoteId) -> read Vote fails Refusal {
+  if @floor is :voting(vote) and vote.id == id { vote } else { fail :vote_not_open }
+}
+
 fn Assembly.is_seconded(self, business: Business) -> Bool {
   business.seconders.size >= @bylaws.seconds_needed
 }
@@ -182,4 +300,8 @@ fn Assembly.is_seconded(self, business: Business) -> Bool {
 fn Assembly.check_present(self, member: Member) fails Refusal {
   if not @attendance.roll.has(member) { fail :not_a_member }
   if not @is_present(member) { fail :not_present }
+}
+
+fn Assembly.check_not_voting(self) fails Refusal {
+  if @floor is :voting(_) { fail :vote_in_progress }
 }

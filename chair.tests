@@ -1,4 +1,22 @@
-const usual = Bylaws { quorum: 3, second_call_quorum: none, seconds_needed: 0 }
+import ./rules/majority { Majority }
+
+const simple = Majority { comparison: :more_than, numerator: 1, denominator: 2, base: :votes_cast }
+
+const two_thirds = Majority {
+  comparison: :at_least,
+  numerator: 2,
+  denominator: 3,
+  base: :members_present,
+}
+
+const usual = Bylaws {
+  quorum: 3,
+  second_call_quorum: none,
+  seconds_needed: 0,
+  ordinary_majority: simple,
+  special_majority: two_thirds,
+}
+
 const five_members = [1, 2, 3, 4, 5]
 
 // Returns an assembly at which members 1 to 5 are all present.
@@ -6,6 +24,16 @@ fn full_house(bylaws: Bylaws = usual) -> Assembly {
   var assembly = Assembly(bylaws, five_members)
   for member in five_members { assembly.arrive(member) }
   assembly
+}
+
+// Takes the vote on a question. The first `in_favor` members vote yes, and the others no.
+fn Assembly.decide(edit self, question: QuestionId, in_favor: Int) -> Decision {
+  vote = @open_vote(question)
+  for member in five_members {
+    @cast(member, vote, if member <= in_favor { :yes } else { :no })
+  }
+
+  @close_vote(vote)
 }
 
 test "a member who connects twice is present once" {
@@ -95,4 +123,69 @@ test "bylaws can't ask for more seconds than there are other members" {
     Bylaws { ..usual, seconds_needed: each(-1, 5) },
     five_members,
   ) fails :seconds_needed
+}
+
+test "a vote waits for its seconds and its quorum" {
+  var assembly = Assembly(Bylaws { ..usual, seconds_needed: 1 }, five_members)
+  for member in [1, 2, 2] { assembly.arrive(member) }
+  motion = assembly.move(1, "Comprar")
+  expect assembly.open_vote(motion) fails :needs_seconds
+  assembly.second(2, motion)
+  expect assembly.next() == :await_quorum(1)
+  expect assembly.open_vote(motion) fails :no_quorum
+  assembly.arrive(3)
+  vote = assembly.open_vote(motion)
+  expect assembly.next() == :await_ballots(vote)
+}
+
+test "reconnecting neither costs a member their ballot nor gives them another" {
+  var assembly = full_house()
+  vote = assembly.open_vote(assembly.move(1, "Comprar"))
+  assembly.cast(1, vote, :yes)
+  for member in [1, 2] { assembly.leave(member) }
+  expect assembly.cast(2, vote, :no) fails :not_present
+  for member in [1, 2] { assembly.arrive(member) }
+  expect assembly.cast(1, vote, :no) fails :already_voted
+  assembly.cast(2, vote, :abstain)
+  expect assembly.close_vote(vote).tally == Tally { yes: 1, no: 0, abstained: 1, silent: 3 }
+}
+
+test "a vote doesn't wait for someone who arrives after it opened" {
+  var assembly = full_house()
+  assembly.leave(5)
+  vote = assembly.open_vote(assembly.move(1, "Comprar"))
+  assembly.arrive(5)
+  expect assembly.cast(5, vote, :yes) fails :arrived_late
+  for member in 1..=4 { assembly.cast(member, vote, :yes) }
+  expect assembly.next() == :close_vote(vote)
+}
+
+test "a special motion needs the larger majority" {
+  var assembly = full_house()
+  expect not assembly.decide(assembly.move(1, "Comprar"), in_favor: 2).is_adopted
+  expect assembly.decide(assembly.move(1, "Comprar"), in_favor: 3).is_adopted
+  expect not assembly.decide(assembly.move(1, "Fusionarnos", :special), in_favor: 3).is_adopted
+  expect assembly.decide(assembly.move(1, "Fusionarnos", :special), in_favor: 4).is_adopted
+}
+
+test "no ballot of a canceled vote reaches the next one" {
+  var assembly = full_house()
+  motion = assembly.move(1, "Comprar")
+  canceled = assembly.open_vote(motion)
+  assembly.cast(1, canceled, :yes)
+  expect assembly.withdraw(1, motion) fails :vote_in_progress
+  assembly.cancel_vote(canceled)
+  vote = assembly.open_vote(motion)
+  expect assembly.cast(2, canceled, :yes) fails :vote_not_open
+  expect assembly.close_vote(canceled) fails :vote_not_open
+  expect assembly.close_vote(vote).tally.silent == 5
+}
+
+test "bylaws can't let a minority decide" {
+  third = Majority { ..simple, denominator: 3 }
+  expect Assembly(
+    Bylaws { ..usual, ordinary_majority: third },
+    five_members,
+  ) fails :ordinary_majority
+  expect Assembly(Bylaws { ..usual, special_majority: third }, five_members) fails :special_majority
 }

@@ -1,6 +1,9 @@
 // The settings that the server supplies. They're plain numbers that `check` tests, because a ranged
 // type would abort the server for a mistake in its configuration.
 
+import ./majority { Majority }
+import ./question { Purpose }
+
 pub data Bylaws {
   // How many members must be present for a vote to open, from 1 to the size of the roll.
   quorum: Int,
@@ -8,13 +11,31 @@ pub data Bylaws {
   second_call_quorum: Int?,
   // How many members besides the mover must second a question, which may be 0.
   seconds_needed: Int,
+  // What adopts an ordinary motion.
+  ordinary_majority: Majority,
+  // What adopts a special motion, such as a merger.
+  special_majority: Majority,
 }
 
 // The setting that's out of range.
-pub type BadBylaws = quorum | second_call_quorum | seconds_needed
+pub type BadBylaws =
+  | quorum
+  | second_call_quorum
+  | seconds_needed
+  | ordinary_majority
+  | special_majority
 
 pub fn Bylaws.check(self, roll_size: Int) fails BadBylaws {
   if not 1 <= @quorum <= roll_size { fail :quorum }
   if @second_call_quorum is some(lower) and not 1 <= lower <= @quorum { fail :second_call_quorum }
   if not 0 <= @seconds_needed < roll_size { fail :seconds_needed }
+  if not @ordinary_majority.is_valid() { fail :ordinary_majority }
+  if not @special_majority.is_valid() { fail :special_majority }
+}
+
+pub fn Bylaws.majority_for(self, purpose: Purpose) -> Majority {
+  match purpose {
+    :motion(:ordinary) => @ordinary_majority
+    :motion(:special) => @special_majority
+  }
 }

@@ -7,7 +7,12 @@ import ./refusal { Refusal }
 // Questions are numbered from 1, and no number is used twice.
 pub type QuestionId = Int
 
-pub data Question { id: QuestionId, mover: Member, wording: Text }
+// Which of the bylaws' majorities a motion needs.
+pub type Matter = ordinary | special
+
+pub type Purpose = | motion(Matter)
+
+pub data Question { id: QuestionId, mover: Member, purpose: Purpose, wording: Text }
 
 // Words come in as bytes, because a Str that isn't UTF-8 would abort the server.
 pub fn read_words(bytes: [u8]) -> Str fails Refusal { bytes.utf8() else fail :not_utf8 }

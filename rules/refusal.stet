@@ -10,6 +10,12 @@ pub table Refusal  | description: Str {
   own_question     | "the mover can't second their own question"
   already_seconded | "the question has the seconds that it needs"
   not_the_mover    | "only the mover can withdraw a question"
+  needs_seconds    | "the question hasn't been seconded"
+  no_quorum        | "too few members are present"
+  vote_in_progress | "a vote is in progress"
+  vote_not_open    | "that vote isn't open"
+  arrived_late     | "that member wasn't present when the vote opened"
+  already_voted    | "that member has already voted"
 }
 
 // Returns the reason in English. The text is static, and has no zero byte after it.

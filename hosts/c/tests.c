@@ -32,6 +32,8 @@
 
 static const chair_Bylaws usual = {
     .quorum = 2,
+    .ordinary_majority = {.comparison = chair_Comparison_more_than, .numerator = 1, .denominator = 2},
+    .special_majority = {.comparison = chair_Comparison_at_least, .numerator = 2, .denominator = 3},
 };
 static const int64_t roll[] = {1, 2, 3};
 
@@ -67,7 +69,7 @@ static void test_a_refusal_says_why(void) {
 static void test_the_library_keeps_its_own_copy_of_a_motion(void) {
   chair_Assembly assembly = full_house();
   char packet[] = "Cerrar el año";
-  int64_t motion = ACCEPTED(chair_Assembly_move(&assembly, 1, bytes(packet))).ok;
+  int64_t motion = ACCEPTED(chair_Assembly_move(&assembly, 1, bytes(packet), chair_Matter_ordinary)).ok;
   memset(packet, 0, sizeof packet);
 
   chair_QuestionOrNone pending = chair_Assembly_pending(&assembly);
@@ -79,8 +81,8 @@ static void test_the_library_keeps_its_own_copy_of_a_motion(void) {
 
 static void test_malformed_words_are_refused(void) {
   chair_Assembly assembly = full_house();
-  REFUSED(chair_Assembly_move(&assembly, 1, bytes("Cerrar el a\xf1o")), not_utf8);
-  REFUSED(chair_Assembly_move(&assembly, 1, (chair_Bytes){NULL, 0}), blank_motion);
+  REFUSED(chair_Assembly_move(&assembly, 1, bytes("Cerrar el a\xf1o"), chair_Matter_ordinary), not_utf8);
+  REFUSED(chair_Assembly_move(&assembly, 1, (chair_Bytes){NULL, 0}, chair_Matter_ordinary), blank_motion);
   CHECK(chair_Assembly_next(&assembly).kind == chair_Next_await_motion);
   chair_drop_Assembly(&assembly);
 }

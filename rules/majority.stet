@@ -1,0 +1,56 @@
+// How many votes it takes to adopt a question.
+
+// Those who could have voted and didn't are `silent`.
+pub data Tally { yes: Size, no: Size, abstained: Size, silent: Size }
+
+// What a majority is a share of.
+pub type Base =
+  // Yes and no. An abstention has no effect.
+  | votes_cast
+  // Everyone who was present when the vote opened. An abstention or a silence works like a no.
+  | members_present
+
+pub type Comparison = more_than | at_least
+
+// The share that must vote yes, such as more than 1/2 of the votes cast.
+pub data Majority { comparison: Comparison, numerator: Int, denominator: Int, base: Base }
+
+// Returns whether a unanimous vote would reach this share, and a tie wouldn't.
+pub fn Majority.is_valid(self) -> Bool {
+  if not 1 <= @numerator <= @denominator { return false }
+  rest = @denominator - @numerator
+  match @comparison {
+    :more_than => @numerator >= rest and rest > 0
+    :at_least => @numerator > rest
+  }
+}
+
+pub fn Majority.is_reached(self, tally: Tally) -> Bool {
+  // **Majority.** The share is exact, with no rounding.
+  spec whole = tally.yes
+    + tally.no
+    + (if @base is :members_present { tally.abstained + tally.silent } else { 0 })
+  spec margin = tally.yes * @denominator - whole * @numerator
+  claim result == (tally.yes > 0 and (margin > 0 or (margin == 0 and @comparison is :at_least)))
+
+  // A minority or a tie never wins, and a unanimous assembly always does.
+  claim if @is_valid() and result { tally.yes > tally.no }
+  claim if @is_valid() and tally.yes > 0 and tally.no + tally.abstained + tally.silent == 0 {
+    result
+  }
+
+  counted = match @base {
+    :votes_cast => tally.yes + tally.no
+    :members_present => tally.yes + tally.no + tally.abstained + tally.silent
+  }
+
+  // Otherwise no votes at all would be "at least two thirds" of the votes cast.
+  if tally.yes == 0 { return false }
+
+  support = i128(tally.yes) * @denominator
+  needed = i128(counted) * @numerator
+  match @comparison {
+    :more_than => support > needed
+    :at_least => support >= needed
+  }
+}

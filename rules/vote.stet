@@ -1,0 +1,54 @@
+// The ballots of one vote.
+
+import ./attendance { Member }
+import ./majority { Tally }
+import ./refusal { Refusal }
+
+// Votes are numbered from 1. One that's canceled and taken again gets a new number.
+pub type VoteId = Int
+
+// Abstaining comes first, so that a choice that C leaves at zero isn't a yes.
+pub type Choice = abstain | yes | no
+
+pub type Vote {
+  pub readonly id: VoteId,
+  // The members who were present when it opened.
+  pub readonly voters: Set<Member>,
+  pub readonly ballots: Map<Member, Choice>,
+}
+  // **Counted once.** Each ballot belongs to a different voter.
+  claim every member, _ in @ballots { @voters.has(member) }
+
+pub fn Vote.new(id: VoteId, voters: Set<Member>) -> Vote { Vote { id, voters, ballots: Map() } }
+
+pub fn Vote.cast(edit self, member: Member, choice: Choice) fails Refusal {
+  if not @voters.has(member) { fail :arrived_late }
+  if @ballots.has(member) { fail :already_voted }
+  @ballots[member] = choice
+}
+
+// Returns how many voters have yet to cast a ballot.
+pub fn Vote.silent_count(self) -> Size {
+  proof pigeonhole(@ballots.keys(), member => member, @voters.keys())
+  @voters.size - @ballots.size
+}
+
+pub fn Vote.tally(self) -> Tally {
+  // **Counted once.**
+  claim result.yes == @ballots.values().count(choice => choice is :yes)
+  claim result.no == @ballots.values().count(choice => choice is :no)
+  claim result.abstained == @ballots.values().count(choice => choice is :abstain)
+  claim result.yes + result.no + result.abstained + result.silent == @voters.size
+
+  choices = @ballots.values()
+  var tally = Tally { yes: 0, no: 0, abstained: 0, silent: @silent_count() }
+  for choice in choices {
+    match choice {
+      :yes => tally.yes += 1
+      :no => tally.no += 1
+      :abstain => tally.abstained += 1
+    }
+  }
+
+  tally
+}
