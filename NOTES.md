@@ -30,3 +30,8 @@ SPEC.md is silent on these. Each has the answer that the library gives today.
 - The server may close a vote with ballots missing. Those members count as abstaining, and are
   reported apart. Nothing is adopted without at least one yes.
 - Bylaws are refused if a tie or a minority could adopt a question, or if nothing could.
+- Each question has its own hands and its own count of turns. The fewest turns go first, and then
+  the earliest hand. The mover has no special place.
+- An absent member's hand keeps its place, but is skipped and holds up no vote. A speaker who leaves
+  loses the floor, and the turn counts.
+- A vote waits for the speaker, and for every present member whose hand is up on that question.

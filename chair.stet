@@ -9,6 +9,7 @@ must only panic explicitly
 
 import ./rules/attendance { Attendance, Member }
 import ./rules/bylaws { BadBylaws, Bylaws }
+import ./rules/debate { Debate }
 import ./rules/majority { Tally }
 import ./rules/question { Matter, Purpose, Question, QuestionId, is_blank, read_words }
 import ./rules/refusal { Refusal }
@@ -20,6 +21,10 @@ pub type Next =
   | await_motion
   // The pending question needs this many more seconds, or else the chair drops it.
   | await_seconds(Int)
+  // This member speaks next.
+  | give_floor(Member)
+  // This member has the floor, until they finish or the server's clock says so.
+  | hear_speaker(Member)
   // The pending question must be voted on, once this many more members are present.
   | await_quorum(Int)
   // This question must be voted on.
@@ -33,10 +38,10 @@ pub type Next =
 pub data Decision { question: Question, tally: Tally, is_adopted: Bool }
 
 // What's happening on the pending question.
-type Floor = free | voting(Vote)
+type Floor = free | speaking(Member) | voting(Vote)
 
 // A question that hasn't been settled, and how far it has come.
-type Business { question: Question, seconders: Set<Member> = Set() }
+type Business { question: Question, seconders: Set<Member> = Set(), debate: Debate = Debate() }
 
 // One meeting. Nothing else may use it while a call edits it.
 pub type Assembly {
@@ -71,7 +76,15 @@ pub type Assembly {
   }
   // The question stays as it is while members vote on it.
   claim every pub method except [close_vote] {
-    if old @floor is :voting(_) { identical(@stack, old @stack) }
+    if old @floor is :voting(_) {
+      @depth() == (old self).depth() and @pending() == (old self).pending()
+    }
+  }
+  // **New voices first.** Nothing makes the chair forget who has spoken on a question.
+  claim every pub method except [give_floor] {
+    every level in 0..min(@stack.size, old @stack.size) {
+      @stack[level].debate.turns == (old @stack)[level].debate.turns
+    }
   }
 
 // Begins an assembly with nobody present. The roll lists everyone who may vote, and a member who's
@@ -112,6 +125,7 @@ export fn Assembly.leave(edit self, member: Member) fails Refusal {
   }
 
   @attendance.leave(member)
+  if @has_floor(member) { @floor = :free }
 }
 
 // Reports that the bylaws' waiting time has passed, so that their lower quorum applies from now on.
@@ -139,15 +153,30 @@ export fn Assembly.quorum(self) -> Int {
 
 // Returns what's in order next. Ask again after each report.
 export fn Assembly.next(self) -> Next {
+  claim if result is :give_floor(speaker) {
+    @is_waiting(speaker) and every other: Member {
+      if @is_waiting(other) { @turns_taken(speaker) <= @turns_taken(other) }
+    }
+  }
+
+  // Nobody who's waiting to speak is passed over for a vote.
+  claim if result is :open_vote(_) {
+    every member: Member { not @is_waiting(member) }
+  }
+
   pending = @stack.last() else return :await_motion
-  if @floor is :voting(vote) {
-    return if vote.silent_count() > 0 { :await_ballots(vote.id) } else { :close_vote(vote.id) }
+  match @floor {
+    :speaking(member) => return :hear_speaker(member)
+    :voting(vote) if vote.silent_count() > 0 => return :await_ballots(vote.id)
+    :voting(vote) => return :close_vote(vote.id)
+    :free => {}
   }
 
   if not @is_seconded(pending) {
     return :await_seconds(@bylaws.seconds_needed - pending.seconders.size)
   }
 
+  if @next_speaker(pending) is some(member) { return :give_floor(member) }
   if @present_count() < @quorum() { return :await_quorum(@quorum() - @present_count()) }
   :open_vote(pending.question.id)
 }
@@ -187,7 +216,7 @@ export fn Assembly.second(edit self, member: Member, question: QuestionId) fails
 // Drops the pending question, once the chair has waited long enough for its seconds.
 export fn Assembly.drop_unseconded(edit self, question: QuestionId) fails Refusal {
   top = @pending_level(question)
-  @check_not_voting()
+  @check_floor_is_free()
   if @is_seconded(@stack[top]) { fail :already_seconded }
   @stack.truncate(top)
 }
@@ -196,9 +225,66 @@ export fn Assembly.drop_unseconded(edit self, question: QuestionId) fails Refusa
 export fn Assembly.withdraw(edit self, member: Member, question: QuestionId) fails Refusal {
   @check_present(member)
   top = @pending_level(question)
-  @check_not_voting()
+  @check_no_interruption(member)
   if member != @stack[top].question.mover { fail :not_the_mover }
+  @floor = :free
   @stack.truncate(top)
+}
+
+// Reports that a member wants to speak on a question, which may be anywhere in the stack. A hand
+// that's already up keeps its place.
+export fn Assembly.raise_hand(edit self, member: Member, question: QuestionId) fails Refusal {
+  @check_present(member)
+  level = @level_of(question)
+  if level == @stack.size - 1 { @check_not_voting() }
+  @stack[level].debate.raise_hand(member, @bylaws.max_turns)
+}
+
+// Reports that a member no longer wants to speak on a question, whether or not their hand is up.
+export fn Assembly.lower_hand(edit self, member: Member, question: QuestionId) fails Refusal {
+  @check_present(member)
+  level = @level_of(question)
+  @stack[level].debate.lower_hand(member)
+}
+
+// Returns those who are present and waiting to speak on the pending question, with the next first.
+export fn Assembly.speakers(self) -> List<Member> {
+  pending = @stack.last() else return []
+  pending.debate.speakers(@attendance.present)
+}
+
+// Gives the floor to the next speaker, and counts their turn.
+export fn Assembly.give_floor(edit self, member: Member, question: QuestionId) fails Refusal {
+  claim succeeds
+    == ((old self).next() == :give_floor(member) and (old self).pending()?.id == question)
+
+  // **New voices first.** Nobody speaks again while someone is waiting for a first turn.
+  claim if succeeds and (old self).has_spoken(member) {
+    every other: Member {
+      if (old self).is_waiting(other) { (old self).has_spoken(other) }
+    }
+  }
+
+  claim if succeeds {
+    @floor is :speaking(speaker) and speaker == member and every other: Member {
+      @has_spoken(other) == (other == member or (old self).has_spoken(other))
+    }
+  }
+
+  top = @pending_level(question)
+  @check_floor_is_free()
+  if not @is_seconded(@stack[top]) { fail :needs_seconds }
+  if @next_speaker(@stack[top]) != member { fail :out_of_turn }
+
+  @stack[top].debate.begin_turn(member)
+  @floor = :speaking(member)
+}
+
+// Reports that the speaker has finished, or has run out of time.
+export fn Assembly.end_speech(edit self, member: Member, question: QuestionId) fails Refusal {
+  _ = @pending_level(question)
+  if not @has_floor(member) { fail :not_speaking }
+  @floor = :free
 }
 
 // Opens the vote on the pending question. The members who are present now are its voters.
@@ -214,8 +300,9 @@ export fn Assembly.open_vote(edit self, question: QuestionId) -> VoteId fails Re
   }
 
   top = @pending_level(question)
-  @check_not_voting()
+  @check_floor_is_free()
   if not @is_seconded(@stack[top]) { fail :needs_seconds }
+  if @next_speaker(@stack[top]) is not none { fail :speakers_waiting }
   if @present_count() < @quorum() { fail :no_quorum }
 
   @votes_opened += 1
@@ -289,12 +376,24 @@ fn Assembly.pending_level(self, question: QuestionId) -> Size fails Refusal {
   @stack.size - 1
 }
 
+fn Assembly.level_of(self, question: QuestionId) -> Size fails Refusal {
+  @stack.find_where(business => business.question.id == question) else fail :not_on_stack
+}
+
 fn Assembly.current_vote(self, id: VoteId) -> read Vote fails Refusal {
   if @floor is :voting(vote) and vote.id == id { vote } else { fail :vote_not_open }
 }
 
 fn Assembly.is_seconded(self, business: Business) -> Bool {
   business.seconders.size >= @bylaws.seconds_needed
+}
+
+fn Assembly.next_speaker(self, business: Business) -> Member? {
+  business.debate.next_speaker(@attendance.present)
+}
+
+fn Assembly.has_floor(self, member: Member) -> Bool {
+  @floor is :speaking(speaker) and speaker == member
 }
 
 fn Assembly.check_present(self, member: Member) fails Refusal {
@@ -304,4 +403,30 @@ fn Assembly.check_present(self, member: Member) fails Refusal {
 
 fn Assembly.check_not_voting(self) fails Refusal {
   if @floor is :voting(_) { fail :vote_in_progress }
+}
+
+fn Assembly.check_floor_is_free(self) fails Refusal {
+  @check_not_voting()
+  if @floor is :speaking(_) { fail :floor_taken }
+}
+
+// A member may change what's pending between speeches, or to end their own.
+fn Assembly.check_no_interruption(self, member: Member) fails Refusal {
+  if not @has_floor(member) { @check_floor_is_free() }
+}
+
+// The claims use these terms, which are all about the pending question.
+
+spec fn Assembly.is_waiting(self, member: Member) -> Bool {
+  @attendance.present.has(member)
+    and @stack.last() is some(pending)
+    and pending.debate.hands.has(member)
+}
+
+spec fn Assembly.has_spoken(self, member: Member) -> Bool {
+  @stack.last() is some(pending) and pending.debate.turns.has(member)
+}
+
+spec fn Assembly.turns_taken(self, member: Member) -> Int {
+  if @stack.last() is some(pending) { pending.debate.turns.get(member) else 0 } else { 0 }
 }

@@ -13,6 +13,7 @@ const usual = Bylaws {
   quorum: 3,
   second_call_quorum: none,
   seconds_needed: 0,
+  max_turns: none,
   ordinary_majority: simple,
   special_majority: two_thirds,
 }
@@ -34,6 +35,13 @@ fn Assembly.decide(edit self, question: QuestionId, in_favor: Int) -> Decision {
   }
 
   @close_vote(vote)
+}
+
+// Has a member ask for the floor, get it and finish.
+fn Assembly.speak(edit self, member: Member, question: QuestionId) {
+  @raise_hand(member, question)
+  @give_floor(member, question)
+  @end_speech(member, question)
 }
 
 test "a member who connects twice is present once" {
@@ -188,4 +196,51 @@ test "bylaws can't let a minority decide" {
     five_members,
   ) fails :ordinary_majority
   expect Assembly(Bylaws { ..usual, special_majority: third }, five_members) fails :special_majority
+}
+
+test "fewer turns go first, and then earlier hands" {
+  var assembly = full_house()
+  motion = assembly.move(1, "Comprar")
+  for member in [1, 1, 2] { assembly.speak(member, motion) }
+  for member in [1, 2, 4, 3, 4] { assembly.raise_hand(member, motion) }
+  expect assembly.speakers() == [4, 3, 2, 1] and assembly.next() == :give_floor(4)
+  expect assembly.give_floor(each(1, 2, 3, 5), motion) fails :out_of_turn
+}
+
+test "a vote waits for the speaker and for every hand" {
+  var assembly = full_house()
+  motion = assembly.move(1, "Comprar")
+  for member in [2, 3] { assembly.raise_hand(member, motion) }
+  assembly.give_floor(2, motion)
+  expect assembly.next() == :hear_speaker(2)
+  expect assembly.open_vote(motion) fails :floor_taken
+  expect assembly.withdraw(1, motion) fails :floor_taken
+  expect assembly.end_speech(3, motion) fails :not_speaking
+  assembly.end_speech(2, motion)
+  expect assembly.open_vote(motion) fails :speakers_waiting
+  assembly.lower_hand(3, motion)
+  _ = assembly.open_vote(motion)
+  expect assembly.raise_hand(3, motion) fails :vote_in_progress
+}
+
+test "a dropped connection keeps a member's place and their turns, but not the floor" {
+  var assembly = full_house()
+  motion = assembly.move(1, "Comprar")
+  for member in [1, 2, 3] { assembly.raise_hand(member, motion) }
+  assembly.give_floor(1, motion)
+  for member in [1, 2] { assembly.leave(member) }
+  expect assembly.next() == :give_floor(3)
+  for member in [1, 2] { assembly.arrive(member) }
+  for member in [1, 4] { assembly.raise_hand(member, motion) }
+  expect assembly.speakers() == [2, 3, 4, 1]
+}
+
+test "the limit on turns is for each question" {
+  expect Assembly(Bylaws { ..usual, max_turns: 0 }, five_members) fails :max_turns
+  var assembly = full_house(Bylaws { ..usual, max_turns: 2 })
+  motion = assembly.move(1, "Comprar")
+  for _ in 0..2 { assembly.speak(1, motion) }
+  expect assembly.raise_hand(1, motion) fails :no_turns_left
+  assembly.withdraw(1, motion)
+  assembly.speak(1, assembly.move(1, "Vender"))
 }

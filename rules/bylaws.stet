@@ -11,6 +11,8 @@ pub data Bylaws {
   second_call_quorum: Int?,
   // How many members besides the mover must second a question, which may be 0.
   seconds_needed: Int,
+  // How many times a member may speak on one question, if there's a limit. It's at least 1.
+  max_turns: Int?,
   // What adopts an ordinary motion.
   ordinary_majority: Majority,
   // What adopts a special motion, such as a merger.
@@ -22,6 +24,7 @@ pub type BadBylaws =
   | quorum
   | second_call_quorum
   | seconds_needed
+  | max_turns
   | ordinary_majority
   | special_majority
 
@@ -29,6 +32,7 @@ pub fn Bylaws.check(self, roll_size: Int) fails BadBylaws {
   if not 1 <= @quorum <= roll_size { fail :quorum }
   if @second_call_quorum is some(lower) and not 1 <= lower <= @quorum { fail :second_call_quorum }
   if not 0 <= @seconds_needed < roll_size { fail :seconds_needed }
+  if @max_turns is some(limit) and limit < 1 { fail :max_turns }
   if not @ordinary_majority.is_valid() { fail :ordinary_majority }
   if not @special_majority.is_valid() { fail :special_majority }
 }

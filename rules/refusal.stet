@@ -16,6 +16,12 @@ pub table Refusal  | description: Str {
   vote_not_open    | "that vote isn't open"
   arrived_late     | "that member wasn't present when the vote opened"
   already_voted    | "that member has already voted"
+  not_on_stack     | "that question isn't before the assembly"
+  no_turns_left    | "that member has used all of their turns on this question"
+  out_of_turn      | "that member isn't the next speaker"
+  floor_taken      | "someone has the floor"
+  not_speaking     | "that member doesn't have the floor"
+  speakers_waiting | "members are waiting to speak"
 }
 
 // Returns the reason in English. The text is static, and has no zero byte after it.

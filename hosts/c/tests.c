@@ -87,9 +87,24 @@ static void test_malformed_words_are_refused(void) {
   chair_drop_Assembly(&assembly);
 }
 
+static void test_the_list_of_speakers_is_the_callers_to_free(void) {
+  chair_Assembly assembly = full_house();
+  int64_t motion = ACCEPTED(chair_Assembly_move(&assembly, 1, bytes("Comprar"), chair_Matter_ordinary)).ok;
+  ACCEPTED(chair_Assembly_raise_hand(&assembly, 1, motion));
+  ACCEPTED(chair_Assembly_give_floor(&assembly, 1, motion));
+  ACCEPTED(chair_Assembly_raise_hand(&assembly, 1, motion));
+  ACCEPTED(chair_Assembly_raise_hand(&assembly, 3, motion));
+
+  chair_IntList speakers = chair_Assembly_speakers(&assembly);
+  CHECK(speakers.size == 2 && speakers.data[0] == 3 && speakers.data[1] == 1);
+  chair_drop_IntList(&speakers);
+  chair_drop_Assembly(&assembly);
+}
+
 int main(void) {
   test_bylaws_left_at_zero_are_refused();
   test_a_refusal_says_why();
   test_the_library_keeps_its_own_copy_of_a_motion();
   test_malformed_words_are_refused();
+  test_the_list_of_speakers_is_the_callers_to_free();
 }

@@ -1,0 +1,43 @@
+// Who has spoken on one question, and who's waiting to.
+
+import ./attendance { Member }
+import ./refusal { Refusal }
+
+pub type Debate {
+  // In the order they were raised. A hand stays up while its member is away, so that a dropped
+  // connection doesn't cost them their place.
+  pub readonly hands: List<Member>,
+  pub readonly turns: Map<Member, Int>,
+}
+  claim @hands.all_distinct(member => member)
+  claim every _, count in @turns { count >= 1 }
+
+pub fn Debate.new() -> Debate { Debate { hands: [], turns: Map() } }
+
+pub fn Debate.turns_taken(self, member: Member) -> Int { @turns.get(member) else 0 }
+
+pub fn Debate.raise_hand(edit self, member: Member, max_turns: Int?) fails Refusal {
+  if max_turns is some(limit) and @turns_taken(member) >= limit { fail :no_turns_left }
+  if not @hands.has(member) { @hands.push(member) }
+}
+
+pub fn Debate.lower_hand(edit self, member: Member) { @hands.retain(other => other != member) }
+
+pub fn Debate.begin_turn(edit self, member: Member) {
+  @lower_hand(member)
+  @turns.increment(member)
+}
+
+// Returns whoever has had the fewest turns, and of those, whoever asked first.
+pub fn Debate.next_speaker(self, present: Set<Member>) -> Member? {
+  @waiting(present).min_by(member => @turns_taken(member))
+}
+
+// Returns everyone who's waiting, in the order that they would be called.
+pub fn Debate.speakers(self, present: Set<Member>) -> List<Member> {
+  @waiting(present).sorted_by(member => @turns_taken(member))
+}
+
+fn Debate.waiting(self, present: Set<Member>) -> List<Member> {
+  @hands.filter(member => present.has(member))
+}
