@@ -35,3 +35,7 @@ SPEC.md is silent on these. Each has the answer that the library gives today.
 - An absent member's hand keeps its place, but is skipped and holds up no vote. A speaker who leaves
   loses the floor, and the turn counts.
 - A vote waits for the speaker, and for every present member whose hand is up on that question.
+- A question is debated, amended and voted on only once it has its seconds.
+- A member may amend or withdraw between speeches, or during their own, which then ends.
+- An amendment is refused if it, with the amendments under it, would leave the motion blank.
+- The mover may withdraw the pending question until an amendment to it has been adopted.

@@ -11,7 +11,7 @@ import ./rules/attendance { Attendance, Member }
 import ./rules/bylaws { BadBylaws, Bylaws }
 import ./rules/debate { Debate }
 import ./rules/majority { Tally }
-import ./rules/question { Matter, Purpose, Question, QuestionId, is_blank, read_words }
+import ./rules/question { Matter, Passage, Purpose, Question, QuestionId, is_blank, read_words }
 import ./rules/refusal { Refusal }
 import ./rules/vote { Choice, Vote, VoteId }
 
@@ -55,6 +55,22 @@ pub type Assembly {
   votes_opened: Int = 0,
 }
   claim @floor is :free or @stack.size > 0
+  // **Amendments first.** An amendment lies directly on the wording that it was written for, and
+  // nothing under the pending question is settled or withdrawn.
+  claim if @stack.size > 0 { @stack[0].question.purpose is :motion(_) }
+  claim every level in 1..@stack.size {
+    may_lie_on(@stack[level].question.purpose, @stack[level - 1].question)
+  }
+  claim every pub method { @stack.size >= old @stack.size - 1 }
+  claim every pub method except [close_vote, withdraw, drop_unseconded] {
+    @stack.size >= old @stack.size
+  }
+  // **Faithful wording.** Only a vote changes a question.
+  claim every pub method except [close_vote] {
+    every level in 0..min(@stack.size, old @stack.size) {
+      @stack[level].question == (old @stack)[level].question
+    }
+  }
   // **Harmless refusals.**
   claim every pub method {
     if fails { identical(self, old self) }
@@ -197,11 +213,60 @@ export fn Assembly.move(
   words: [u8],
   matter: Matter = :ordinary,
 ) -> QuestionId fails Refusal {
+  // **Faithful wording.**
+  claim if succeeds {
+    @depth() == 1
+      and @pending() is some(moved)
+      and moved.id == result
+      and moved.purpose == :motion(matter)
+      and moved.wording.bytes == words
+  }
+
   @check_present(mover)
   if not @stack.is_empty() { fail :business_pending }
   wording = read_words(words)
   if is_blank(wording) { fail :blank_motion }
   @push_question(mover, :motion(matter), wording)
+}
+
+// Returns where the pending question has these exact bytes, if that's in just one place.
+export fn Assembly.find_passage(self, question: QuestionId, words: [u8]) -> Passage fails Refusal {
+  @stack[@pending_level(question)].question.find_passage(read_words(words))
+}
+
+// Reports an amendment, which would put `words` in place of a passage of the pending question. It
+// becomes the pending question itself.
+export fn Assembly.amend(edit self, mover: Member, passage: Passage, words: [u8]) -> QuestionId
+    fails Refusal {
+  // **Faithful wording.**
+  claim if succeeds {
+    @depth() == (old self).depth() + 1
+      and @pending() is some(moved)
+      and moved.id == result
+      and moved.purpose == :amendment(passage)
+      and moved.wording.bytes == words
+  }
+
+  @check_present(mover)
+  top = @pending_level(passage.question)
+  @check_no_interruption(mover)
+  if not @is_seconded(@stack[top]) { fail :needs_seconds }
+  if top >= @bylaws.max_amendment_depth { fail :too_many_amendments }
+  if passage.revision != @stack[top].question.revision { fail :wording_changed }
+  if not @stack[top].question.has_passage(passage) { fail :no_such_passage }
+  wording = read_words(words)
+  if is_blank(@motion_if_all_adopted(@stack[top].question.reworded(passage, wording))) {
+    fail :blank_motion
+  }
+
+  @push_question(mover, :amendment(passage), wording)
+}
+
+// If an amendment is pending, returns how the question under it would read once it's adopted.
+export fn Assembly.wording_if_adopted(self) -> Text? {
+  pending = (try @stack.last()).question
+  :amendment(passage) = pending.purpose else return none
+  @stack[@stack.size - 2].question.reworded(passage, pending.wording)
 }
 
 // Reports that a member seconds the pending question. Doing so again changes nothing.
@@ -227,6 +292,7 @@ export fn Assembly.withdraw(edit self, member: Member, question: QuestionId) fai
   top = @pending_level(question)
   @check_no_interruption(member)
   if member != @stack[top].question.mover { fail :not_the_mover }
+  if @stack[top].question.revision > 0 { fail :already_amended }
   @floor = :free
   @stack.truncate(top)
 }
@@ -350,10 +416,34 @@ export fn Assembly.close_vote(edit self, vote: VoteId) -> Decision fails Refusal
     result.is_adopted == @bylaws.majority_for(result.question.purpose).is_reached(result.tally)
   }
 
+  // **Faithful wording.** An adopted amendment replaces its passage, and no other word changes.
+  claim if succeeds {
+    every level, business in @stack {
+      before = (old @stack)[level].question
+      if level == @stack.size - 1
+          and result.is_adopted
+          and result.question.purpose is :amendment(passage) {
+        business.question.wording.bytes
+          == before.wording.bytes[..passage.start]
+            + result.question.wording.bytes
+            + before.wording.bytes[passage.end..]
+      } else {
+        business.question == before
+      }
+    }
+  }
+
   tally = @current_vote(vote).tally()
+  new_wording = @wording_if_adopted()
   @floor = :free
   Business { question, .. } = @stack.pop() else panic("a vote is always on a pending question")
   is_adopted = @bylaws.majority_for(question.purpose).is_reached(tally)
+  if is_adopted and new_wording is some(wording) {
+    edit amended = @stack[@stack.size - 1].question
+    amended.wording = wording
+    amended.revision += 1
+  }
+
   Decision { question, tally, is_adopted }
 }
 
@@ -364,9 +454,29 @@ export fn Assembly.cancel_vote(edit self, vote: VoteId) fails Refusal {
 }
 
 fn Assembly.push_question(edit self, mover: Member, purpose: Purpose, wording: Str) -> QuestionId {
+  proved require if @stack.last() is some(pending) {
+    may_lie_on(purpose, pending.question)
+  } else {
+    purpose is :motion(_)
+  }
+
+  @floor = :free
   @questions_moved += 1
   @stack.push(Business { question: Question { id: @questions_moved, mover, purpose, wording } })
   @questions_moved
+}
+
+// Returns how the motion would read if the pending question had this wording, and every amendment
+// in the stack were adopted.
+fn Assembly.motion_if_all_adopted(self, take pending_wording: Text) -> Text {
+  var wording = pending_wording
+  for level, business in reverse @stack {
+    if business.question.purpose is :amendment(passage) {
+      wording = @stack[level - 1].question.reworded(passage, wording)
+    }
+  }
+
+  wording
 }
 
 // Returns where a question is in the stack, if it's the pending one.
@@ -413,6 +523,13 @@ fn Assembly.check_floor_is_free(self) fails Refusal {
 // A member may change what's pending between speeches, or to end their own.
 fn Assembly.check_no_interruption(self, member: Member) fails Refusal {
   if not @has_floor(member) { @check_floor_is_free() }
+}
+
+spec fn may_lie_on(purpose: Purpose, under: Question) -> Bool {
+  match purpose {
+    :motion(_) => false
+    :amendment(passage) => under.has_passage(passage)
+  }
 }
 
 // The claims use these terms, which are all about the pending question.

@@ -14,6 +14,7 @@ const usual = Bylaws {
   second_call_quorum: none,
   seconds_needed: 0,
   max_turns: none,
+  max_amendment_depth: 2,
   ordinary_majority: simple,
   special_majority: two_thirds,
 }
@@ -42,6 +43,11 @@ fn Assembly.speak(edit self, member: Member, question: QuestionId) {
   @raise_hand(member, question)
   @give_floor(member, question)
   @end_speech(member, question)
+}
+
+// Has member 2 move to replace some words of a question.
+fn Assembly.propose(edit self, question: QuestionId, struck: Str, inserted: Str) -> QuestionId {
+  @amend(2, @find_passage(question, struck), inserted)
 }
 
 test "a member who connects twice is present once" {
@@ -243,4 +249,73 @@ test "the limit on turns is for each question" {
   expect assembly.raise_hand(1, motion) fails :no_turns_left
   assembly.withdraw(1, motion)
   assembly.speak(1, assembly.move(1, "Vender"))
+}
+
+test "amendments are settled from the top down, and each rewords the question under it" {
+  var assembly = full_house()
+  motion = assembly.move(1, "Comprar dos servidores este año", :special)
+  first = assembly.propose(motion, "dos servidores", "tres portátiles")
+  second = assembly.propose(first, "tres", "seis")
+  expect assembly.propose(second, "seis", "diez") fails :too_many_amendments
+  expect assembly.open_vote(each(motion, first)) fails :not_pending
+  expect assembly.withdraw(1, motion) fails :not_pending
+  expect assembly.decide(second, in_favor: 3).is_adopted
+  expect assembly.wording_if_adopted() == "Comprar seis portátiles este año"
+  expect assembly.question_at(0)?.wording == "Comprar dos servidores este año"
+  expect assembly.decide(first, in_favor: 3).is_adopted
+  expect assembly.withdraw(1, motion) fails :already_amended
+  expect assembly.decide(motion, in_favor: 4).question.wording == "Comprar seis portátiles este año"
+}
+
+test "an amendment that's rejected or withdrawn leaves the wording alone" {
+  var assembly = full_house()
+  motion = assembly.move(1, "Comprar dos")
+  _ = assembly.decide(assembly.propose(motion, "dos", "tres"), in_favor: 2)
+  assembly.withdraw(2, assembly.propose(motion, "dos", "seis"))
+  expect assembly.pending()?.wording == "Comprar dos" and assembly.wording_if_adopted() is none
+}
+
+test "an amendment that was drafted against older wording is refused" {
+  var assembly = full_house()
+  motion = assembly.move(1, "Comprar dos")
+  stale = assembly.find_passage(motion, "dos")
+  _ = assembly.decide(assembly.propose(motion, "Comprar", "Alquilar"), in_favor: 5)
+  expect assembly.amend(3, stale, "tres") fails :wording_changed
+}
+
+test "a passage has to be in one place, and made of whole characters" {
+  var assembly = full_house()
+  motion = assembly.move(1, "año 2000")
+  expect assembly.find_passage(motion, each("", "00")) fails :ambiguous_passage
+  expect assembly.find_passage(motion, "mes") fails :no_such_passage
+  (start, end) = each((-1, 1), (0, 2), (2, 3), (4, 3), (0, 10))
+  expect assembly.amend(
+    2,
+    Passage { question: motion, revision: 0, start, end },
+    "x",
+  ) fails :no_such_passage
+}
+
+test "no chain of amendments leaves a motion blank" {
+  var assembly = full_house()
+  motion = assembly.move(1, "Comprar")
+  expect assembly.propose(motion, "Comprar", " ") fails :blank_motion
+  substitute = assembly.propose(motion, "Comprar", "Vender")
+  expect assembly.propose(substitute, "Vender", "") fails :blank_motion
+}
+
+test "an amendment has its own debate, and the motion's resumes afterward" {
+  var assembly = full_house()
+  motion = assembly.move(1, "Comprar dos")
+  for member in [2, 3] { assembly.raise_hand(member, motion) }
+  assembly.give_floor(2, motion)
+  expect assembly.amend(3, assembly.find_passage(motion, "dos"), "mil") fails :floor_taken
+  amendment = assembly.propose(motion, "dos", "tres")
+  for question in [motion, amendment] {
+    for member in [2, 4] { assembly.raise_hand(member, question) }
+  }
+
+  expect assembly.speakers() == [2, 4] and assembly.next() == :give_floor(2)
+  assembly.withdraw(2, amendment)
+  expect assembly.speakers() == [3, 4, 2]
 }

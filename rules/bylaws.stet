@@ -13,7 +13,9 @@ pub data Bylaws {
   seconds_needed: Int,
   // How many times a member may speak on one question, if there's a limit. It's at least 1.
   max_turns: Int?,
-  // What adopts an ordinary motion.
+  // How many amendments may be stacked on a motion. With 2, an amendment can itself be amended.
+  max_amendment_depth: Int,
+  // What adopts an ordinary motion, and any amendment.
   ordinary_majority: Majority,
   // What adopts a special motion, such as a merger.
   special_majority: Majority,
@@ -25,6 +27,7 @@ pub type BadBylaws =
   | second_call_quorum
   | seconds_needed
   | max_turns
+  | max_amendment_depth
   | ordinary_majority
   | special_majority
 
@@ -33,13 +36,14 @@ pub fn Bylaws.check(self, roll_size: Int) fails BadBylaws {
   if @second_call_quorum is some(lower) and not 1 <= lower <= @quorum { fail :second_call_quorum }
   if not 0 <= @seconds_needed < roll_size { fail :seconds_needed }
   if @max_turns is some(limit) and limit < 1 { fail :max_turns }
+  if @max_amendment_depth < 0 { fail :max_amendment_depth }
   if not @ordinary_majority.is_valid() { fail :ordinary_majority }
   if not @special_majority.is_valid() { fail :special_majority }
 }
 
 pub fn Bylaws.majority_for(self, purpose: Purpose) -> Majority {
   match purpose {
-    :motion(:ordinary) => @ordinary_majority
+    :motion(:ordinary) | :amendment(_) => @ordinary_majority
     :motion(:special) => @special_majority
   }
 }

@@ -10,9 +10,54 @@ pub type QuestionId = Int
 // Which of the bylaws' majorities a motion needs.
 pub type Matter = ordinary | special
 
-pub type Purpose = | motion(Matter)
+// Bytes `start` up to `end` of one revision of a question's wording. If they're equal, it's a place
+// to insert words.
+pub data Passage { question: QuestionId, revision: Int, start: Int, end: Int }
 
-pub data Question { id: QuestionId, mover: Member, purpose: Purpose, wording: Text }
+pub type Purpose =
+  | motion(Matter)
+  // To replace this passage with the amendment's own wording, which may be empty.
+  | amendment(Passage)
+
+pub data Question {
+  id: QuestionId,
+  mover: Member,
+  purpose: Purpose,
+  wording: Text,
+  // How many amendments to it have been adopted.
+  revision: Int = 0,
+}
+
+// Returns the one place where the wording has these words.
+pub fn Question.find_passage(self, words: Str) -> Passage fails Refusal {
+  claim if succeeds { @wording.bytes[result.start..result.end] == words.bytes }
+
+  bytes = @wording.bytes
+  start = bytes.find_bytes(words) else fail :no_such_passage
+
+  // A second match may overlap the first.
+  if start < bytes.size and bytes[start + 1..].contains(words) { fail :ambiguous_passage }
+  Passage { question: @id, revision: @revision, start, end: start + words.size }
+}
+
+// Returns whether a passage is of this wording, and splits no character.
+pub fn Question.has_passage(self, passage: Passage) -> Bool {
+  passage.question == @id
+    and passage.revision == @revision
+    and passage.start <= passage.end
+    and @wording.is_boundary(passage.start)
+    and @wording.is_boundary(passage.end)
+}
+
+// Returns the wording with `words` in place of a passage.
+pub fn Question.reworded(self, passage: Passage, words: Str) -> Text {
+  proved require @has_passage(passage)
+
+  var wording: Text = @wording[..passage.start]
+  wording.add(words)
+  wording.add(@wording[passage.end..])
+  wording
+}
 
 // Words come in as bytes, because a Str that isn't UTF-8 would abort the server.
 pub fn read_words(bytes: [u8]) -> Str fails Refusal { bytes.utf8() else fail :not_utf8 }

@@ -32,6 +32,7 @@
 
 static const chair_Bylaws usual = {
     .quorum = 2,
+    .max_amendment_depth = 2,
     .ordinary_majority = {.comparison = chair_Comparison_more_than, .numerator = 1, .denominator = 2},
     .special_majority = {.comparison = chair_Comparison_at_least, .numerator = 2, .denominator = 3},
 };
@@ -101,10 +102,21 @@ static void test_the_list_of_speakers_is_the_callers_to_free(void) {
   chair_drop_Assembly(&assembly);
 }
 
+static void test_wild_offsets_are_refused(void) {
+  chair_Assembly assembly = full_house();
+  int64_t motion = ACCEPTED(chair_Assembly_move(&assembly, 1, bytes("año"), chair_Matter_ordinary)).ok;
+  chair_Passage everything = {.question = motion, .start = INT64_MIN, .end = INT64_MAX};
+  REFUSED(chair_Assembly_amend(&assembly, 2, &everything, bytes("mes")), no_such_passage);
+  chair_Passage half_a_letter = {.question = motion, .start = 0, .end = 2};
+  REFUSED(chair_Assembly_amend(&assembly, 2, &half_a_letter, bytes("mes")), no_such_passage);
+  chair_drop_Assembly(&assembly);
+}
+
 int main(void) {
   test_bylaws_left_at_zero_are_refused();
   test_a_refusal_says_why();
   test_the_library_keeps_its_own_copy_of_a_motion();
   test_malformed_words_are_refused();
   test_the_list_of_speakers_is_the_callers_to_free();
+  test_wild_offsets_are_refused();
 }
