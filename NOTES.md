@@ -36,6 +36,8 @@ SPEC.md is silent on these. Each has the answer that the library gives today.
   loses the floor, and the turn counts.
 - A vote waits for the speaker, and for every present member whose hand is up on that question.
 - A question is debated, amended and voted on only once it has its seconds.
-- A member may amend or withdraw between speeches, or during their own, which then ends.
+- A member may amend, move a closure or withdraw between speeches, or during their own, which ends it.
 - An amendment is refused if it, with the amendments under it, would leave the motion blank.
 - The mover may withdraw the pending question until an amendment to it has been adopted.
+- A motion to close debate needs a quorum to be moved, and can't be debated or amended. If adopted,
+  it ends speeches and amendments on just the question under it. If rejected, it may be moved again.

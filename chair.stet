@@ -41,7 +41,7 @@ pub data Decision { question: Question, tally: Tally, is_adopted: Bool }
 type Floor = free | speaking(Member) | voting(Vote)
 
 // A question that hasn't been settled, and how far it has come.
-type Business { question: Question, seconders: Set<Member> = Set(), debate: Debate = Debate() }
+type Business { question: Question, seconders: Set<Member> = Set(), debate: Debate }
 
 // One meeting. Nothing else may use it while a call edits it.
 pub type Assembly {
@@ -169,6 +169,9 @@ export fn Assembly.quorum(self) -> Int {
 
 // Returns what's in order next. Ask again after each report.
 export fn Assembly.next(self) -> Next {
+  claim (result is :await_motion) == @stack.is_empty()
+
+  // **New voices first.**
   claim if result is :give_floor(speaker) {
     @is_waiting(speaker) and every other: Member {
       if @is_waiting(other) { @turns_taken(speaker) <= @turns_taken(other) }
@@ -193,7 +196,7 @@ export fn Assembly.next(self) -> Next {
   }
 
   if @next_speaker(pending) is some(member) { return :give_floor(member) }
-  if @present_count() < @quorum() { return :await_quorum(@quorum() - @present_count()) }
+  if not @has_quorum() { return :await_quorum(@quorum() - @present_count()) }
   :open_vote(pending.question.id)
 }
 
@@ -247,10 +250,7 @@ export fn Assembly.amend(edit self, mover: Member, passage: Passage, words: [u8]
       and moved.wording.bytes == words
   }
 
-  @check_present(mover)
-  top = @pending_level(passage.question)
-  @check_no_interruption(mover)
-  if not @is_seconded(@stack[top]) { fail :needs_seconds }
+  top = @level_to_move_on(mover, passage.question)
   if top >= @bylaws.max_amendment_depth { fail :too_many_amendments }
   if passage.revision != @stack[top].question.revision { fail :wording_changed }
   if not @stack[top].question.has_passage(passage) { fail :no_such_passage }
@@ -267,6 +267,16 @@ export fn Assembly.wording_if_adopted(self) -> Text? {
   pending = (try @stack.last()).question
   :amendment(passage) = pending.purpose else return none
   @stack[@stack.size - 2].question.reworded(passage, pending.wording)
+}
+
+// Reports a motion to close debate on the pending question. It's voted on without being debated.
+export fn Assembly.move_closure(edit self, mover: Member, question: QuestionId) -> QuestionId
+    fails Refusal {
+  _ = @level_to_move_on(mover, question)
+
+  // It couldn't be voted on, so it would silence the speakers without a majority.
+  if not @has_quorum() { fail :no_quorum }
+  @push_question(mover, :closure(question), "")
 }
 
 // Reports that a member seconds the pending question. Doing so again changes nothing.
@@ -369,7 +379,7 @@ export fn Assembly.open_vote(edit self, question: QuestionId) -> VoteId fails Re
   @check_floor_is_free()
   if not @is_seconded(@stack[top]) { fail :needs_seconds }
   if @next_speaker(@stack[top]) is not none { fail :speakers_waiting }
-  if @present_count() < @quorum() { fail :no_quorum }
+  if not @has_quorum() { fail :no_quorum }
 
   @votes_opened += 1
   @floor = :voting(Vote(@votes_opened, @attendance.present))
@@ -444,6 +454,7 @@ export fn Assembly.close_vote(edit self, vote: VoteId) -> Decision fails Refusal
     amended.revision += 1
   }
 
+  if is_adopted and question.purpose is :closure(_) { @stack[@stack.size - 1].debate.close() }
   Decision { question, tally, is_adopted }
 }
 
@@ -462,7 +473,8 @@ fn Assembly.push_question(edit self, mover: Member, purpose: Purpose, wording: S
 
   @floor = :free
   @questions_moved += 1
-  @stack.push(Business { question: Question { id: @questions_moved, mover, purpose, wording } })
+  question = Question { id: @questions_moved, mover, purpose, wording }
+  @stack.push(Business { question, debate: Debate(is_closed: purpose is :closure(_)) })
   @questions_moved
 }
 
@@ -486,6 +498,17 @@ fn Assembly.pending_level(self, question: QuestionId) -> Size fails Refusal {
   @stack.size - 1
 }
 
+// Returns where a question is in the stack, if this member may move an amendment or a closure on
+// it.
+fn Assembly.level_to_move_on(self, mover: Member, question: QuestionId) -> Size fails Refusal {
+  @check_present(mover)
+  top = @pending_level(question)
+  @check_no_interruption(mover)
+  if not @is_seconded(@stack[top]) { fail :needs_seconds }
+  if @stack[top].debate.is_closed { fail :debate_closed }
+  top
+}
+
 fn Assembly.level_of(self, question: QuestionId) -> Size fails Refusal {
   @stack.find_where(business => business.question.id == question) else fail :not_on_stack
 }
@@ -493,6 +516,8 @@ fn Assembly.level_of(self, question: QuestionId) -> Size fails Refusal {
 fn Assembly.current_vote(self, id: VoteId) -> read Vote fails Refusal {
   if @floor is :voting(vote) and vote.id == id { vote } else { fail :vote_not_open }
 }
+
+fn Assembly.has_quorum(self) -> Bool { @present_count() >= @quorum() }
 
 fn Assembly.is_seconded(self, business: Business) -> Bool {
   business.seconders.size >= @bylaws.seconds_needed
@@ -529,6 +554,7 @@ spec fn may_lie_on(purpose: Purpose, under: Question) -> Bool {
   match purpose {
     :motion(_) => false
     :amendment(passage) => under.has_passage(passage)
+    :closure(question) => under.id == question
   }
 }
 

@@ -17,6 +17,7 @@ const usual = Bylaws {
   max_amendment_depth: 2,
   ordinary_majority: simple,
   special_majority: two_thirds,
+  closure_majority: Majority { ..two_thirds, base: :votes_cast },
 }
 
 const five_members = [1, 2, 3, 4, 5]
@@ -197,6 +198,7 @@ test "no ballot of a canceled vote reaches the next one" {
 
 test "bylaws can't let a minority decide" {
   third = Majority { ..simple, denominator: 3 }
+  expect Assembly(Bylaws { ..usual, closure_majority: third }, five_members) fails :closure_majority
   expect Assembly(
     Bylaws { ..usual, ordinary_majority: third },
     five_members,
@@ -318,4 +320,37 @@ test "an amendment has its own debate, and the motion's resumes afterward" {
   expect assembly.speakers() == [2, 4] and assembly.next() == :give_floor(2)
   assembly.withdraw(2, amendment)
   expect assembly.speakers() == [3, 4, 2]
+}
+
+test "debate closes only by its own majority, and then the question goes to its vote" {
+  var assembly = full_house()
+  motion = assembly.move(1, "Comprar dos")
+  assembly.raise_hand(5, motion)
+  closure = assembly.move_closure(1, motion)
+  expect assembly.raise_hand(5, closure) fails :debate_closed
+  expect assembly.move_closure(5, closure) fails :debate_closed
+  expect not assembly.decide(closure, in_favor: 3).is_adopted
+  expect assembly.next() == :give_floor(5)
+
+  expect assembly.decide(assembly.move_closure(1, motion), in_favor: 4).is_adopted
+  expect assembly.raise_hand(5, motion) fails :debate_closed
+  expect assembly.propose(motion, "dos", "tres") fails :debate_closed
+  expect assembly.next() == :open_vote(motion)
+}
+
+test "closing an amendment's debate leaves the motion's open" {
+  var assembly = full_house()
+  motion = assembly.move(1, "Comprar dos")
+  assembly.raise_hand(5, motion)
+  amendment = assembly.propose(motion, "dos", "tres")
+  _ = assembly.decide(assembly.move_closure(1, amendment), in_favor: 5)
+  _ = assembly.decide(amendment, in_favor: 5)
+  expect assembly.next() == :give_floor(5)
+}
+
+test "a closure can't be moved without a quorum" {
+  var assembly = full_house()
+  motion = assembly.move(1, "Comprar")
+  for member in 3..=5 { assembly.leave(member) }
+  expect assembly.move_closure(1, motion) fails :no_quorum
 }

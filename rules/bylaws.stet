@@ -19,6 +19,8 @@ pub data Bylaws {
   ordinary_majority: Majority,
   // What adopts a special motion, such as a merger.
   special_majority: Majority,
+  // What closes debate while members are still waiting to speak.
+  closure_majority: Majority,
 }
 
 // The setting that's out of range.
@@ -30,6 +32,7 @@ pub type BadBylaws =
   | max_amendment_depth
   | ordinary_majority
   | special_majority
+  | closure_majority
 
 pub fn Bylaws.check(self, roll_size: Int) fails BadBylaws {
   if not 1 <= @quorum <= roll_size { fail :quorum }
@@ -39,11 +42,13 @@ pub fn Bylaws.check(self, roll_size: Int) fails BadBylaws {
   if @max_amendment_depth < 0 { fail :max_amendment_depth }
   if not @ordinary_majority.is_valid() { fail :ordinary_majority }
   if not @special_majority.is_valid() { fail :special_majority }
+  if not @closure_majority.is_valid() { fail :closure_majority }
 }
 
 pub fn Bylaws.majority_for(self, purpose: Purpose) -> Majority {
   match purpose {
     :motion(:ordinary) | :amendment(_) => @ordinary_majority
     :motion(:special) => @special_majority
+    :closure(_) => @closure_majority
   }
 }

@@ -8,15 +8,23 @@ pub type Debate {
   // connection doesn't cost them their place.
   pub readonly hands: List<Member>,
   pub readonly turns: Map<Member, Int>,
+  pub readonly is_closed: Bool,
 }
   claim @hands.all_distinct(member => member)
   claim every _, count in @turns { count >= 1 }
+  claim if @is_closed { @hands.is_empty() }
 
-pub fn Debate.new() -> Debate { Debate { hands: [], turns: Map() } }
+pub fn Debate.new(is_closed: Bool) -> Debate { Debate { hands: [], turns: Map(), is_closed } }
+
+pub fn Debate.close(edit self) {
+  @hands.clear()
+  @is_closed = true
+}
 
 pub fn Debate.turns_taken(self, member: Member) -> Int { @turns.get(member) else 0 }
 
 pub fn Debate.raise_hand(edit self, member: Member, max_turns: Int?) fails Refusal {
+  if @is_closed { fail :debate_closed }
   if max_turns is some(limit) and @turns_taken(member) >= limit { fail :no_turns_left }
   if not @hands.has(member) { @hands.push(member) }
 }

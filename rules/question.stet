@@ -18,6 +18,8 @@ pub type Purpose =
   | motion(Matter)
   // To replace this passage with the amendment's own wording, which may be empty.
   | amendment(Passage)
+  // To close debate on this question, and go to its vote. A closure has no wording.
+  | closure(QuestionId)
 
 pub data Question {
   id: QuestionId,

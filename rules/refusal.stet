@@ -27,6 +27,7 @@ pub table Refusal     | description: Str {
   no_such_passage     | "the wording has no such passage"
   ambiguous_passage   | "those words appear more than once"
   already_amended     | "a question that has been amended can't be withdrawn"
+  debate_closed       | "that question isn't open to debate or amendment"
 }
 
 // Returns the reason in English. The text is static, and has no zero byte after it.

@@ -35,6 +35,7 @@ static const chair_Bylaws usual = {
     .max_amendment_depth = 2,
     .ordinary_majority = {.comparison = chair_Comparison_more_than, .numerator = 1, .denominator = 2},
     .special_majority = {.comparison = chair_Comparison_at_least, .numerator = 2, .denominator = 3},
+    .closure_majority = {.comparison = chair_Comparison_at_least, .numerator = 2, .denominator = 3},
 };
 static const int64_t roll[] = {1, 2, 3};
 
