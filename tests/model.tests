@@ -1,0 +1,346 @@
+// Runs long, disorderly meetings through the library and through a plain model of SPEC.md and
+// NOTES.md, which shares only the library's data types.
+
+import random
+import /chair { Assembly, Next }
+import /rules/bylaws { Bylaws }
+import /rules/majority { Majority, Tally }
+import /rules/question { Passage }
+import /rules/vote { Choice }
+
+// The model has these numbers written into it.
+const settings = Bylaws {
+  quorum: 4,
+  second_call_quorum: 3,
+  seconds_needed: 1,
+  max_turns: 2,
+  max_amendment_depth: 2,
+  ordinary_majority: Majority {
+    comparison: :more_than,
+    numerator: 1,
+    denominator: 2,
+    base: :votes_cast,
+  },
+  special_majority: Majority {
+    comparison: :more_than,
+    numerator: 1,
+    denominator: 2,
+    base: :members_present,
+  },
+  closure_majority: Majority {
+    comparison: :at_least,
+    numerator: 3,
+    denominator: 4,
+    base: :votes_cast,
+  },
+}
+
+type Verb =
+  | arrive
+  | leave
+  | second_call
+  | move
+  | move_special
+  | amend
+  | move_closure
+  | second
+  | drop
+  | withdraw
+  | raise
+  | lower
+  | give_floor
+  | end_speech
+  | open
+  | cast
+  | close
+  | cancel
+
+// Each verb uses the fields that it needs. The passage names the question.
+data Report { verb: Verb, member: Int, passage: Passage, words: Text, vote: Int, choice: Choice }
+
+data Item {
+  id: Int,
+  moved: Report,
+  wording: Text,
+  revision: Int = 0,
+  is_seconded: Bool = false,
+  is_closed: Bool,
+  hands: List<Int> = [],
+  speeches: List<Int> = [],
+}
+
+data Model {
+  quorum: Int = 4,
+  present: List<Int> = [],
+  items: List<Item> = [],
+  speaker: Int? = none,
+  is_voting: Bool = false,
+  silent: List<Int> = [],
+  ballots: List<Choice> = [],
+  last_question: Int = 0,
+  last_vote: Int = 0,
+}
+
+fn spliced(wording: Str, passage: Passage, words: Str) -> Text {
+  "{wording[..passage.start]}{words}{wording[passage.end..]}"
+}
+
+fn Model.speakers(self) -> List<Int> {
+  top = @items.last() else return []
+  var speakers = List<Int>()
+  for turns in 0..=2 {
+    for member in top.hands {
+      if @present.has(member) and top.speeches.count(other => other == member) == turns {
+        speakers.push(member)
+      }
+    }
+  }
+
+  speakers
+}
+
+fn Model.next(self) -> Next {
+  top = @items.last() else return :await_motion
+  if not top.is_seconded { return :await_seconds(1) }
+  if @is_voting {
+    return if @silent.is_empty() { :close_vote(@last_vote) } else { :await_ballots(@last_vote) }
+  }
+
+  if @speaker is some(member) { return :hear_speaker(member) }
+  if @speakers().first() is some(member) { return :give_floor(member) }
+  if @present.size < @quorum { :await_quorum(@quorum - @present.size) } else { :open_vote(top.id) }
+}
+
+fn Model.tally(self) -> Tally {
+  Tally {
+    yes: @ballots.count(choice => choice is :yes),
+    no: @ballots.count(choice => choice is :no),
+    abstained: @ballots.count(choice => choice is :abstain),
+    silent: @silent.size,
+  }
+}
+
+type OutOfOrder {}
+
+fn only_if(is_in_order: Bool) {
+  if not is_in_order { fail OutOfOrder {} }
+}
+
+fn Model.apply(edit self, report: Report) {
+  member = report.member
+  is_on_open_vote = @is_voting and report.vote == @last_vote
+  match report.verb {
+    :arrive | :leave => {
+      only_if(1 <= member <= 5)
+      @present.retain(other => other != member)
+      if report.verb is :arrive {
+        @present.push(member)
+      } else if @speaker == member {
+        @speaker = none
+      }
+    }
+    :second_call => @quorum = 3
+    :move | :move_special => {
+      only_if(@present.has(member) and @items.is_empty() and not report.words.is_blank())
+      @push(report)
+    }
+    :raise | :lower => {
+      only_if(@present.has(member))
+      level = @items.find_where(item => item.id == report.passage.question) else fail OutOfOrder {}
+      is_under_vote = @is_voting and level == @items.size - 1
+      edit item = @items[level]
+      if report.verb is :lower {
+        item.hands.retain(other => other != member)
+      } else {
+        only_if(not (is_under_vote or item.is_closed))
+        only_if(item.speeches.count(other => other == member) < 2)
+        item.hands.push_unique(member)
+      }
+    }
+    :cast => {
+      only_if(is_on_open_vote and @present.has(member) and @silent.has(member))
+      @silent.retain(other => other != member)
+      @ballots.push(report.choice)
+    }
+    :close | :cancel => {
+      only_if(is_on_open_vote)
+      @is_voting = false
+      if report.verb is :close { @settle() }
+    }
+    else => @apply_to_pending(report)
+  }
+}
+
+fn Model.apply_to_pending(edit self, report: Report) {
+  Report { member, passage, .. } = report
+  only_if(@items.last()?.id == passage.question and not @is_voting)
+  level = @items.size - 1
+  top = copy @items[level]
+  may_act = @present.has(member) and (@speaker is none or @speaker == member)
+  may_move = may_act and top.is_seconded and not top.is_closed
+  match report.verb {
+    :amend => {
+      only_if(may_move and level < 2 and passage.revision == top.revision)
+      only_if(top.wording.slice(passage.start, passage.end) is not none)
+      var motion = spliced(top.wording, passage, report.words)
+      if level == 1 {
+        motion = spliced(@items[0].wording, top.moved.passage, motion)
+      }
+
+      only_if(not motion.is_blank())
+      @push(report)
+    }
+    :move_closure => {
+      only_if(may_move and @present.size >= @quorum)
+      @push(Report { ..report, words: "" })
+    }
+    :second => {
+      only_if(@present.has(member) and member != top.moved.member)
+      @items[level].is_seconded = true
+    }
+    :drop | :withdraw => {
+      may_withdraw = may_act and member == top.moved.member and top.revision == 0
+      only_if(if report.verb is :drop { not top.is_seconded } else { may_withdraw })
+      @items.truncate(level)
+      @speaker = none
+    }
+    :give_floor => {
+      only_if(@next() == :give_floor(member))
+      @items[level].hands.retain(other => other != member)
+      @items[level].speeches.push(member)
+      @speaker = member
+    }
+    :end_speech => {
+      only_if(@speaker == member)
+      @speaker = none
+    }
+    :open => {
+      only_if(@next() is :open_vote(_))
+      (@is_voting, @silent, @ballots) = (true, @present, [])
+      @last_vote += 1
+    }
+    else => panic("`apply` handles the other verbs")
+  }
+}
+
+fn Model.push(edit self, moved: Report) {
+  @last_question += 1
+  @speaker = none
+  is_closed = moved.verb is :move_closure
+  @items.push(Item { id: @last_question, moved, wording: moved.words, is_closed })
+}
+
+fn Model.would_adopt(self) -> Bool {
+  Tally { yes, no, abstained, silent } = @tally()
+  match @items[@items.size - 1].moved.verb {
+    :move_special => yes > no + abstained + silent
+    :move_closure => yes > 0 and yes >= 3 * no
+    else => yes > no
+  }
+}
+
+fn Model.settle(edit self) {
+  is_adopted = @would_adopt()
+  item = @items.remove(@items.size - 1)
+  if not is_adopted { return }
+  edit under = @items.last() else return
+  if item.moved.verb is :move_closure {
+    (under.is_closed, under.hands) = (true, [])
+  } else {
+    under.wording = spliced(under.wording, item.moved.passage, item.wording)
+    under.revision += 1
+  }
+}
+
+// Gives a report to the library. `model` hasn't had it yet.
+fn deliver(edit assembly: Assembly, report: Report, model: Model) {
+  Report { verb, member, passage, words, vote, choice } = report
+  question = passage.question
+  match verb {
+    :arrive => assembly.arrive(member)
+    :leave => assembly.leave(member)
+    :second_call => assembly.begin_second_call()
+    :move => _ = assembly.move(member, words, :ordinary)
+    :move_special => _ = assembly.move(member, words, :special)
+    :amend => _ = assembly.amend(member, passage, words)
+    :move_closure => _ = assembly.move_closure(member, question)
+    :second => assembly.second(member, question)
+    :drop => assembly.drop_unseconded(question)
+    :withdraw => assembly.withdraw(member, question)
+    :raise => assembly.raise_hand(member, question)
+    :lower => assembly.lower_hand(member, question)
+    :give_floor => assembly.give_floor(member, question)
+    :end_speech => assembly.end_speech(member, question)
+    :open => _ = assembly.open_vote(question)
+    :cast => assembly.cast(member, vote, choice)
+    :cancel => assembly.cancel_vote(vote)
+    :close => {
+      decision = assembly.close_vote(vote)
+      expect decision.tally == model.tally() and decision.is_adopted == model.would_adopt()
+    }
+  }
+}
+
+fn pick<T: Copy>(edit rng: random.Rng, options: [T]) -> T { options[rng.below(options.size)] }
+
+// Returns a number that's sometimes out of date.
+fn lagging(edit rng: random.Rng, current: Int) -> Int {
+  if rng.below(10) == 0 { current - rng.below(3) } else { current }
+}
+
+// Half of the reports suit the moment, or few meetings would get as far as amending an amendment.
+fn random_report(edit rng: random.Rng, model: Model) -> Report {
+  likely: List<Verb> = match model.next() {
+    :await_motion => [:arrive, :move, :move_special]
+    :await_seconds(_) => [:second]
+    :give_floor(_) => [:give_floor, :give_floor, :raise]
+    :hear_speaker(_) => [:end_speech, :raise]
+    :await_quorum(_) => [:arrive]
+    :open_vote(_) => [:open, :open, :amend, :raise]
+    :await_ballots(_) => [:cast]
+    :close_vote(_) => [:close]
+  }
+
+  start = rng.below(3)
+  Report {
+    verb: if rng.below(2) == 0 { pick(edit rng, likely) } else { pick(edit rng, Verb.all) },
+    member: rng.below(6),
+    passage: Passage {
+      question: lagging(edit rng, model.items.last()?.id else 0),
+      revision: lagging(edit rng, model.items.last()?.revision else 0),
+      start,
+      end: start + rng.below(4),
+    },
+    words: pick(edit rng, ["", " ", "sí", "año", "dos más"]),
+    vote: lagging(edit rng, model.last_vote),
+    choice: pick(edit rng, [Choice.yes, :yes, :yes, :no, :abstain]),
+  }
+}
+
+// Returns the verbs that were accepted, and whether an amendment was ever amended.
+fn run_meeting(seed: u64, length: Int) -> (Set<Verb>, Bool) {
+  var rng = random.new(seed), assembly = Assembly(settings, [1, 2, 3, 4, 5]), model = Model {}
+  var accepted = Set<Verb>(), has_amended_amendment = false
+  for _ in 0..length {
+    report = random_report(edit rng, model)
+    var is_accepted = true, is_in_order = true
+    deliver(edit assembly, report, model) catch _ { is_accepted = false }
+    model.apply(report) catch _ { is_in_order = false }
+    expect (report, is_accepted) == (report, is_in_order)
+    expect assembly.next() == model.next() and assembly.speakers() == model.speakers()
+    expect assembly.present_count() == model.present.size and assembly.depth() == model.items.size
+    for level, item in model.items { expect assembly.question_at(level)?.wording == item.wording }
+
+    if is_accepted { accepted.add(report.verb) }
+    if model.items.get(1)?.revision == 1 { has_amended_amendment = true }
+  }
+
+  (accepted, has_amended_amendment)
+}
+
+test "the library agrees with the model" (seed: u64) { _ = run_meeting(seed, 1000) }
+
+test "a long random meeting reaches every kind of report, and amends an amendment" {
+  (accepted, has_amended_amendment) = run_meeting(1, 20_000)
+  expect accepted.size == Verb.all.size and has_amended_amendment
+}
