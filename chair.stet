@@ -54,6 +54,9 @@ pub type Assembly {
   questions_moved: Int = 0,
   votes_opened: Int = 0,
 }
+  claim @bylaws.ordinary_majority.is_valid()
+    and @bylaws.special_majority.is_valid()
+    and @bylaws.closure_majority.is_valid()
   claim @floor is :free or @stack.size > 0
   // **Amendments first.** An amendment lies directly on the wording that it was written for, and
   // nothing under the pending question is settled or withdrawn.
@@ -290,6 +293,9 @@ export fn Assembly.second(edit self, member: Member, question: QuestionId) fails
 
 // Drops the pending question, once the chair has waited long enough for its seconds.
 export fn Assembly.drop_unseconded(edit self, question: QuestionId) fails Refusal {
+  // **Amendments first.**
+  claim if succeeds { (old self).pending()?.id == question }
+
   top = @pending_level(question)
   @check_floor_is_free()
   if @is_seconded(@stack[top]) { fail :already_seconded }
@@ -298,6 +304,9 @@ export fn Assembly.drop_unseconded(edit self, question: QuestionId) fails Refusa
 
 // Reports that the mover takes back the pending question.
 export fn Assembly.withdraw(edit self, member: Member, question: QuestionId) fails Refusal {
+  // **Amendments first.**
+  claim if succeeds { (old self).pending()?.id == question }
+
   @check_present(member)
   top = @pending_level(question)
   @check_no_interruption(member)
@@ -310,6 +319,12 @@ export fn Assembly.withdraw(edit self, member: Member, question: QuestionId) fai
 // Reports that a member wants to speak on a question, which may be anywhere in the stack. A hand
 // that's already up keeps its place.
 export fn Assembly.raise_hand(edit self, member: Member, question: QuestionId) fails Refusal {
+  claim if succeeds {
+    any business in @stack {
+      business.question.id == question and business.debate.hands.has(member)
+    }
+  }
+
   @check_present(member)
   level = @level_of(question)
   if level == @stack.size - 1 { @check_not_voting() }
@@ -365,6 +380,9 @@ export fn Assembly.end_speech(edit self, member: Member, question: QuestionId) f
 
 // Opens the vote on the pending question. The members who are present now are its voters.
 export fn Assembly.open_vote(edit self, question: QuestionId) -> VoteId fails Refusal {
+  // **Amendments first.**
+  claim if succeeds { (old self).pending()?.id == question }
+
   // **Quorum.**
   claim if succeeds { @present_count() >= @quorum() }
   claim succeeds == ((old self).next() == :open_vote(question))
@@ -425,6 +443,9 @@ export fn Assembly.close_vote(edit self, vote: VoteId) -> Decision fails Refusal
   claim if succeeds {
     result.is_adopted == @bylaws.majority_for(result.question.purpose).is_reached(result.tally)
   }
+
+  // Whatever the bylaws, a minority or a tie never binds the cooperative.
+  claim if succeeds and result.is_adopted { result.tally.yes > result.tally.no }
 
   // **Faithful wording.** An adopted amendment replaces its passage, and no other word changes.
   claim if succeeds {
@@ -498,8 +519,7 @@ fn Assembly.pending_level(self, question: QuestionId) -> Size fails Refusal {
   @stack.size - 1
 }
 
-// Returns where a question is in the stack, if this member may move an amendment or a closure on
-// it.
+// Returns a question's level, if this member may move an amendment or a closure on it.
 fn Assembly.level_to_move_on(self, mover: Member, question: QuestionId) -> Size fails Refusal {
   @check_present(mover)
   top = @pending_level(question)
