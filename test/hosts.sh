@@ -11,3 +11,7 @@ compile() {
 
 compile tests
 dist/tests
+
+compile meeting
+sed -n 's/^> //p' hosts/c/sample.txt | dist/meeting > dist/sample.txt
+diff -u hosts/c/sample.txt dist/sample.txt

@@ -1,0 +1,82 @@
+> arrive 1
+next: a motion
+> arrive 2
+next: a motion
+> arrive 2
+next: a motion
+> move 1 Destinar el 10% del excedente a capacitación
+question 1
+next: 1 more to second
+> second 2 1
+next: 1 more for a quorum
+> raise 1 1
+next: call member 1
+> floor 1 1
+next: hear member 1
+> done 1 1
+next: 1 more for a quorum
+> raise 1 1
+next: call member 1
+> raise 2 1
+next: call member 2
+> floor 2 1
+next: hear member 2
+> amend 2 1 10%|15%
+question 2
+if adopted: Destinar el 15% del excedente a capacitación
+next: 1 more to second
+> second 1 2
+next: 1 more for a quorum
+> open 2
+refused: too few members are present
+next: 1 more for a quorum
+> arrive 3
+next: vote on question 2
+> open 1
+refused: that isn't the pending question
+next: vote on question 2
+> open 2
+vote 1
+next: ballots for vote 1
+> yes 2 1
+next: ballots for vote 1
+> yes 2 1
+refused: that member has already voted
+next: ballots for vote 1
+> yes 3 1
+next: ballots for vote 1
+> no 1 1
+next: close vote 1
+> close 1
+adopted: 15%
+yes 2, no 1, abstained 0, silent 0
+next: call member 1
+> closure 3 1
+question 3
+next: 1 more to second
+> second 2 3
+next: vote on question 3
+> open 3
+vote 2
+next: ballots for vote 2
+> yes 2 2
+next: ballots for vote 2
+> yes 3 2
+next: ballots for vote 2
+> close 2
+adopted: closing debate
+yes 2, no 0, abstained 0, silent 1
+next: vote on question 1
+> open 1
+vote 3
+next: ballots for vote 3
+> abstain 1 3
+next: ballots for vote 3
+> yes 2 3
+next: ballots for vote 3
+> yes 3 3
+next: close vote 3
+> close 3
+adopted: Destinar el 15% del excedente a capacitación
+yes 2, no 0, abstained 1, silent 0
+next: a motion
