@@ -3,6 +3,7 @@
 
 #include "chair.h"
 
+#include <pthread.h>
 #include <stdio.h>
 #include <stdlib.h>
 #include <string.h>
@@ -113,6 +114,67 @@ static void test_wild_offsets_are_refused(void) {
   chair_drop_Assembly(&assembly);
 }
 
+enum { crowd_size = 3000, connection_count = 4 };
+
+// Returns a large assembly with everyone present, at which question 1 is a motion of 1 MiB.
+static chair_Assembly crowded_house(void) {
+  static int64_t crowd[crowd_size];
+  for (int i = 0; i < crowd_size; i++) crowd[i] = i;
+  chair_Assembly assembly =
+      ACCEPTED(chair_Assembly_new(&usual, (chair_IntSlice){crowd, crowd_size})).ok;
+  for (int i = 0; i < crowd_size; i++) ACCEPTED(chair_Assembly_arrive(&assembly, i));
+
+  static char wording[(1 << 20) + 1];
+  memset(wording, 'a', sizeof wording - 1);
+  ACCEPTED(chair_Assembly_move(&assembly, 0, bytes(wording), chair_Matter_ordinary));
+  return assembly;
+}
+
+static void test_a_whole_crowd_speaks_before_anyone_speaks_again(void) {
+  chair_Assembly assembly = crowded_house();
+  for (int member = 0; member < crowd_size; member++) {
+    ACCEPTED(chair_Assembly_raise_hand(&assembly, member, 1));
+    ACCEPTED(chair_Assembly_give_floor(&assembly, member, 1));
+    ACCEPTED(chair_Assembly_end_speech(&assembly, member, 1));
+    ACCEPTED(chair_Assembly_raise_hand(&assembly, member, 1));
+  }
+
+  chair_Next next = chair_Assembly_next(&assembly);
+  CHECK(next.kind == chair_Next_give_floor && next.give_floor == 0);
+  chair_drop_Assembly(&assembly);
+}
+
+// The library has no lock, so a server with threads holds its own around each call.
+static pthread_mutex_t lock = PTHREAD_MUTEX_INITIALIZER;
+static int ballots_accepted;
+
+static void *vote_for_everyone(void *assembly) {
+  for (int member = 0; member < crowd_size; member++) {
+    pthread_mutex_lock(&lock);
+    ACCEPTED(chair_Assembly_arrive(assembly, member));
+    chair_NothingOrRefusal result = chair_Assembly_cast(assembly, member, 1, chair_Choice_yes);
+    if (result.kind == chair_NothingOrRefusal_ok) ballots_accepted++;
+    else CHECK(result.failed == chair_Refusal_already_voted);
+    pthread_mutex_unlock(&lock);
+  }
+  return NULL;
+}
+
+static void test_members_who_vote_on_several_threads_count_once(void) {
+  chair_Assembly assembly = crowded_house();
+  ACCEPTED(chair_Assembly_open_vote(&assembly, 1));
+  pthread_t threads[connection_count];
+  for (int i = 0; i < connection_count; i++)
+    CHECK(pthread_create(&threads[i], NULL, vote_for_everyone, &assembly) == 0);
+  for (int i = 0; i < connection_count; i++) pthread_join(threads[i], NULL);
+
+  chair_Decision decision = ACCEPTED(chair_Assembly_close_vote(&assembly, 1)).ok;
+  CHECK(ballots_accepted == crowd_size && decision.tally.yes == crowd_size);
+  CHECK(decision.question.wording.size == 1 << 20);
+  chair_drop_Decision(&decision);
+  chair_drop_Assembly(&assembly);
+}
+
 int main(void) {
   test_bylaws_left_at_zero_are_refused();
   test_a_refusal_says_why();
@@ -120,4 +182,6 @@ int main(void) {
   test_malformed_words_are_refused();
   test_the_list_of_speakers_is_the_callers_to_free();
   test_wild_offsets_are_refused();
+  test_a_whole_crowd_speaks_before_anyone_speaks_again();
+  test_members_who_vote_on_several_threads_count_once();
 }
