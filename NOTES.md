@@ -41,3 +41,4 @@ SPEC.md is silent on these. Each has the answer that the library gives today.
 - The mover may withdraw the pending question until an amendment to it has been adopted.
 - A motion to close debate needs a quorum to be moved, and can't be debated or amended. If adopted,
   it ends speeches and amendments on just the question under it. If rejected, it may be moved again.
+  If the quorum is lost before its vote, debate waits until the quorum is back or it is withdrawn.
