@@ -269,6 +269,16 @@ test "amendments are settled from the top down, and each rewords the question un
   expect assembly.decide(motion, in_favor: 4).question.wording == "Comprar seis portátiles este año"
 }
 
+test "amendments stack as deep as the bylaws say, and a closure still fits on top" {
+  depth = each(0, 1, 2, 3, 10)
+  var assembly = full_house(Bylaws { ..usual, max_amendment_depth: depth })
+  var pending = assembly.move(1, "Comprar dos")
+  for _ in 0..depth { pending = assembly.propose(pending, "dos", "dos más") }
+  expect assembly.propose(pending, "dos", "tres") fails :too_many_amendments
+  _ = assembly.move_closure(1, pending)
+  expect assembly.depth() == depth + 2
+}
+
 test "an amendment that's rejected or withdrawn leaves the wording alone" {
   var assembly = full_house()
   motion = assembly.move(1, "Comprar dos")

@@ -4,12 +4,11 @@
 import random
 import /chair { Assembly, Next }
 import /rules/bylaws { Bylaws }
-import /rules/majority { Majority, Tally }
+import /rules/majority { Base, Comparison, Majority, Tally }
 import /rules/question { Passage }
 import /rules/vote { Choice }
 
-// The model has these numbers written into it.
-const settings = Bylaws {
+const usual = Bylaws {
   quorum: 4,
   second_call_quorum: 3,
   seconds_needed: 1,
@@ -63,14 +62,17 @@ data Item {
   moved: Report,
   wording: Text,
   revision: Int = 0,
-  is_seconded: Bool = false,
+  seconders: List<Int> = [],
   is_closed: Bool,
   hands: List<Int> = [],
   speeches: List<Int> = [],
 }
 
 data Model {
-  quorum: Int = 4,
+  bylaws: Bylaws,
+  // The members are numbered from 1.
+  roll_size: Int,
+  quorum: Int,
   present: List<Int> = [],
   items: List<Item> = [],
   speaker: Int? = none,
@@ -88,7 +90,7 @@ fn spliced(wording: Str, passage: Passage, words: Str) -> Text {
 fn Model.speakers(self) -> List<Int> {
   top = @items.last() else return []
   var speakers = List<Int>()
-  for turns in 0..=2 {
+  for turns in 0..=top.speeches.size {
     for member in top.hands {
       if @present.has(member) and top.speeches.count(other => other == member) == turns {
         speakers.push(member)
@@ -99,9 +101,11 @@ fn Model.speakers(self) -> List<Int> {
   speakers
 }
 
+fn Model.seconds_missing(self, item: Item) -> Int { @bylaws.seconds_needed - item.seconders.size }
+
 fn Model.next(self) -> Next {
   top = @items.last() else return :await_motion
-  if not top.is_seconded { return :await_seconds(1) }
+  if @seconds_missing(top) > 0 { return :await_seconds(@seconds_missing(top)) }
   if @is_voting {
     return if @silent.is_empty() { :close_vote(@last_vote) } else { :await_ballots(@last_vote) }
   }
@@ -131,7 +135,7 @@ fn Model.apply(edit self, report: Report) {
   is_on_open_vote = @is_voting and report.vote == @last_vote
   match report.verb {
     :arrive | :leave => {
-      only_if(1 <= member <= 5)
+      only_if(1 <= member <= @roll_size)
       @present.retain(other => other != member)
       if report.verb is :arrive {
         @present.push(member)
@@ -139,7 +143,7 @@ fn Model.apply(edit self, report: Report) {
         @speaker = none
       }
     }
-    :second_call => @quorum = 3
+    :second_call => @quorum = @bylaws.second_call_quorum else fail OutOfOrder {}
     :move | :move_special => {
       only_if(@present.has(member) and @items.is_empty() and not report.words.is_blank())
       @push(report)
@@ -153,7 +157,7 @@ fn Model.apply(edit self, report: Report) {
         item.hands.retain(other => other != member)
       } else {
         only_if(not (is_under_vote or item.is_closed))
-        only_if(item.speeches.count(other => other == member) < 2)
+        only_if(@bylaws.max_turns != item.speeches.count(other => other == member))
         item.hands.push_unique(member)
       }
     }
@@ -177,14 +181,15 @@ fn Model.apply_to_pending(edit self, report: Report) {
   level = @items.size - 1
   top = copy @items[level]
   may_act = @present.has(member) and (@speaker is none or @speaker == member)
-  may_move = may_act and top.is_seconded and not top.is_closed
+  is_seconded = @seconds_missing(top) <= 0
+  may_move = may_act and is_seconded and not top.is_closed
   match report.verb {
     :amend => {
-      only_if(may_move and level < 2 and passage.revision == top.revision)
+      only_if(may_move and level < @bylaws.max_amendment_depth and passage.revision == top.revision)
       only_if(top.wording.slice(passage.start, passage.end) is not none)
       var motion = spliced(top.wording, passage, report.words)
-      if level == 1 {
-        motion = spliced(@items[0].wording, top.moved.passage, motion)
+      for under in reverse 0..level {
+        motion = spliced(@items[under].wording, @items[under + 1].moved.passage, motion)
       }
 
       only_if(not motion.is_blank())
@@ -196,11 +201,11 @@ fn Model.apply_to_pending(edit self, report: Report) {
     }
     :second => {
       only_if(@present.has(member) and member != top.moved.member)
-      @items[level].is_seconded = true
+      @items[level].seconders.push_unique(member)
     }
     :drop | :withdraw => {
       may_withdraw = may_act and member == top.moved.member and top.revision == 0
-      only_if(if report.verb is :drop { not top.is_seconded } else { may_withdraw })
+      only_if(if report.verb is :drop { not is_seconded } else { may_withdraw })
       @items.truncate(level)
       @speaker = none
     }
@@ -232,11 +237,19 @@ fn Model.push(edit self, moved: Report) {
 
 fn Model.would_adopt(self) -> Bool {
   Tally { yes, no, abstained, silent } = @tally()
-  match @items[@items.size - 1].moved.verb {
-    :move_special => yes > no + abstained + silent
-    :move_closure => yes > 0 and yes >= 3 * no
-    else => yes > no
+  Majority { comparison, numerator, denominator, base } = match @items[@items.size - 1].moved.verb {
+    :move_special => @bylaws.special_majority
+    :move_closure => @bylaws.closure_majority
+    else => @bylaws.ordinary_majority
   }
+
+  heads = if base is :votes_cast { yes + no } else { yes + no + abstained + silent }
+  fewest_yeses = match comparison {
+    :more_than => heads * numerator / denominator + 1
+    :at_least => (heads * numerator).ceil_div(denominator)
+  }
+
+  yes >= max(fewest_yeses, 1)
 }
 
 fn Model.settle(edit self) {
@@ -296,7 +309,7 @@ fn random_report(edit rng: random.Rng, model: Model) -> Report {
     :give_floor(_) => [:give_floor, :give_floor, :raise]
     :hear_speaker(_) => [:end_speech, :raise]
     :await_quorum(_) => [:arrive]
-    :open_vote(_) => [:open, :open, :amend, :raise]
+    :open_vote(_) => [:open, :open, :amend, :amend, :amend, :raise]
     :await_ballots(_) => [:cast]
     :close_vote(_) => [:close]
   }
@@ -304,7 +317,7 @@ fn random_report(edit rng: random.Rng, model: Model) -> Report {
   start = rng.below(3)
   Report {
     verb: if rng.below(2) == 0 { pick(edit rng, likely) } else { pick(edit rng, Verb.all) },
-    member: rng.below(6),
+    member: rng.below(model.roll_size + 1),
     passage: Passage {
       question: lagging(edit rng, model.items.last()?.id else 0),
       revision: lagging(edit rng, model.items.last()?.revision else 0),
@@ -317,10 +330,41 @@ fn random_report(edit rng: random.Rng, model: Model) -> Report {
   }
 }
 
-// Returns the verbs that were accepted, and whether an amendment was ever amended.
-fn run_meeting(seed: u64, length: Int) -> (Set<Verb>, Bool) {
-  var rng = random.new(seed), assembly = Assembly(settings, [1, 2, 3, 4, 5]), model = Model {}
-  var accepted = Set<Verb>(), has_amended_amendment = false
+fn random_majority(edit rng: random.Rng) -> Majority {
+  shares: List<(Comparison, Int, Int)> = [
+    (:more_than, 1, 2),
+    (:more_than, 2, 3),
+    (:at_least, 3, 5),
+    (:at_least, 2, 3),
+    (:at_least, 3, 4),
+    (:at_least, 1, 1),
+  ]
+
+  (comparison, numerator, denominator) = pick(edit rng, shares)
+  Majority { comparison, numerator, denominator, base: pick(edit rng, Base.all) }
+}
+
+fn random_bylaws(edit rng: random.Rng, roll_size: Int) -> Bylaws {
+  quorum = 1 + rng.below(roll_size)
+  Bylaws {
+    quorum,
+    second_call_quorum: if rng.below(2) == 0 { none } else { 1 + rng.below(quorum) },
+    seconds_needed: rng.below(roll_size),
+    max_turns: if rng.below(4) == 0 { none } else { 1 + rng.below(3) },
+    max_amendment_depth: pick(edit rng, [0, 1, 2, 3, 4, Int.max_value()]),
+    ordinary_majority: random_majority(edit rng),
+    special_majority: random_majority(edit rng),
+    closure_majority: random_majority(edit rng),
+  }
+}
+
+// How far a meeting got.
+data Reach { accepted: Set<Verb> = Set(), amended_levels: Set<Int> = Set() }
+
+fn run_meeting(bylaws: Bylaws, roll_size: Int, seed: u64, length: Int) -> Reach {
+  var rng = random.new(seed), reach = Reach {}
+  var assembly = Assembly(bylaws, List.filled_by(roll_size, index => index + 1))
+  var model = Model { bylaws, roll_size, quorum: bylaws.quorum }
   for _ in 0..length {
     report = random_report(edit rng, model)
     var is_accepted = true, is_in_order = true
@@ -329,18 +373,33 @@ fn run_meeting(seed: u64, length: Int) -> (Set<Verb>, Bool) {
     expect (report, is_accepted) == (report, is_in_order)
     expect assembly.next() == model.next() and assembly.speakers() == model.speakers()
     expect assembly.present_count() == model.present.size and assembly.depth() == model.items.size
-    for level, item in model.items { expect assembly.question_at(level)?.wording == item.wording }
+    expect assembly.quorum() == model.quorum
+    for level, item in model.items {
+      expect assembly.question_at(level)?.wording == item.wording
+      if item.revision > 0 { reach.amended_levels.add(level) }
+    }
 
-    if is_accepted { accepted.add(report.verb) }
-    if model.items.get(1)?.revision == 1 { has_amended_amendment = true }
+    if is_accepted { reach.accepted.add(report.verb) }
   }
 
-  (accepted, has_amended_amendment)
+  reach
 }
 
-test "the library agrees with the model" (seed: u64) { _ = run_meeting(seed, 1000) }
+test "the library agrees with the model" (seed: u64) { _ = run_meeting(usual, 5, seed, 1000) }
+
+test "the library agrees with the model under other bylaws" (bylaws_seed: u64, seed: u64) {
+  var rng = random.new(bylaws_seed)
+  roll_size = 1 + rng.below(6)
+  _ = run_meeting(random_bylaws(edit rng, roll_size), roll_size, seed, 1000)
+}
 
 test "a long random meeting reaches every kind of report, and amends an amendment" {
-  (accepted, has_amended_amendment) = run_meeting(1, 20_000)
-  expect accepted.size == Verb.all.size and has_amended_amendment
+  reach = run_meeting(usual, 5, 1, 20_000)
+  expect reach.accepted.size == Verb.all.size and reach.amended_levels.has(1)
+}
+
+test "a long random meeting adopts amendments at every depth that its bylaws allow" {
+  depth = each(0..=4)
+  bylaws = Bylaws { ..usual, seconds_needed: 0, max_amendment_depth: depth }
+  expect run_meeting(bylaws, 5, 1, 20_000).amended_levels.size == depth
 }
