@@ -54,9 +54,7 @@ pub type Assembly {
   questions_moved: Int = 0,
   votes_opened: Int = 0,
 }
-  claim @bylaws.ordinary_majority.is_valid()
-    and @bylaws.special_majority.is_valid()
-    and @bylaws.closure_majority.is_valid()
+  claim @bylaws.is_workable(@attendance.roll.size)
   claim @floor is :free or @stack.size > 0
   // **Amendments first.** An amendment lies directly on the wording that it was written for, and
   // nothing under the pending question is settled or withdrawn.
@@ -109,8 +107,9 @@ pub type Assembly {
 // Begins an assembly with nobody present. The roll lists everyone who may vote, and a member who's
 // on it twice counts once.
 export fn Assembly.new(bylaws: Bylaws, roll: [Member]) -> Assembly fails BadBylaws {
+  claim succeeds == bylaws.is_workable(Set.of(roll).size)
   claim if succeeds { result.bylaws == bylaws and result.quorum() == bylaws.quorum }
-  claim if succeeds { result.present_count() == 0 }
+  claim if succeeds { result.present_count() == 0 and result.depth() == 0 }
   claim if succeeds {
     every member: Member { result.attendance.roll.has(member) == roll.has(member) }
   }

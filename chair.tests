@@ -77,6 +77,25 @@ test "a quorum that's empty or out of reach is refused" {
   ) fails :second_call_quorum
 }
 
+test "bylaws are accepted at both ends of each range" {
+  quorum = each(1, 5)
+  bylaws = Bylaws {
+    ..usual,
+    quorum,
+    second_call_quorum: each(1, quorum),
+    seconds_needed: each(0, 4),
+    max_turns: each(1, Int.max_value()),
+    max_amendment_depth: each(0, Int.max_value()),
+  }
+
+  expect Assembly(bylaws, five_members).quorum() == quorum
+}
+
+test "a negative depth of amendments is refused" {
+  bylaws = Bylaws { ..usual, max_amendment_depth: each(-1, Int.min_value()) }
+  expect Assembly(bylaws, five_members) fails :max_amendment_depth
+}
+
 test "the second call lowers the quorum only if the bylaws say so" {
   var strict = full_house(), lenient = full_house(Bylaws { ..usual, second_call_quorum: 2 })
   expect strict.begin_second_call() fails :no_second_call

@@ -34,7 +34,20 @@ pub type BadBylaws =
   | special_majority
   | closure_majority
 
+// Whether an assembly of this many members could be held under these bylaws.
+pub spec fn Bylaws.is_workable(self, roll_size: Int) -> Bool {
+  1 <= (@second_call_quorum else @quorum) <= @quorum <= roll_size
+    and 0 <= @seconds_needed <= roll_size - 1
+    and (@max_turns else 1) >= 1
+    and @max_amendment_depth >= 0
+    and @ordinary_majority.is_fair()
+    and @special_majority.is_fair()
+    and @closure_majority.is_fair()
+}
+
 pub fn Bylaws.check(self, roll_size: Int) fails BadBylaws {
+  claim succeeds == @is_workable(roll_size)
+
   if not 1 <= @quorum <= roll_size { fail :quorum }
   if @second_call_quorum is some(lower) and not 1 <= lower <= @quorum { fail :second_call_quorum }
   if not 0 <= @seconds_needed < roll_size { fail :seconds_needed }

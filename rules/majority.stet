@@ -15,8 +15,21 @@ pub type Comparison = more_than | at_least
 // The share that must vote yes, such as more than 1/2 of the votes cast.
 pub data Majority { comparison: Comparison, numerator: Int, denominator: Int, base: Base }
 
+// Whether `part` out of `whole` makes this share, with no rounding.
+pub spec fn Majority.is_met_by(self, part: Int, whole: Int) -> Bool {
+  margin = part * @denominator - whole * @numerator
+  margin > 0 or (margin == 0 and @comparison is :at_least)
+}
+
+// Whether everyone together makes this share, and one in two doesn't.
+pub spec fn Majority.is_fair(self) -> Bool {
+  @denominator > 0 and @is_met_by(1, 1) and not @is_met_by(1, 2)
+}
+
 // Returns whether a unanimous vote would reach this share, and a tie wouldn't.
 pub fn Majority.is_valid(self) -> Bool {
+  claim result == @is_fair()
+
   if not 1 <= @numerator <= @denominator { return false }
   rest = @denominator - @numerator
   match @comparison {
@@ -30,8 +43,7 @@ pub fn Majority.is_reached(self, tally: Tally) -> Bool {
   spec whole = tally.yes
     + tally.no
     + (if @base is :members_present { tally.abstained + tally.silent } else { 0 })
-  spec margin = tally.yes * @denominator - whole * @numerator
-  claim result == (tally.yes > 0 and (margin > 0 or (margin == 0 and @comparison is :at_least)))
+  claim result == (tally.yes > 0 and @is_met_by(tally.yes, whole))
 
   // A minority or a tie never wins, and a unanimous assembly always does.
   claim if @is_valid() and result { tally.yes > tally.no }
