@@ -236,6 +236,21 @@ export fn Assembly.move(
 
 // Returns where the pending question has these exact bytes, if that's in just one place.
 export fn Assembly.find_passage(self, question: QuestionId, words: [u8]) -> Passage fails Refusal {
+  claim succeeds
+    == (@pending() is some(pending)
+      and pending.id == question
+      and words.utf8() is not none
+      and pending.says_once(words))
+
+  // **Faithful wording.** The passage is just these words, in the question as it reads now.
+  claim if succeeds {
+    @pending() is some(pending)
+      and result.question == question
+      and result.revision == pending.revision
+      and pending.has_passage(result)
+      and pending.wording.bytes[result.start..result.end] == words
+  }
+
   @stack[@pending_level(question)].question.find_passage(read_words(words))
 }
 

@@ -314,11 +314,26 @@ test "an amendment that was drafted against older wording is refused" {
   expect assembly.amend(3, stale, "tres") fails :wording_changed
 }
 
+test "a question can be amended by its words again and again" {
+  var assembly = full_house()
+  assembly.withdraw(1, assembly.move(1, "Vender"))
+  motion = assembly.move(1, "Comprar 0")
+  for revision in 0..5 {
+    passage = assembly.find_passage(motion, "{revision}")
+    expect passage == Passage { question: motion, revision, start: 8, end: 9 }
+    _ = assembly.decide(assembly.amend(2, passage, "{revision + 1}"), in_favor: 5)
+  }
+
+  expect assembly.pending()?.wording == "Comprar 5"
+}
+
 test "a passage has to be in one place, and made of whole characters" {
   var assembly = full_house()
   motion = assembly.move(1, "año 2000")
   expect assembly.find_passage(motion, each("", "00")) fails :ambiguous_passage
   expect assembly.find_passage(motion, "mes") fails :no_such_passage
+  expect assembly.find_passage(motion, "ñ".bytes[..1]) fails :not_utf8
+  expect assembly.find_passage(motion + 1, "año") fails :not_pending
   (start, end) = each((-1, 1), (0, 2), (2, 3), (4, 3), (0, 10))
   expect assembly.amend(
     2,

@@ -30,8 +30,19 @@ pub data Question {
   revision: Int = 0,
 }
 
+// Whether the wording has these bytes in one place and no other.
+pub spec fn Question.says_once(self, words: [u8]) -> Bool {
+  @wording.bytes.contains(words) and every later in 0..=@wording.size {
+    every earlier in 0..later {
+      not (appears_at(@wording.bytes, words, earlier) and appears_at(@wording.bytes, words, later))
+    }
+  }
+}
+
 // Returns the one place where the wording has these words.
 pub fn Question.find_passage(self, words: Str) -> Passage fails Refusal {
+  claim succeeds == @says_once(words.bytes)
+  claim if succeeds { @has_passage(result) }
   claim if succeeds { @wording.bytes[result.start..result.end] == words.bytes }
 
   bytes = @wording.bytes
@@ -44,6 +55,12 @@ pub fn Question.find_passage(self, words: Str) -> Passage fails Refusal {
 
 // Returns whether a passage is of this wording, and splits no character.
 pub fn Question.has_passage(self, passage: Passage) -> Bool {
+  // **Faithful wording.** Offsets that were chosen in some other text never apply to this one.
+  claim if result { passage.question == @id and passage.revision == @revision }
+  claim if passage.question == @id and passage.revision == @revision {
+    result == (@wording.slice(passage.start, passage.end) is not none)
+  }
+
   passage.question == @id
     and passage.revision == @revision
     and passage.start <= passage.end
