@@ -72,6 +72,14 @@ pub type Assembly {
       @stack[level].question == (old @stack)[level].question
     }
   }
+  // **Majority.** A question stays what it was moved as, so amending it never lowers its majority.
+  claim every pub method {
+    every level in 0..min(@stack.size, old @stack.size) {
+      before = (old @stack)[level].question
+      after = @stack[level].question
+      after.id == before.id and after.mover == before.mover and after.purpose == before.purpose
+    }
+  }
   // **Harmless refusals.**
   claim every pub method {
     if fails { identical(self, old self) }
@@ -289,6 +297,9 @@ export fn Assembly.wording_if_adopted(self) -> Text? {
 // Reports a motion to close debate on the pending question. It's voted on without being debated.
 export fn Assembly.move_closure(edit self, mover: Member, question: QuestionId) -> QuestionId
     fails Refusal {
+  // **Majority.**
+  claim if succeeds { @pending()?.purpose == :closure(question) }
+
   _ = @level_to_move_on(mover, question)
 
   // It couldn't be voted on, so it would silence the speakers without a majority.
@@ -455,7 +466,12 @@ export fn Assembly.close_vote(edit self, vote: VoteId) -> Decision fails Refusal
   // **Majority.**
   claim if succeeds and old @floor is :voting(open) { result.tally == open.tally() }
   claim if succeeds {
-    result.is_adopted == @bylaws.majority_for(result.question.purpose).is_reached(result.tally)
+    result.is_adopted == match result.question.purpose {
+      :motion(:ordinary) => @bylaws.ordinary_majority.is_reached(result.tally)
+      :motion(:special) => @bylaws.special_majority.is_reached(result.tally)
+      :amendment(_) => @bylaws.ordinary_majority.is_reached(result.tally)
+      :closure(_) => @bylaws.closure_majority.is_reached(result.tally)
+    }
   }
 
   // Whatever the bylaws, a minority or a tie never binds the cooperative.
@@ -476,6 +492,11 @@ export fn Assembly.close_vote(edit self, vote: VoteId) -> Decision fails Refusal
         business.question == before
       }
     }
+  }
+
+  // Each adopted amendment makes a new revision, so no older passage fits the new wording.
+  claim if succeeds and result.is_adopted and result.question.purpose is :amendment(passage) {
+    @pending() is some(amended) and amended.revision == passage.revision + 1
   }
 
   tally = @current_vote(vote).tally()

@@ -202,6 +202,17 @@ test "a special motion needs the larger majority" {
   expect assembly.decide(assembly.move(1, "Fusionarnos", :special), in_favor: 4).is_adopted
 }
 
+test "each kind of question needs its own majority, even after an amendment" {
+  unanimous = Majority { ..two_thirds, numerator: 3 }
+  var assembly = full_house(Bylaws { ..usual, special_majority: unanimous })
+  in_favor = each(2..=5)
+  motion = assembly.move(1, "Fusionarnos hoy", :special)
+  amendment = assembly.propose(motion, "hoy", "mañana")
+  expect assembly.decide(amendment, in_favor).is_adopted == (in_favor >= 3)
+  expect assembly.decide(assembly.move_closure(1, motion), in_favor).is_adopted == (in_favor >= 4)
+  expect assembly.decide(motion, in_favor).is_adopted == (in_favor == 5)
+}
+
 test "no ballot of a canceled vote reaches the next one" {
   var assembly = full_house()
   motion = assembly.move(1, "Comprar")
