@@ -11,7 +11,9 @@ import ./rules/attendance { Attendance, Member }
 import ./rules/bylaws { BadBylaws, Bylaws }
 import ./rules/debate { Debate }
 import ./rules/majority { Tally }
-import ./rules/question { Matter, Passage, Purpose, Question, QuestionId, is_blank, read_words }
+import ./rules/question {
+  Matter, Passage, Purpose, Question, QuestionId, is_blank, read_words, says_something,
+}
 import ./rules/refusal { Refusal }
 import ./rules/vote { Choice, Vote, VoteId }
 
@@ -65,6 +67,10 @@ pub type Assembly {
   claim every pub method { @stack.size >= old @stack.size - 1 }
   claim every pub method except [close_vote, withdraw, drop_unseconded] {
     @stack.size >= old @stack.size
+  }
+  // Amendments are never stacked deeper than the bylaws allow.
+  claim every level, business in @stack {
+    if business.question.purpose is :amendment(_) { level <= @bylaws.max_amendment_depth }
   }
   // **Faithful wording.** Only a vote changes a question.
   claim every pub method except [close_vote] {
@@ -226,6 +232,8 @@ export fn Assembly.move(
   words: [u8],
   matter: Matter = :ordinary,
 ) -> QuestionId fails Refusal {
+  claim succeeds == (@is_present(mover) and (old self).depth() == 0 and says_something(words))
+
   // **Faithful wording.**
   claim if succeeds {
     @depth() == 1
@@ -266,6 +274,8 @@ export fn Assembly.find_passage(self, question: QuestionId, words: [u8]) -> Pass
 // becomes the pending question itself.
 export fn Assembly.amend(edit self, mover: Member, passage: Passage, words: [u8]) -> QuestionId
     fails Refusal {
+  claim succeeds == (old self).may_amend(mover, passage, words)
+
   // **Faithful wording.**
   claim if succeeds {
     @depth() == (old self).depth() + 1
@@ -365,6 +375,22 @@ export fn Assembly.lower_hand(edit self, member: Member, question: QuestionId) f
 
 // Returns those who are present and waiting to speak on the pending question, with the next first.
 export fn Assembly.speakers(self) -> List<Member> {
+  claim every member: Member { result.has(member) == @is_waiting(member) }
+  claim result.all_distinct(member => member)
+  claim every later in 0..result.size {
+    every earlier in 0..later { @goes_ahead_of(result[earlier], result[later]) }
+  }
+
+  // **New voices first.** Nobody who has spoken is listed above someone who hasn't.
+  claim every later in 0..result.size {
+    every earlier in 0..later {
+      if @has_spoken(result[earlier]) { @has_spoken(result[later]) }
+    }
+  }
+
+  // The chair is told to call the member at the top of the list.
+  claim if @next() is :give_floor(speaker) { result.first() == speaker }
+
   pending = @stack.last() else return []
   pending.debate.speakers(@attendance.present)
 }
@@ -521,6 +547,7 @@ export fn Assembly.cancel_vote(edit self, vote: VoteId) fails Refusal {
 }
 
 fn Assembly.push_question(edit self, mover: Member, purpose: Purpose, wording: Str) -> QuestionId {
+  proved require if purpose is :amendment(_) { @stack.size <= @bylaws.max_amendment_depth }
   proved require if @stack.last() is some(pending) {
     may_lie_on(purpose, pending.question)
   } else {
@@ -537,8 +564,13 @@ fn Assembly.push_question(edit self, mover: Member, purpose: Purpose, wording: S
 // Returns how the motion would read if the pending question had this wording, and every amendment
 // in the stack were adopted.
 fn Assembly.motion_if_all_adopted(self, take pending_wording: Text) -> Text {
+  spec motion = motion_with(@stack, @stack.size - 1, (old pending_wording).bytes)
+  claim result.bytes == motion
+
   var wording = pending_wording
   for level, business in reverse @stack {
+    invariant motion_with(@stack, level - 1, wording.bytes) == motion
+
     if business.question.purpose is :amendment(passage) {
       wording = @stack[level - 1].question.reworded(passage, wording)
     }
@@ -613,6 +645,19 @@ spec fn may_lie_on(purpose: Purpose, under: Question) -> Bool {
   }
 }
 
+// The motion's wording, if the question at this level read so and were adopted, and then each
+// amendment under it were too.
+spec fn motion_with(stack: [Business], level: Int, words: [u8]) -> [u8] {
+  if not 0 < level < stack.size { return words }
+  under = stack[level - 1].question.wording.bytes
+  if stack[level].question.purpose is :amendment(passage)
+      and 0 <= passage.start <= passage.end <= under.size {
+    motion_with(stack, level - 1, under[..passage.start] + words + under[passage.end..])
+  } else {
+    motion_with(stack, level - 1, words)
+  }
+}
+
 // The claims use these terms, which are all about the pending question.
 
 spec fn Assembly.is_waiting(self, member: Member) -> Bool {
@@ -627,4 +672,54 @@ spec fn Assembly.has_spoken(self, member: Member) -> Bool {
 
 spec fn Assembly.turns_taken(self, member: Member) -> Int {
   if @stack.last() is some(pending) { pending.debate.turns.get(member) else 0 } else { 0 }
+}
+
+// Whether a member has had fewer turns than another, or as many and an earlier hand.
+spec fn Assembly.goes_ahead_of(self, member: Member, other: Member) -> Bool {
+  if @turns_taken(member) != @turns_taken(other) {
+    @turns_taken(member) < @turns_taken(other)
+  } else {
+    @stack.last() is some(pending) and appears_before(pending.debate.hands, member, other)
+  }
+}
+
+spec fn Assembly.is_pending(self, question: QuestionId) -> Bool {
+  @stack.last() is some(pending) and pending.question.id == question
+}
+
+spec fn Assembly.has_its_seconds(self) -> Bool {
+  @stack.last() is some(pending) and pending.seconders.size >= @bylaws.seconds_needed
+}
+
+// Whether a member is present, and would cut off neither a vote nor someone else's speech.
+spec fn Assembly.may_step_in(self, member: Member) -> Bool {
+  @attendance.present.has(member) and match @floor {
+    :free => true
+    :speaking(speaker) => speaker == member
+    :voting(_) => false
+  }
+}
+
+spec fn Assembly.may_move_on(self, mover: Member, question: QuestionId) -> Bool {
+  @is_pending(question)
+    and @has_its_seconds()
+    and @may_step_in(mover)
+    and not @stack[@stack.size - 1].debate.is_closed
+}
+
+spec fn Assembly.may_amend(self, mover: Member, passage: Passage, words: [u8]) -> Bool {
+  pending = @stack.last() else return false
+  amendments_stacked = @stack.size - 1
+  wording = pending.question.wording.bytes
+  @may_move_on(mover, passage.question)
+    and amendments_stacked + 1 <= @bylaws.max_amendment_depth
+    and pending.question.has_passage(passage)
+    and is_utf8(words)
+    and says_something(
+      motion_with(
+        @stack,
+        amendments_stacked,
+        wording[..passage.start] + words + wording[passage.end..],
+      )
+    )
 }

@@ -361,6 +361,15 @@ test "no chain of amendments leaves a motion blank" {
   expect assembly.propose(substitute, "Vender", "") fails :blank_motion
 }
 
+test "an amendment may just strike words, or just insert them" {
+  var assembly = full_house()
+  motion = assembly.move(1, "Comprar dos")
+  _ = assembly.decide(assembly.propose(motion, " dos", ""), in_favor: 5)
+  at_the_end = Passage { question: motion, revision: 1, start: 7, end: 7 }
+  _ = assembly.decide(assembly.amend(2, at_the_end, " ya"), in_favor: 5)
+  expect assembly.pending()?.wording == "Comprar ya"
+}
+
 test "an amendment has its own debate, and the motion's resumes afterward" {
   var assembly = full_house()
   motion = assembly.move(1, "Comprar dos")

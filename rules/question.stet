@@ -1,6 +1,5 @@
 // What the assembly is asked to decide.
 
-import unicode
 import ./attendance { Member }
 import ./refusal { Refusal }
 
@@ -81,4 +80,13 @@ pub fn Question.reworded(self, passage: Passage, words: Str) -> Text {
 // Words come in as bytes, because a Str that isn't UTF-8 would abort the server.
 pub fn read_words(bytes: [u8]) -> Str fails Refusal { bytes.utf8() else fail :not_utf8 }
 
-pub fn is_blank(words: Str) -> Bool { unicode.trim(words).is_empty() }
+// Whether these bytes are text with more in it than whitespace.
+pub spec fn says_something(words: [u8]) -> Bool {
+  words.utf8() is some(text) and any character in text.chars { not character.is_space() }
+}
+
+pub fn is_blank(words: Str) -> Bool {
+  claim result == not says_something(words.bytes)
+
+  words.chars.all(character => character.is_space())
+}
