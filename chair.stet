@@ -68,6 +68,7 @@ pub type Assembly {
   claim every pub method except [close_vote, withdraw, drop_unseconded] {
     @stack.size >= old @stack.size
   }
+  claim every pub method except [move, amend, move_closure] { @stack.size <= old @stack.size }
   // Amendments are never stacked deeper than the bylaws allow.
   claim every level, business in @stack {
     if business.question.purpose is :amendment(_) { level <= @bylaws.max_amendment_depth }
@@ -117,6 +118,19 @@ pub type Assembly {
       @stack[level].debate.turns == (old @stack)[level].debate.turns
     }
   }
+  // No id is used twice, so a late report never reaches another question or vote.
+  claim every level, business in @stack {
+    business.question.id <= @questions_moved
+      and every under in 0..level { @stack[under].question.id < business.question.id }
+  }
+  claim every pub method {
+    if @stack.size > old @stack.size {
+      @questions_moved == old @questions_moved + 1 and @is_pending(@questions_moved)
+    } else {
+      @questions_moved == old @questions_moved
+    }
+  }
+  claim every pub method except [open_vote] { @votes_opened == old @votes_opened }
 
 // Begins an assembly with nobody present. The roll lists everyone who may vote, and a member who's
 // on it twice counts once.
@@ -437,6 +451,7 @@ export fn Assembly.open_vote(edit self, question: QuestionId) -> VoteId fails Re
   // **Quorum.**
   claim if succeeds { @present_count() >= @quorum() }
   claim succeeds == ((old self).next() == :open_vote(question))
+  claim if succeeds { result == old @votes_opened + 1 and @votes_opened == result }
   claim if succeeds {
     @floor is :voting(vote)
       and vote.id == result

@@ -375,7 +375,9 @@ fn run_meeting(bylaws: Bylaws, roll_size: Int, seed: u64, length: Int) -> Reach 
     expect assembly.present_count() == model.present.size and assembly.depth() == model.items.size
     expect assembly.quorum() == model.quorum
     for level, item in model.items {
-      expect assembly.question_at(level)?.wording == item.wording
+      question = assembly.question_at(level)
+      expect question?.id == item.id and question?.mover == item.moved.member
+      expect question?.wording == item.wording and question?.revision == item.revision
       if item.revision > 0 { reach.amended_levels.add(level) }
     }
 
