@@ -118,6 +118,28 @@ pub type Assembly {
       @stack[level].debate.turns == (old @stack)[level].debate.turns
     }
   }
+  // **New voices first.** Nobody loses their place by leaving, or by what others move.
+  claim every pub method except [raise_hand, lower_hand, give_floor, close_vote] {
+    every level in 0..min(@stack.size, old @stack.size) {
+      @stack[level].debate.hands == (old @stack)[level].debate.hands
+    }
+  }
+  // Only a vote closes a debate.
+  claim every pub method except [close_vote] {
+    every level in 0..min(@stack.size, old @stack.size) {
+      @stack[level].debate.is_closed == (old @stack)[level].debate.is_closed
+    }
+  }
+  // Each question starts afresh, and any but a closure is open to debate.
+  claim every pub method {
+    if @stack.size > old @stack.size and @stack.last() is some(moved) {
+      moved.question.revision == 0
+        and moved.seconders.is_empty()
+        and moved.debate.hands.is_empty()
+        and moved.debate.turns.is_empty()
+        and moved.debate.is_closed == (moved.question.purpose is :closure(_))
+    }
+  }
   // No id is used twice, so a late report never reaches another question or vote.
   claim every level, business in @stack {
     business.question.id <= @questions_moved
@@ -368,9 +390,19 @@ export fn Assembly.withdraw(edit self, member: Member, question: QuestionId) fai
 // Reports that a member wants to speak on a question, which may be anywhere in the stack. A hand
 // that's already up keeps its place.
 export fn Assembly.raise_hand(edit self, member: Member, question: QuestionId) fails Refusal {
+  claim succeeds == (old self).may_raise_hand(member, question)
   claim if succeeds {
     any business in @stack {
       business.question.id == question and business.debate.hands.has(member)
+    }
+  }
+
+  // A new hand goes behind the others, and no other hand moves.
+  claim if succeeds {
+    every level, business in @stack {
+      before = (old @stack)[level].debate.hands
+      is_new = business.question.id == question and not before.has(member)
+      business.debate.hands == if is_new { before + [member] } else { before }
     }
   }
 
@@ -382,6 +414,10 @@ export fn Assembly.raise_hand(edit self, member: Member, question: QuestionId) f
 
 // Reports that a member no longer wants to speak on a question, whether or not their hand is up.
 export fn Assembly.lower_hand(edit self, member: Member, question: QuestionId) fails Refusal {
+  claim succeeds
+    == (@is_present(member) and any business in old @stack { business.question.id == question })
+  claim if succeeds { only_hand_lowered(old @stack, @stack, member, question) }
+
   @check_present(member)
   level = @level_of(question)
   @stack[level].debate.lower_hand(member)
@@ -426,6 +462,17 @@ export fn Assembly.give_floor(edit self, member: Member, question: QuestionId) f
       @has_spoken(other) == (other == member or (old self).has_spoken(other))
     }
   }
+
+  // The speech takes one hand down and counts one turn, on just this question.
+  claim if succeeds { only_hand_lowered(old @stack, @stack, member, question) }
+  claim if succeeds {
+    every other: Member {
+      before = (old self).turns_taken(other)
+      @turns_taken(other) == if other == member { min(before + 1, Int.max_value()) } else { before }
+    }
+  }
+
+  claim every level in 0..@stack.size - 1 { identical(@stack[level], (old @stack)[level]) }
 
   top = @pending_level(question)
   @check_floor_is_free()
@@ -538,6 +585,17 @@ export fn Assembly.close_vote(edit self, vote: VoteId) -> Decision fails Refusal
   // Each adopted amendment makes a new revision, so no older passage fits the new wording.
   claim if succeeds and result.is_adopted and result.question.purpose is :amendment(passage) {
     @pending() is some(amended) and amended.revision == passage.revision + 1
+  }
+
+  // An adopted closure ends the debate just under it, and no other vote silences anyone.
+  claim if succeeds {
+    every level, business in @stack {
+      if result.is_adopted and result.question.purpose == :closure(business.question.id) {
+        business.debate.is_closed
+      } else {
+        identical(business.debate, (old @stack)[level].debate)
+      }
+    }
   }
 
   tally = @current_vote(vote).tally()
@@ -670,6 +728,35 @@ spec fn motion_with(stack: [Business], level: Int, words: [u8]) -> [u8] {
     motion_with(stack, level - 1, under[..passage.start] + words + under[passage.end..])
   } else {
     motion_with(stack, level - 1, words)
+  }
+}
+
+spec fn Assembly.may_raise_hand(self, member: Member, question: QuestionId) -> Bool {
+  @attendance.present.has(member)
+    and not (@is_pending(question) and @floor is :voting(_))
+    and any business in @stack {
+      turns = business.debate.turns.get(member) else 0
+      business.question.id == question
+        and not business.debate.is_closed
+        and if @bylaws.max_turns is some(limit) { turns + 1 <= limit } else { true }
+    }
+}
+
+// Whether this hand is down, and all the others are still up and in the same order.
+spec fn only_hand_lowered(
+  before: [Business],
+  after: [Business],
+  member: Member,
+  question: QuestionId,
+) -> Bool {
+  after.size == before.size and every level, business in before {
+    hands = business.debate.hands
+    after[level].debate.hands
+      == if business.question.id == question {
+        hands.filter(other => other != member)
+      } else {
+        hands
+      }
   }
 }
 
