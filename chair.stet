@@ -223,6 +223,20 @@ export fn Assembly.quorum(self) -> Int {
 export fn Assembly.next(self) -> Next {
   claim (result is :await_motion) == @stack.is_empty()
 
+  // No two of these hold at once, so a speech or a vote that's due is always announced.
+  claim match result {
+    :await_motion => @stack.is_empty()
+    :await_seconds(missing) => @floor is :free and missing > 0 and missing == @seconds_missing()
+    :give_floor(speaker) => @is_between_speeches() and @is_first_in_line(speaker)
+    :hear_speaker(speaker) => @floor is :speaking(member) and member == speaker
+    :await_quorum(missing) => @is_debate_over() and missing > 0 and missing == @members_missing()
+    :open_vote(question) => @is_debate_over() and @members_missing() <= 0 and @is_pending(question)
+    :await_ballots(id) =>
+      @floor is :voting(vote) and vote.id == id and vote.ballots.size < vote.voters.size
+    :close_vote(id) =>
+      @floor is :voting(vote) and vote.id == id and vote.ballots.size == vote.voters.size
+  }
+
   // **New voices first.**
   claim if result is :give_floor(speaker) {
     @is_waiting(speaker) and every other: Member {
@@ -256,10 +270,19 @@ export fn Assembly.next(self) -> Next {
 export fn Assembly.depth(self) -> Int { @stack.size }
 
 // Returns a copy of a question from the stack, where the motion is at level 0.
-export fn Assembly.question_at(self, level: Int) -> Question? { (try @stack.get(level)).question }
+export fn Assembly.question_at(self, level: Int) -> Question? {
+  claim if 0 <= level < @stack.size { result == @stack[level].question } else { result is none }
+
+  (try @stack.get(level)).question
+}
 
 // Returns a copy of the question that has to be settled first.
-export fn Assembly.pending(self) -> Question? { @question_at(@depth() - 1) }
+export fn Assembly.pending(self) -> Question? {
+  // **Amendments first.**
+  claim result == @stack.last()?.question
+
+  @question_at(@depth() - 1)
+}
 
 // Reports a motion, which is in order when nothing is pending.
 export fn Assembly.move(
@@ -335,6 +358,15 @@ export fn Assembly.amend(edit self, mover: Member, passage: Passage, words: [u8]
 
 // If an amendment is pending, returns how the question under it would read once it's adopted.
 export fn Assembly.wording_if_adopted(self) -> Text? {
+  // **Faithful wording.** Members are shown just what their vote would do.
+  claim if @pending() is some(moved) and moved.purpose is :amendment(passage) {
+    before = @stack[@stack.size - 2].question.wording.bytes
+    result is some(after)
+      and after.bytes == before[..passage.start] + moved.wording.bytes + before[passage.end..]
+  } else {
+    result is none
+  }
+
   pending = (try @stack.last()).question
   :amendment(passage) = pending.purpose else return none
   @stack[@stack.size - 2].question.reworded(passage, pending.wording)
@@ -785,12 +817,28 @@ spec fn Assembly.goes_ahead_of(self, member: Member, other: Member) -> Bool {
   }
 }
 
+spec fn Assembly.is_first_in_line(self, member: Member) -> Bool {
+  @is_waiting(member) and every other: Member {
+    if other != member and @is_waiting(other) { @goes_ahead_of(member, other) }
+  }
+}
+
 spec fn Assembly.is_pending(self, question: QuestionId) -> Bool {
   @stack.last() is some(pending) and pending.question.id == question
 }
 
-spec fn Assembly.has_its_seconds(self) -> Bool {
-  @stack.last() is some(pending) and pending.seconders.size >= @bylaws.seconds_needed
+spec fn Assembly.seconds_missing(self) -> Int {
+  if @stack.last() is some(pending) { @bylaws.seconds_needed - pending.seconders.size } else { 0 }
+}
+
+spec fn Assembly.members_missing(self) -> Int { @quorum() - @attendance.present.size }
+
+spec fn Assembly.is_between_speeches(self) -> Bool {
+  @stack.size > 0 and @seconds_missing() <= 0 and @floor is :free
+}
+
+spec fn Assembly.is_debate_over(self) -> Bool {
+  @is_between_speeches() and every member: Member { not @is_waiting(member) }
 }
 
 // Whether a member is present, and would cut off neither a vote nor someone else's speech.
@@ -804,7 +852,7 @@ spec fn Assembly.may_step_in(self, member: Member) -> Bool {
 
 spec fn Assembly.may_move_on(self, mover: Member, question: QuestionId) -> Bool {
   @is_pending(question)
-    and @has_its_seconds()
+    and @seconds_missing() <= 0
     and @may_step_in(mover)
     and not @stack[@stack.size - 1].debate.is_closed
 }
