@@ -106,11 +106,19 @@ pub type Assembly {
   claim every pub method except [open_vote, cast] {
     if @floor is :voting(_) { identical(@floor, old @floor) }
   }
+  // **Counted once.** No ballot is lost, unless the vote is canceled.
+  claim every pub method except [close_vote, cancel_vote] {
+    if old @floor is :voting(_) { @floor is :voting(_) }
+  }
   // The question stays as it is while members vote on it.
   claim every pub method except [close_vote] {
     if old @floor is :voting(_) {
       @depth() == (old self).depth() and @pending() == (old self).pending()
     }
+  }
+  // **New voices first.** There's just one way to get the floor.
+  claim every pub method except [give_floor] {
+    if @floor is :speaking(_) { identical(@floor, old @floor) }
   }
   // **New voices first.** Nothing makes the chair forget who has spoken on a question.
   claim every pub method except [give_floor] {
@@ -188,6 +196,7 @@ export fn Assembly.arrive(edit self, member: Member) fails Refusal {
 
 // Reports that a member has gone. For a remote member, that's when their last connection closes.
 export fn Assembly.leave(edit self, member: Member) fails Refusal {
+  claim succeeds == @attendance.roll.has(member)
   claim every other: Member {
     @is_present(other) == (other != member and (old self).is_present(other))
   }
@@ -375,8 +384,12 @@ export fn Assembly.wording_if_adopted(self) -> Text? {
 // Reports a motion to close debate on the pending question. It's voted on without being debated.
 export fn Assembly.move_closure(edit self, mover: Member, question: QuestionId) -> QuestionId
     fails Refusal {
+  claim succeeds == ((old self).may_move_on(mover, question) and @members_missing() <= 0)
+
   // **Majority.**
-  claim if succeeds { @pending()?.purpose == :closure(question) }
+  claim if succeeds {
+    @is_pending(result) and @pending()?.purpose == :closure(question)
+  }
 
   _ = @level_to_move_on(mover, question)
 
@@ -387,6 +400,12 @@ export fn Assembly.move_closure(edit self, mover: Member, question: QuestionId) 
 
 // Reports that a member seconds the pending question. Doing so again changes nothing.
 export fn Assembly.second(edit self, member: Member, question: QuestionId) fails Refusal {
+  claim succeeds
+    == (@is_present(member)
+      and @is_pending(question)
+      and @pending()?.mover != member
+      and @floor is not :voting(_))
+
   @check_present(member)
   top = @pending_level(question)
   @check_not_voting()
@@ -396,8 +415,12 @@ export fn Assembly.second(edit self, member: Member, question: QuestionId) fails
 
 // Drops the pending question, once the chair has waited long enough for its seconds.
 export fn Assembly.drop_unseconded(edit self, question: QuestionId) fails Refusal {
+  claim succeeds == ((old self).is_pending(question) and (old self).next() is :await_seconds(_))
+
   // **Amendments first.**
-  claim if succeeds { (old self).pending()?.id == question }
+  claim if succeeds {
+    (old self).pending()?.id == question and @depth() == (old self).depth() - 1
+  }
 
   top = @pending_level(question)
   @check_floor_is_free()
@@ -407,8 +430,17 @@ export fn Assembly.drop_unseconded(edit self, question: QuestionId) fails Refusa
 
 // Reports that the mover takes back the pending question.
 export fn Assembly.withdraw(edit self, member: Member, question: QuestionId) fails Refusal {
+  claim succeeds
+    == ((old self).may_step_in(member)
+      and (old self).pending() is some(pending)
+      and pending.id == question
+      and pending.mover == member
+      and pending.revision <= 0)
+
   // **Amendments first.**
-  claim if succeeds { (old self).pending()?.id == question }
+  claim if succeeds {
+    (old self).pending()?.id == question and @depth() == (old self).depth() - 1
+  }
 
   @check_present(member)
   top = @pending_level(question)
@@ -517,6 +549,9 @@ export fn Assembly.give_floor(edit self, member: Member, question: QuestionId) f
 
 // Reports that the speaker has finished, or has run out of time.
 export fn Assembly.end_speech(edit self, member: Member, question: QuestionId) fails Refusal {
+  claim succeeds == (@is_pending(question) and (old self).next() == :hear_speaker(member))
+  claim if succeeds { @floor is :free }
+
   _ = @pending_level(question)
   if not @has_floor(member) { fail :not_speaking }
   @floor = :free
@@ -580,7 +615,9 @@ export fn Assembly.cast(edit self, member: Member, vote: VoteId, choice: Choice)
 export fn Assembly.close_vote(edit self, vote: VoteId) -> Decision fails Refusal {
   claim succeeds == (old @floor is :voting(open) and open.id == vote)
   claim if succeeds {
-    (old self).pending() == result.question and @depth() == (old self).depth() - 1
+    (old self).pending() == result.question
+      and @depth() == (old self).depth() - 1
+      and @floor is :free
   }
 
   // **Majority.**
@@ -647,6 +684,9 @@ export fn Assembly.close_vote(edit self, vote: VoteId) -> Decision fails Refusal
 
 // Throws a vote's ballots away and leaves its question pending, as when the remote link has failed.
 export fn Assembly.cancel_vote(edit self, vote: VoteId) fails Refusal {
+  claim succeeds == (old @floor is :voting(open) and open.id == vote)
+  claim if succeeds { @floor is :free }
+
   _ = @current_vote(vote)
   @floor = :free
 }

@@ -194,6 +194,18 @@ test "a vote doesn't wait for someone who arrives after it opened" {
   expect assembly.next() == :close_vote(vote)
 }
 
+test "a vote stands if the quorum is lost, but can't be taken again without it" {
+  var assembly = full_house()
+  motion = assembly.move(1, "Comprar")
+  vote = assembly.open_vote(motion)
+  assembly.cast(2, vote, :yes)
+  for member in 2..=5 { assembly.leave(member) }
+  var canceled = copy assembly
+  expect assembly.close_vote(vote).is_adopted
+  canceled.cancel_vote(vote)
+  expect canceled.open_vote(motion) fails :no_quorum
+}
+
 test "a special motion needs the larger majority" {
   var assembly = full_house()
   expect not assembly.decide(assembly.move(1, "Comprar"), in_favor: 2).is_adopted
