@@ -132,6 +132,12 @@ pub type Assembly {
       @stack[level].debate.hands == (old @stack)[level].debate.hands
     }
   }
+  // A second stands, even if its member leaves.
+  claim every pub method except [second] {
+    every level in 0..min(@stack.size, old @stack.size) {
+      identical(@stack[level].seconders, (old @stack)[level].seconders)
+    }
+  }
   // Only a vote closes a debate.
   claim every pub method except [close_vote] {
     every level in 0..min(@stack.size, old @stack.size) {
@@ -405,6 +411,17 @@ export fn Assembly.second(edit self, member: Member, question: QuestionId) fails
       and @is_pending(question)
       and @pending()?.mover != member
       and @floor is not :voting(_))
+
+  // Each member's second counts once, and for just this question.
+  claim if succeeds {
+    every level, business in @stack {
+      every other: Member {
+        is_this_second = other == member and business.question.id == question
+        business.seconders.has(other)
+          == (is_this_second or (old @stack)[level].seconders.has(other))
+      }
+    }
+  }
 
   @check_present(member)
   top = @pending_level(question)
