@@ -45,23 +45,51 @@ The server has to:
 ## What's proved
 
 For any bylaws that are accepted, and any order of reports:
-- **Amendments first.** An amendment lies directly above the question that it changes, and only the
-  top question can be voted on, withdrawn or dropped.
+- **Amendments first.** An amendment lies directly above the question that it changes, no deeper
+  than the bylaws allow. Only the top question can be voted on, withdrawn or dropped.
 - **Quorum.** A vote opens only with the quorum present, and exactly when `next` says that it should.
-- **Counted once.** Only members on the roll are present, and arriving twice adds nothing. Each
-  member who was present when a vote opened can cast one ballot, and the tally counts just those.
+- **Counted once.** Only members on the roll are present, and arriving or seconding twice adds
+  nothing. Each member who was present when a vote opened can cast one ballot while they're present.
+  The tally counts just those, and no ballot is lost unless the vote is canceled.
 - **New voices first.** Nobody gets the floor again while a present member's hand is up for a first
-  turn on that question. No vote opens while a present member's hand is up on it.
+  turn on that question. `speakers` lists each present member whose hand is up on the pending
+  question once, by fewest turns and then earliest hand, and only the first can get the floor. A
+  hand keeps its place until it's lowered or called, or the question or its debate ends. No vote
+  opens on a question while a present member's hand is up on it.
 - **Faithful wording.** A question has the words that it was moved with, until an adopted amendment
-  replaces exactly its passage.
-- **Majority.** A tally is compared with the required share exactly, and nothing is adopted without
-  more yeses than noes. Which of the three majorities applies is only tested.
+  replaces exactly its passage, as `wording_if_adopted` showed. `find_passage` succeeds exactly when
+  the pending question has the words in one place, and gives that place in the current revision. A
+  passage of any other revision is refused.
+- **Majority.** A special motion needs the special majority, however it's amended, and a closure
+  needs the closure majority. An ordinary motion or any amendment needs the ordinary one. A tally is
+  compared with that share exactly, and nothing is adopted without more yeses than noes.
 - **Harmless refusals.** A refused report changes nothing.
+
+It's also proved that the library doesn't refuse what's in order:
+- Bylaws are accepted exactly when each setting is in the range that
+  [rules/bylaws.stet](rules/bylaws.stet) gives, and each majority is one that a unanimous vote
+  reaches and a tie doesn't.
+- Each report is accepted exactly when it's in order. A `claim` at the top of its function in
+  [chair.stet](chair.stet) says when that is.
+- `next` always names the step that's due, and the right number of missing seconds or members.
+- No question gets an earlier question's id, and no vote an earlier vote's.
+
+## Where the proofs stop
+
+- They say whether a report or a set of bylaws is refused, and not which reason is given.
+- They cover calls that return. The process aborts if memory runs out, or if one of two things that
+  are checked at run time is false: an open vote has a question, and the counts of questions, votes
+  and revisions fit in 64 bits.
+- They take the server's word for who's present and who sent a report. They don't cover the C code,
+  the passing of values to and from it, or the server's lock.
 
 ## What's only tested
 
-The rest of the procedure is tested by examples, and against a plain model in long random meetings:
-seconds, who may withdraw, closing debate, the limit on turns, hands keeping their places, the
-`speakers` list, and ids and revisions never being reused. Examples cover the checks on the bylaws
-and the refusal of ambiguous passages. The C tests run with memory sanitizers, and include 3,000
-members, a motion of 1 MiB and ballots from several threads.
+- The reason that a refusal gives, by examples.
+- That a motion never ends up blank. It's proved that a blank motion is refused, and so is an
+  amendment that would leave one. That this is enough, however the votes then go, is only tested.
+- Calls from C. Those tests run with memory sanitizers, and include 3,000 members, a motion of 1 MiB
+  and ballots from several threads.
+
+Long random meetings also compare the library with a plain model of the procedure. They use rolls of
+1 to 6 members, and vary every setting of the bylaws.
