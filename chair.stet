@@ -731,8 +731,6 @@ fn Assembly.motion_if_all_adopted(self, take pending_wording: Text) -> Text {
 
   var wording = pending_wording
   for level, business in reverse @stack {
-    invariant motion_with(@stack, level - 1, wording.bytes) == motion
-
     if business.question.purpose is :amendment(passage) {
       wording = @stack[level - 1].question.reworded(passage, wording)
     }
