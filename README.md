@@ -88,6 +88,8 @@ It's also proved that the library doesn't refuse what's in order:
 - The reason that a refusal gives, by examples.
 - That a motion never ends up blank. It's proved that a blank motion is refused, and so is an
   amendment that would leave one. That this is enough, however the votes then go, is only tested.
+- That a speech ends when its speaker leaves, amends, moves a closure or withdraws, and that nothing
+  another member does cuts it short.
 - Calls from C. Those tests run with memory sanitizers, and include 3,000 members, a motion of 1 MiB
   and ballots from several threads.
 

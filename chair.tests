@@ -144,6 +144,16 @@ test "a late second isn't given to the next motion" {
   expect assembly.next() == :await_seconds(1)
 }
 
+test "a late hand isn't given to the next motion" {
+  var assembly = full_house()
+  withdrawn = assembly.move(1, "Comprar")
+  assembly.withdraw(1, withdrawn)
+  assembly.raise_hand(3, assembly.move(1, "Vender"))
+  expect assembly.raise_hand(2, withdrawn) fails :not_on_stack
+  expect assembly.lower_hand(3, withdrawn) fails :not_on_stack
+  expect assembly.speakers() == [3]
+}
+
 test "only the mover withdraws a motion" {
   var assembly = full_house()
   motion = assembly.move(1, "Comprar")

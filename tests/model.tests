@@ -374,6 +374,7 @@ fn run_meeting(bylaws: Bylaws, roll_size: Int, seed: u64, length: Int) -> Reach 
     expect assembly.next() == model.next() and assembly.speakers() == model.speakers()
     expect assembly.present_count() == model.present.size and assembly.depth() == model.items.size
     expect assembly.quorum() == model.quorum
+    if assembly.question_at(0) is some(motion) { expect not motion.wording.is_blank() }
     for level, item in model.items {
       question = assembly.question_at(level)
       expect question?.id == item.id and question?.mover == item.moved.member
