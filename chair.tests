@@ -383,6 +383,15 @@ test "no chain of amendments leaves a motion blank" {
   expect assembly.propose(substitute, "Vender", "") fails :blank_motion
 }
 
+test "a motion with nothing to see in it is blank" {
+  var assembly = full_house()
+  unseen = each("\u{feff}", "\u{200b}", "\u{ad}", "\u{0}")
+  expect assembly.move(1, unseen) fails :blank_motion
+  motion = assembly.move(1, "{unseen}Comprar")
+  expect assembly.propose(motion, "Comprar", "") fails :blank_motion
+  expect assembly.pending()?.wording == "{unseen}Comprar"
+}
+
 test "an amendment may just strike words, or just insert them" {
   var assembly = full_house()
   motion = assembly.move(1, "Comprar dos")
