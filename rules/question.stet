@@ -1,5 +1,6 @@
 // What the assembly is asked to decide.
 
+import unicode
 import ./attendance { Member }
 import ./refusal { Refusal }
 
@@ -80,9 +81,13 @@ pub fn Question.reworded(self, passage: Passage, words: Str) -> Text {
 // Words come in as bytes, because a Str that isn't UTF-8 would abort the server.
 pub fn read_words(bytes: [u8]) -> Str fails Refusal { bytes.utf8() else fail :not_utf8 }
 
-// Whether these bytes are text with more in it than whitespace.
+// Whether these bytes are text in which a reader would see something.
 pub spec fn says_something(words: [u8]) -> Bool {
-  words.utf8() is some(text) and any character in text.chars { not character.is_space() }
+  words.utf8() is some(text) and any character in text.chars {
+    not character.is_space()
+      and unicode.category(character) is not :control
+      and not unicode.is_default_ignorable(character)
+  }
 }
 
 pub fn is_blank(words: Str) -> Bool {
