@@ -38,6 +38,8 @@ SPEC.md is silent on these. Each has the answer that the library gives today.
 - A question is debated, amended and voted on only once it has its seconds.
 - A member may amend, move a closure or withdraw between speeches, or during their own, which ends it.
 - An amendment is refused if it, with the amendments under it, would leave the motion blank.
+- A motion is blank if it has only whitespace, control characters and those that Unicode calls
+  invisible. In a motion that has words too, such characters are kept.
 - The mover may withdraw the pending question until an amendment to it has been adopted.
 - A motion to close debate needs a quorum to be moved, and can't be debated or amended. If adopted,
   it ends speeches and amendments on just the question under it. If rejected, it may be moved again.

@@ -93,5 +93,12 @@ pub spec fn says_something(words: [u8]) -> Bool {
 pub fn is_blank(words: Str) -> Bool {
   claim result == not says_something(words.bytes)
 
-  words.chars.all(character => character.is_space())
+  words.chars.all(is_invisible)
+}
+
+// Pasted text often carries more than whitespace, such as a byte order mark or a soft hyphen.
+fn is_invisible(character: Char) -> Bool {
+  character.is_space()
+    or unicode.category(character) is :control
+    or unicode.is_default_ignorable(character)
 }
