@@ -15,3 +15,27 @@ dist/tests
 compile meeting
 sed -n 's/^> //p' hosts/c/sample.txt | dist/meeting > dist/sample.txt
 diff -u hosts/c/sample.txt dist/sample.txt
+
+fail() {
+  echo "failed: $1" >&2
+  exit 1
+}
+
+# Has member 1 move these words, given as a printf format, and the assembly adopt them. It prints
+# the caller's answers, without the reports.
+adopt() {
+  {
+    printf 'arrive %s\n' 1 2 3
+    printf "move 1 $1\n"
+    printf '%s\n' 'second 2 1' 'open 1' 'yes 1 1' 'close 1'
+  } | dist/meeting | LC_ALL=C grep -av '^> '
+}
+
+# Whether the answers have this line, which is given as a printf format too.
+has_line() { LC_ALL=C grep -aqxF "$(printf "$1")"; }
+
+adopt 'Vender\rsi hay otra oficina' | has_line 'adopted: Vender\rsi hay otra oficina' ||
+  fail "a carriage return doesn't cut a motion short"
+adopt 'Vender\000 nada' | has_line "can't read that line" ||
+  fail "a line with a zero byte is refused"
+adopt 'Vender\r' | has_line 'adopted: Vender' || fail "a line may end in CR LF"
