@@ -39,3 +39,17 @@ adopt 'Vender\rsi hay otra oficina' | has_line 'adopted: Vender\rsi hay otra ofi
 adopt 'Vender\000 nada' | has_line "can't read that line" ||
   fail "a line with a zero byte is refused"
 adopt 'Vender\r' | has_line 'adopted: Vender' || fail "a line may end in CR LF"
+
+# Whatever byte is in a motion, it's adopted just as it was written, or the mover is told that it
+# wasn't taken. A newline ends the report, so it can't be in one.
+for code in $(seq 0 9) $(seq 11 255); do
+  words="Vender$(printf '\\%03o' "$code")nada"
+  if [ "$code" -eq 0 ]; then
+    expected="can't read that line"
+  elif [ "$code" -lt 128 ]; then
+    expected="adopted: $words"
+  else
+    expected="refused: the words aren't valid UTF-8"
+  fi
+  adopt "$words" | has_line "$expected" || fail "a motion with byte $code gives: $expected"
+done
