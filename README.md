@@ -36,6 +36,8 @@ The server has to:
 - Know who's sending each report, and let only the chair give the floor, drop a question, or open,
   close or cancel a vote. The library doesn't know who the chair is.
 - Hold a lock around each call, if threads share an assembly.
+- Go by a wording's size, and escape it for the screen or the minutes. It's kept just as it was
+  moved, with any zero bytes and control characters.
 - Free each assembly, question, decision, text and list that it gets, with its `chair_drop_` function.
 - Pass only the header's constants for an enum, since any other value aborts the process, as running
   out of memory does. Bad ids, offsets and UTF-8 are refused.

@@ -117,10 +117,12 @@ static bool is(Line *line, const char *verb, int count) {
   return begins(line, verb, count) && *line->words == '\0';
 }
 
-static void report(chair_Assembly *assembly, char *text) {
+static void report(chair_Assembly *assembly, char *text, size_t size) {
   Line line = {.text = text};
   const int64_t *n = line.numbers;
-  if (is(&line, "arrive", 1)) show(chair_Assembly_arrive(assembly, n[0]));
+  // A zero byte would hide the rest of the line from C's string functions.
+  if (strlen(text) != size) puts("can't read that line");
+  else if (is(&line, "arrive", 1)) show(chair_Assembly_arrive(assembly, n[0]));
   else if (is(&line, "leave", 1)) show(chair_Assembly_leave(assembly, n[0]));
   else if (is(&line, "second-call", 0)) show(chair_Assembly_begin_second_call(assembly));
   else if (begins(&line, "move", 1))
@@ -174,10 +176,12 @@ int main(void) {
 
   char *text = NULL;
   size_t capacity = 0;
-  while (getline(&text, &capacity, stdin) >= 0) {
-    text[strcspn(text, "\r\n")] = '\0';
+  ssize_t size;
+  while ((size = getline(&text, &capacity, stdin)) > 0) {
+    if (text[size - 1] == '\n') text[--size] = '\0';
+    if (size > 0 && text[size - 1] == '\r') text[--size] = '\0';
     printf("> %s\n", text);
-    report(&made.ok, text);
+    report(&made.ok, text, size);
     print_next(&made.ok);
   }
 
