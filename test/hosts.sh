@@ -53,3 +53,25 @@ for code in $(seq 0 9) $(seq 11 255); do
   fi
   adopt "$words" | has_line "$expected" || fail "a motion with byte $code gives: $expected"
 done
+
+# /dev/full is a disk with no room, where the system has it.
+if [ -c /dev/full ]; then
+  status=0
+  echo 'arrive 1' | dist/meeting > /dev/full 2> dist/errors.txt || status=$?
+  [ "$status" -eq 1 ] && grep -q "can't write" dist/errors.txt ||
+    fail "the caller says so if its answers can't be written"
+fi
+
+# The input stays open until the answer has been seen, or for 10 seconds.
+rm -f dist/answers.txt dist/answered
+{
+  echo 'arrive 1'
+  for _ in $(seq 100); do
+    if grep -qs '^next' dist/answers.txt; then
+      touch dist/answered
+      break
+    fi
+    sleep 0.1
+  done
+} | dist/meeting > dist/answers.txt
+[ -e dist/answered ] || fail "a report is answered before the next one is read"
