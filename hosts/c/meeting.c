@@ -183,9 +183,12 @@ int main(void) {
     printf("> %s\n", text);
     report(&made.ok, text, size);
     print_next(&made.ok);
+    if (fflush(stdout) != 0 || ferror(stdout)) break;
   }
 
+  if (ferror(stdin)) perror("can't read the reports");
+  if (ferror(stdout)) perror("can't write the answers");
   free(text);
   chair_drop_Assembly(&made.ok);
-  return ferror(stdin) ? 1 : 0;
+  return ferror(stdin) || ferror(stdout) ? 1 : 0;
 }
