@@ -66,6 +66,8 @@ For any bylaws that are accepted, and any order of reports:
   needs the closure majority. An ordinary motion or any amendment needs the ordinary one. A tally is
   compared with that share exactly, and nothing is adopted without more yeses than noes.
 - **Harmless refusals.** A refused report changes nothing.
+- **Movers.** A question is in the name of the member who moved it. Only they can withdraw it, and
+  they can't second it.
 
 It's also proved that the library doesn't refuse what's in order:
 - Bylaws are accepted exactly when each setting is in the range that

@@ -138,6 +138,8 @@ pub type Assembly {
       identical(@stack[level].seconders, (old @stack)[level].seconders)
     }
   }
+  // A mover never supplies their own second.
+  claim every business in @stack { not business.seconders.has(business.question.mover) }
   // Only a vote closes a debate.
   claim every pub method except [close_vote] {
     every level in 0..min(@stack.size, old @stack.size) {
@@ -313,6 +315,7 @@ export fn Assembly.move(
     @depth() == 1
       and @pending() is some(moved)
       and moved.id == result
+      and moved.mover == mover
       and moved.purpose == :motion(matter)
       and moved.wording.bytes == words
   }
@@ -355,6 +358,7 @@ export fn Assembly.amend(edit self, mover: Member, passage: Passage, words: [u8]
     @depth() == (old self).depth() + 1
       and @pending() is some(moved)
       and moved.id == result
+      and moved.mover == mover
       and moved.purpose == :amendment(passage)
       and moved.wording.bytes == words
   }
@@ -394,7 +398,12 @@ export fn Assembly.move_closure(edit self, mover: Member, question: QuestionId) 
 
   // **Majority.**
   claim if succeeds {
-    @is_pending(result) and @pending()?.purpose == :closure(question)
+    @depth() == (old self).depth() + 1
+      and @pending() is some(moved)
+      and moved.id == result
+      and moved.mover == mover
+      and moved.purpose == :closure(question)
+      and moved.wording.is_empty()
   }
 
   _ = @level_to_move_on(mover, question)
