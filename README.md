@@ -66,6 +66,8 @@ For any bylaws that are accepted, and any order of reports:
   needs the closure majority. An ordinary motion or any amendment needs the ordinary one. A tally is
   compared with that share exactly, and nothing is adopted without more yeses than noes.
 - **Harmless refusals.** A refused report changes nothing.
+- **Speeches.** A speech ends when the server ends it, or its speaker leaves, amends, moves a
+  closure or withdraws. Nothing else cuts it short, and it never carries over to another question.
 - **Movers.** A question is in the name of the member who moved it. Only they can withdraw it, and
   they can't second it.
 
@@ -92,8 +94,6 @@ It's also proved that the library doesn't refuse what's in order:
 - The reason that a refusal gives, by examples.
 - That a motion never ends up blank. It's proved that a blank motion is refused, and so is an
   amendment that would leave one. That this is enough, however the votes then go, is only tested.
-- That a speech ends when its speaker leaves, amends, moves a closure or withdraws, and that nothing
-  another member does cuts it short.
 - Calls from C. Those tests run with memory sanitizers, and include 3,000 members, a motion of 1 MiB
   and ballots from several threads.
 

@@ -120,6 +120,16 @@ pub type Assembly {
   claim every pub method except [give_floor] {
     if @floor is :speaking(_) { identical(@floor, old @floor) }
   }
+  // **New voices first.** A speech never carries over to another question.
+  claim every pub method {
+    if @stack.size != old @stack.size { @floor is :free }
+  }
+  // The assembly never waits on a speaker who has gone.
+  claim if @floor is :speaking(speaker) { @attendance.present.has(speaker) }
+  // Nobody is cut short. Each exception claims that it ends only its own member's speech.
+  claim every pub method except [end_speech, leave, amend, move_closure, withdraw] {
+    if old @floor is :speaking(_) { identical(@floor, old @floor) }
+  }
   // **New voices first.** Nothing makes the chair forget who has spoken on a question.
   claim every pub method except [give_floor] {
     every level in 0..min(@stack.size, old @stack.size) {
@@ -209,8 +219,11 @@ export fn Assembly.leave(edit self, member: Member) fails Refusal {
     @is_present(other) == (other != member and (old self).is_present(other))
   }
 
+  claim if old @floor is :speaking(speaker) and speaker != member { identical(@floor, old @floor) }
+
+  was_speaking = @has_floor(member)
   @attendance.leave(member)
-  if @has_floor(member) { @floor = :free }
+  if was_speaking { @floor = :free }
 }
 
 // Reports that the bylaws' waiting time has passed, so that their lower quorum applies from now on.
