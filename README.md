@@ -61,7 +61,8 @@ For any bylaws that are accepted, and any order of reports:
 - **Faithful wording.** A question has the words that it was moved with, until an adopted amendment
   replaces exactly its passage, as `wording_if_adopted` showed. `find_passage` succeeds exactly when
   the pending question has the words in one place, and gives that place in the current revision. A
-  passage of any other revision is refused.
+  passage of any other revision is refused. A motion is never blank, however the votes on its
+  amendments go.
 - **Majority.** A special motion needs the special majority, however it's amended, and a closure
   needs the closure majority. An ordinary motion or any amendment needs the ordinary one. A tally is
   compared with that share exactly, and nothing is adopted without more yeses than noes.
@@ -92,8 +93,6 @@ It's also proved that the library doesn't refuse what's in order:
 ## What's only tested
 
 - The reason that a refusal gives, by examples.
-- That a motion never ends up blank. It's proved that a blank motion is refused, and so is an
-  amendment that would leave one. That this is enough, however the votes then go, is only tested.
 - Calls from C. Those tests run with memory sanitizers, and include 3,000 members, a motion of 1 MiB
   and ballots from several threads.
 

@@ -79,6 +79,12 @@ pub type Assembly {
       @stack[level].question == (old @stack)[level].question
     }
   }
+  // The motion is never blank, whichever of its amendments are adopted.
+  claim if @stack.size > 0 { says_something(@stack[0].question.wording.bytes) }
+  claim every level, business in @stack {
+    business.question.purpose is :closure(_)
+      or says_something(motion_from(@stack, level, business.question.wording.bytes))
+  }
   // **Majority.** A question stays what it was moved as, so amending it never lowers its majority.
   claim every pub method {
     every level in 0..min(@stack.size, old @stack.size) {
@@ -738,6 +744,9 @@ fn Assembly.push_question(edit self, mover: Member, purpose: Purpose, wording: S
     purpose is :motion(_)
   }
 
+  proved require purpose is :closure(_)
+    or says_something(motion_with(questions_in(@stack), purpose, wording.bytes))
+
   @floor = :free
   @questions_moved += 1
   question = Question { id: @questions_moved, mover, purpose, wording }
@@ -748,11 +757,13 @@ fn Assembly.push_question(edit self, mover: Member, purpose: Purpose, wording: S
 // Returns how the motion would read if the pending question had this wording, and every amendment
 // in the stack were adopted.
 fn Assembly.motion_if_all_adopted(self, take pending_wording: Text) -> Text {
-  spec motion = motion_with(@stack, @stack.size - 1, (old pending_wording).bytes)
+  spec motion = motion_from(@stack, @stack.size - 1, (old pending_wording).bytes)
   claim result.bytes == motion
 
   var wording = pending_wording
   for level, business in reverse @stack {
+    invariant motion_from(@stack, level - 1, wording.bytes) == motion
+
     if business.question.purpose is :amendment(passage) {
       wording = @stack[level - 1].question.reworded(passage, wording)
     }
@@ -827,17 +838,28 @@ spec fn may_lie_on(purpose: Purpose, under: Question) -> Bool {
   }
 }
 
-// The motion's wording, if the question at this level read so and were adopted, and then each
-// amendment under it were too.
-spec fn motion_with(stack: [Business], level: Int, words: [u8]) -> [u8] {
-  if not 0 < level < stack.size { return words }
-  under = stack[level - 1].question.wording.bytes
-  if stack[level].question.purpose is :amendment(passage)
-      and 0 <= passage.start <= passage.end <= under.size {
-    motion_with(stack, level - 1, under[..passage.start] + words + under[passage.end..])
+spec fn questions_in(stack: [Business]) -> [Question] { stack.map(business => business.question) }
+
+// The motion's wording, if a question with these words were adopted, and then each amendment under
+// it were too.
+spec fn motion_with(under: [Question], purpose: Purpose, words: [u8]) -> [u8] {
+  amended = under.last() else return words
+  before = amended.wording.bytes
+  if purpose is :amendment(passage) and 0 <= passage.start <= passage.end <= before.size {
+    motion_with(
+      under[..under.size - 1],
+      amended.purpose,
+      before[..passage.start] + words + before[passage.end..],
+    )
   } else {
-    motion_with(stack, level - 1, words)
+    motion_with(under[..under.size - 1], amended.purpose, words)
   }
+}
+
+// The same, if the question at this level of the stack had these words.
+spec fn motion_from(stack: [Business], level: Int, words: [u8]) -> [u8] {
+  business = stack.get(level) else return words
+  motion_with(questions_in(stack[..level]), business.question.purpose, words)
 }
 
 spec fn Assembly.may_raise_hand(self, member: Member, question: QuestionId) -> Bool {
@@ -937,16 +959,9 @@ spec fn Assembly.may_move_on(self, mover: Member, question: QuestionId) -> Bool 
 spec fn Assembly.may_amend(self, mover: Member, passage: Passage, words: [u8]) -> Bool {
   pending = @stack.last() else return false
   amendments_stacked = @stack.size - 1
-  wording = pending.question.wording.bytes
   @may_move_on(mover, passage.question)
     and amendments_stacked + 1 <= @bylaws.max_amendment_depth
     and pending.question.has_passage(passage)
     and is_utf8(words)
-    and says_something(
-      motion_with(
-        @stack,
-        amendments_stacked,
-        wording[..passage.start] + words + wording[passage.end..],
-      )
-    )
+    and says_something(motion_with(questions_in(@stack), :amendment(passage), words))
 }

@@ -81,9 +81,10 @@ pub fn Question.reworded(self, passage: Passage, words: Str) -> Text {
 // Words come in as bytes, because a Str that isn't UTF-8 would abort the server.
 pub fn read_words(bytes: [u8]) -> Str fails Refusal { bytes.utf8() else fail :not_utf8 }
 
-// Whether these bytes are text in which a reader would see something.
+// Whether these bytes are text in which a reader would see something. A proof's text can be any
+// size, and the limit is the one that all real text has.
 pub spec fn says_something(words: [u8]) -> Bool {
-  words.utf8() is some(text) and any character in text.chars {
+  words.utf8() is some(text) and text.size <= Size.max_items() and any character in text.chars {
     not character.is_space()
       and unicode.category(character) is not :control
       and not unicode.is_default_ignorable(character)
