@@ -92,7 +92,8 @@ It's also proved that the library doesn't refuse what's in order:
 
 ## What's only tested
 
-- The reason that a refusal gives, by examples.
+- The reason that a refusal gives, by examples, and by checking in the random meetings below that
+  each one is true. If several are, the library may give any of them.
 - Calls from C. Those tests run with memory sanitizers, and include 3,000 members, a motion of 1 MiB
   and ballots from several threads.
 

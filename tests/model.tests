@@ -6,6 +6,7 @@ import /chair { Assembly, Next }
 import /rules/bylaws { Bylaws }
 import /rules/majority { Base, Comparison, Majority, Tally }
 import /rules/question { Passage }
+import /rules/refusal { Refusal }
 import /rules/vote { Choice }
 
 const usual = Bylaws {
@@ -77,6 +78,7 @@ data Model {
   items: List<Item> = [],
   speaker: Int? = none,
   is_voting: Bool = false,
+  voters: List<Int> = [],
   silent: List<Int> = [],
   ballots: List<Choice> = [],
   last_question: Int = 0,
@@ -187,12 +189,7 @@ fn Model.apply_to_pending(edit self, report: Report) {
     :amend => {
       only_if(may_move and level < @bylaws.max_amendment_depth and passage.revision == top.revision)
       only_if(top.wording.slice(passage.start, passage.end) is not none)
-      var motion = spliced(top.wording, passage, report.words)
-      for under in reverse 0..level {
-        motion = spliced(@items[under].wording, @items[under + 1].moved.passage, motion)
-      }
-
-      only_if(not motion.is_blank())
+      only_if(not @motion_after(report).is_blank())
       @push(report)
     }
     :move_closure => {
@@ -221,11 +218,22 @@ fn Model.apply_to_pending(edit self, report: Report) {
     }
     :open => {
       only_if(@next() is :open_vote(_))
-      (@is_voting, @silent, @ballots) = (true, @present, [])
+      (@is_voting, @voters, @silent, @ballots) = (true, @present, @present, [])
       @last_vote += 1
     }
     else => panic("`apply` handles the other verbs")
   }
+}
+
+// Returns how the motion would read if this amendment and all those under it were adopted.
+fn Model.motion_after(self, amendment: Report) -> Text {
+  var motion = amendment.words, passage = amendment.passage
+  for item in reverse @items {
+    motion = spliced(item.wording, passage, motion)
+    passage = item.moved.passage
+  }
+
+  motion
 }
 
 fn Model.push(edit self, moved: Report) {
@@ -262,6 +270,49 @@ fn Model.settle(edit self) {
   } else {
     under.wording = spliced(under.wording, item.moved.passage, item.wording)
     under.revision += 1
+  }
+}
+
+// Whether a reason for refusing this report is true. Several may be, and the library can give any.
+fn Model.bears_out(self, report: Report, reason: Refusal) -> Bool {
+  Report { verb, member, passage, .. } = report
+  match reason {
+    :not_a_member => not 1 <= member <= @roll_size
+    :not_present => 1 <= member <= @roll_size and not @present.has(member)
+    :no_second_call => verb is :second_call and @bylaws.second_call_quorum is none
+    :business_pending => verb is :move | :move_special and not @items.is_empty()
+    :blank_motion if verb is :amend => @motion_after(report).is_blank()
+    :blank_motion => report.words.is_blank()
+    :not_pending => @items.last()?.id != passage.question
+    :not_on_stack => @items.all(item => item.id != passage.question)
+    :no_quorum => @present.size < @quorum
+    :vote_in_progress => @is_voting
+    :vote_not_open => not (@is_voting and report.vote == @last_vote)
+    :arrived_late => @is_voting and not @voters.has(member)
+    :already_voted => @is_voting and @voters.has(member) and not @silent.has(member)
+    :out_of_turn => @speakers().first() != member
+    :floor_taken => @speaker is not none
+    :not_speaking => @speaker != member
+    :speakers_waiting => not @speakers().is_empty()
+    :too_many_amendments => @items.size > @bylaws.max_amendment_depth
+    else => @items.any(item => item.id == passage.question and @is_true_of(item, report, reason))
+  }
+}
+
+// The same, for a reason that's about the question that the report names.
+fn Model.is_true_of(self, item: Item, report: Report, reason: Refusal) -> Bool {
+  Report { member, passage, .. } = report
+  match reason {
+    :own_question => member == item.moved.member
+    :not_the_mover => member != item.moved.member
+    :already_seconded => @seconds_missing(item) <= 0
+    :needs_seconds => @seconds_missing(item) > 0
+    :no_turns_left => @bylaws.max_turns == item.speeches.count(other => other == member)
+    :wording_changed => passage.revision != item.revision
+    :no_such_passage => item.wording.slice(passage.start, passage.end) is none
+    :already_amended => item.revision > 0
+    :debate_closed => item.is_closed
+    else => false
   }
 }
 
@@ -359,7 +410,11 @@ fn random_bylaws(edit rng: random.Rng, roll_size: Int) -> Bylaws {
 }
 
 // How far a meeting got.
-data Reach { accepted: Set<Verb> = Set(), amended_levels: Set<Int> = Set() }
+data Reach {
+  accepted: Set<Verb> = Set(),
+  reasons: Set<Refusal> = Set(),
+  amended_levels: Set<Int> = Set(),
+}
 
 fn run_meeting(bylaws: Bylaws, roll_size: Int, seed: u64, length: Int) -> Reach {
   var rng = random.new(seed), reach = Reach {}
@@ -368,7 +423,12 @@ fn run_meeting(bylaws: Bylaws, roll_size: Int, seed: u64, length: Int) -> Reach 
   for _ in 0..length {
     report = random_report(edit rng, model)
     var is_accepted = true, is_in_order = true
-    deliver(edit assembly, report, model) catch _ { is_accepted = false }
+    deliver(edit assembly, report, model) catch reason {
+      is_accepted = false
+      expect model.bears_out(report, reason)
+      reach.reasons.add(reason)
+    }
+
     model.apply(report) catch _ { is_in_order = false }
     expect (report, is_accepted) == (report, is_in_order)
     expect assembly.next() == model.next() and assembly.speakers() == model.speakers()
@@ -396,9 +456,13 @@ test "the library agrees with the model under other bylaws" (bylaws_seed: u64, s
   _ = run_meeting(random_bylaws(edit rng, roll_size), roll_size, seed, 1000)
 }
 
-test "a long random meeting reaches every kind of report, and amends an amendment" {
+test "a long random meeting reaches every kind of report, most refusals, and amends an amendment" {
   reach = run_meeting(usual, 5, 1, 20_000)
   expect reach.accepted.size == Verb.all.size and reach.amended_levels.has(1)
+
+  // These bylaws have a second call, and the reports are all UTF-8 and name passages by offsets.
+  unreached = Refusal.all.filter(reason => not reach.reasons.has(reason))
+  expect unreached == [:no_second_call, :not_utf8, :ambiguous_passage]
 }
 
 test "a long random meeting adopts amendments at every depth that its bylaws allow" {
