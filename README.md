@@ -84,9 +84,8 @@ It's also proved that the library doesn't refuse what's in order:
 ## Where the proofs stop
 
 - They say whether a report or a set of bylaws is refused, and not which reason is given.
-- They cover calls that return. The process aborts if memory runs out, or if one of two things that
-  are checked at run time is false: an open vote has a question, and the counts of questions, votes
-  and revisions fit in 64 bits.
+- They cover calls that return. The process aborts if memory runs out, or if the count of
+  questions, votes or revisions outgrows 64 bits.
 - They take the server's word for who's present and who sent a report. They don't cover the C code,
   the passing of values to and from it, or the server's lock.
 

@@ -715,7 +715,7 @@ export fn Assembly.close_vote(edit self, vote: VoteId) -> Decision fails Refusal
   tally = @current_vote(vote).tally()
   new_wording = @wording_if_adopted()
   @floor = :free
-  Business { question, .. } = @stack.pop() else panic("a vote is always on a pending question")
+  Business { question, .. } = @stack.remove(@stack.size - 1)
   is_adopted = @bylaws.majority_for(question.purpose).is_reached(tally)
   if is_adopted and new_wording is some(wording) {
     edit amended = @stack[@stack.size - 1].question
