@@ -11,7 +11,8 @@ server keeps the connections, the clock and the minutes.
     sed -n 's/^> //p' hosts/c/sample.txt | out/meeting
 
 That plays [a short meeting](hosts/c/sample.txt) through [the small caller](hosts/c/meeting.c),
-which is the code to start from. Run `out/meeting` alone to type your own reports.
+which is the code to start from. Run `out/meeting` alone to type your own reports. Ship
+out/chair.licenses.txt with the server, since the library has some of Unicode's tables.
 
 ## Calling it
 
@@ -35,6 +36,11 @@ motions and closing debate. [NOTES.md](NOTES.md) has the finer rules of procedur
 The server has to:
 - Know who's sending each report, and let only the chair give the floor, drop a question, or open,
   close or cancel a vote. The library doesn't know who the chair is.
+- Decide whether a motion is ordinary or special. The library takes its word, and doesn't read the
+  motion.
+- Give members time to vote. `close_vote` counts whatever ballots are in, even if that's one.
+- Report the end of each speech once. A second report would end that member's next speech on the
+  same question.
 - Hold a lock around each call, if threads share an assembly.
 - Go by a wording's size, and escape it for the screen or the minutes. It's kept just as it was
   moved, with any zero bytes and control characters.
@@ -86,6 +92,8 @@ It's also proved that the library doesn't refuse what's in order:
 - They say whether a report or a set of bylaws is refused, and not which reason is given.
 - They cover calls that return. The process aborts if memory runs out, or if the count of
   questions, votes or revisions outgrows 64 bits.
+- They tell questions apart by id. A motion that's withdrawn and moved again is a new question, on
+  which nobody has spoken and debate is open.
 - They take the server's word for who's present and who sent a report. They don't cover the C code,
   the passing of values to and from it, or the server's lock.
 

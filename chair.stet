@@ -2,7 +2,8 @@
 // and keeps the connections, the clock and the minutes.
 //
 // A report names the question or the vote that it's about. So one that a slow connection delivers
-// late is refused, and never applied to whatever is pending by then.
+// late is never applied to another. Speeches have no ids, so a late `end_speech` does end that
+// member's next speech on the same question.
 
 // A panic would abort the server in the middle of a meeting.
 must only panic explicitly
@@ -676,7 +677,7 @@ export fn Assembly.close_vote(edit self, vote: VoteId) -> Decision fails Refusal
     }
   }
 
-  // Whatever the bylaws, a minority or a tie never binds the cooperative.
+  // Whatever the bylaws, nothing is adopted without more yeses than noes.
   claim if succeeds and result.is_adopted { result.tally.yes > result.tally.no }
 
   // **Faithful wording.** An adopted amendment replaces its passage, and no other word changes.

@@ -45,7 +45,7 @@ pub fn Majority.is_reached(self, tally: Tally) -> Bool {
     + (if @base is :members_present { tally.abstained + tally.silent } else { 0 })
   claim result == (tally.yes > 0 and @is_met_by(tally.yes, whole))
 
-  // A minority or a tie never wins, and a unanimous assembly always does.
+  // A question needs more yeses than noes, and a unanimous assembly always adopts it.
   claim if @is_valid() and result { tally.yes > tally.no }
   claim if @is_valid() and tally.yes > 0 and tally.no + tally.abstained + tally.silent == 0 {
     result
