@@ -114,6 +114,37 @@ static void test_wild_offsets_are_refused(void) {
   chair_drop_Assembly(&assembly);
 }
 
+// Returns an assembly under the small caller's bylaws, at which members 1 to 5 are present, member 1
+// has moved question 1 and member 2 has seconded it.
+static chair_Assembly seconded_motion(void) {
+  chair_Bylaws bylaws = usual;
+  bylaws.quorum = 3;
+  bylaws.second_call_quorum = bylaws.max_turns = (chair_IntOrNone){.is_some = true, .value = 2};
+  bylaws.seconds_needed = 1;
+  bylaws.special_majority.base = bylaws.closure_majority.base = chair_Base_members_present;
+  int64_t members[] = {1, 2, 3, 4, 5};
+  chair_Assembly assembly = ACCEPTED(chair_Assembly_new(&bylaws, (chair_IntSlice){members, 5})).ok;
+  for (int i = 0; i < 5; i++) ACCEPTED(chair_Assembly_arrive(&assembly, members[i]));
+  ACCEPTED(chair_Assembly_move(&assembly, 1, bytes("Comprar dos notebooks"), chair_Matter_ordinary));
+  ACCEPTED(chair_Assembly_second(&assembly, 2, 1));
+  return assembly;
+}
+
+static void test_a_stray_ballot_or_matter_is_refused(void) {
+  chair_Assembly assembly = seconded_motion();
+  int64_t vote = ACCEPTED(chair_Assembly_open_vote(&assembly, 1)).ok;
+  CHECK(chair_Assembly_cast(&assembly, 1, vote, 3).kind == chair_NothingOrRefusal_failed);
+  CHECK(chair_Assembly_cast(&assembly, 1, vote, 7).kind == chair_NothingOrRefusal_failed);
+  CHECK(chair_Assembly_cast(&assembly, 1, vote, 255).kind == chair_NothingOrRefusal_failed);
+  ACCEPTED(chair_Assembly_cast(&assembly, 1, vote, chair_Choice_yes));
+  ACCEPTED(chair_Assembly_cancel_vote(&assembly, vote));
+  ACCEPTED(chair_Assembly_withdraw(&assembly, 1, 1));
+
+  CHECK(chair_Assembly_move(&assembly, 1, bytes("Vender"), 7).kind == chair_IntOrRefusal_failed);
+  CHECK(ACCEPTED(chair_Assembly_move(&assembly, 1, bytes("Vender"), chair_Matter_ordinary)).ok == 2);
+  chair_drop_Assembly(&assembly);
+}
+
 enum { crowd_size = 3000, connection_count = 4 };
 
 // Returns a large assembly with everyone present, at which question 1 is a motion of 1 MiB.
@@ -182,6 +213,7 @@ int main(void) {
   test_malformed_words_are_refused();
   test_the_list_of_speakers_is_the_callers_to_free();
   test_wild_offsets_are_refused();
+  test_a_stray_ballot_or_matter_is_refused();
   test_a_whole_crowd_speaks_before_anyone_speaks_again();
   test_members_who_vote_on_several_threads_count_once();
 }
