@@ -4,6 +4,16 @@ set -eu
 # Builds the library for C, and runs its callers. It runs in the package's folder.
 stet build --lib c chair.stet -o dist/c
 
+fail() {
+  echo "failed: $1" >&2
+  exit 1
+}
+
+# An export that takes an enum, a Str or a ranged number tests it on the way in, and aborts the server
+# if it's bad. The header lists those exports. Only the bylaws may be read that way.
+aborting=$(sed -n 's|^// \([^ ]*\) may stop: .* in its entry point.*|\1|p' dist/c/chair.h | paste -sd ' ' -)
+[ "$aborting" = Assembly.new ] || fail "only Assembly.new aborts on a bad value, not: $aborting"
+
 compile() {
   cc -Wall -Wextra -Werror -O1 -g -fsanitize=address,undefined -fno-sanitize-recover=all \
     -iquote dist/c "hosts/c/$1.c" dist/c/chair_rt.c dist/c/libchair.a -pthread -o "dist/$1"
@@ -15,11 +25,6 @@ dist/tests
 compile meeting
 sed -n 's/^> //p' hosts/c/sample.txt | dist/meeting > dist/sample.txt
 diff -u hosts/c/sample.txt dist/sample.txt
-
-fail() {
-  echo "failed: $1" >&2
-  exit 1
-}
 
 # Has member 1 move these words, given as a printf format, and the assembly adopt them. It prints
 # the caller's answers, without the reports.
