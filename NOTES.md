@@ -17,6 +17,7 @@ None.
    with.
 9. **No escape by withdrawing.** A mover alone can't undo an adopted closure, or take a seconded
    question away from a present member who's waiting to speak on it.
+10. **Stray values.** A senseless ballot or motion never stops the server.
 
 ## Other rules
 - The roll is fixed when the assembly begins.

@@ -45,8 +45,9 @@ The server has to:
 - Go by a wording's size, and escape it for the screen or the minutes. It's kept just as it was
   moved, with any zero bytes and control characters.
 - Free each assembly, question, decision, text and list that it gets, with its `chair_drop_` function.
-- Pass only the header's constants for an enum, since any other value aborts the process, as running
-  out of memory does. Bad ids, offsets and UTF-8 are refused.
+- Use only the header's constants for a majority's `comparison` and `base` in the bylaws, since any
+  other value there aborts the process, as running out of memory does. Bad ballots, matters, ids,
+  offsets and UTF-8 are refused.
 - Log the accepted reports, if a meeting must survive a restart. The library saves nothing, but the
   same reports in the same order give the same state and ids.
 
@@ -103,6 +104,8 @@ It's also proved that the library doesn't refuse what's in order:
   each one is true. If several are, the library may give any of them.
 - Calls from C. Those tests run with memory sanitizers, and include 3,000 members, a motion of 1 MiB
   and ballots from several threads.
+- That a bad value from C aborts no call but `new`. A script checks the header's list of the calls
+  that can.
 
 Long random meetings also compare the library with a plain model of the procedure. They use rolls of
 1 to 6 members, and vary every setting of the bylaws.

@@ -13,10 +13,10 @@ import ./rules/bylaws { BadBylaws, Bylaws }
 import ./rules/debate { Debate }
 import ./rules/majority { Tally }
 import ./rules/question {
-  Matter, Passage, Purpose, Question, QuestionId, is_blank, read_words, says_something,
+  Matter, Passage, Purpose, Question, QuestionId, is_blank, read_matter, read_words, says_something,
 }
 import ./rules/refusal { Refusal }
-import ./rules/vote { Choice, Vote, VoteId }
+import ./rules/vote { Choice, Vote, VoteId, read_choice }
 
 // What's in order next.
 pub type Next =
@@ -321,14 +321,19 @@ export fn Assembly.pending(self) -> Question? {
   @question_at(@depth() - 1)
 }
 
-// Reports a motion, which is in order when nothing is pending.
+// Reports a motion, which is in order when nothing is pending. `matter` is one of Matter's
+// constants.
 export fn Assembly.move(
   edit self,
   mover: Member,
   words: [u8],
-  matter: Matter = :ordinary,
+  matter: Int = Int(Matter.ordinary),
 ) -> QuestionId fails Refusal {
-  claim succeeds == (@is_present(mover) and (old self).depth() == 0 and says_something(words))
+  claim succeeds
+    == (@is_present(mover)
+      and (old self).depth() == 0
+      and says_something(words)
+      and (matter == Int(Matter.ordinary) or matter == Int(Matter.special)))
 
   // **Faithful wording.**
   claim if succeeds {
@@ -336,7 +341,8 @@ export fn Assembly.move(
       and @pending() is some(moved)
       and moved.id == result
       and moved.mover == mover
-      and moved.purpose == :motion(matter)
+      and moved.purpose is :motion(recorded)
+      and Int(recorded) == matter
       and moved.wording.bytes == words
   }
 
@@ -344,7 +350,7 @@ export fn Assembly.move(
   if not @stack.is_empty() { fail :business_pending }
   wording = read_words(words)
   if is_blank(wording) { fail :blank_motion }
-  @push_question(mover, :motion(matter), wording)
+  @push_question(mover, :motion(read_matter(matter)), wording)
 }
 
 // Returns where the pending question has these exact bytes, if that's in just one place.
@@ -630,28 +636,31 @@ export fn Assembly.open_vote(edit self, question: QuestionId) -> VoteId fails Re
   @votes_opened
 }
 
-// Reports a member's ballot. Their first one stands, even if they then leave.
-export fn Assembly.cast(edit self, member: Member, vote: VoteId, choice: Choice) fails Refusal {
+// Reports a member's ballot, which is one of Choice's constants. Their first one stands, even if
+// they then leave.
+export fn Assembly.cast(edit self, member: Member, vote: VoteId, choice: Int) fails Refusal {
   // **Counted once.** Each voter who's present gets one ballot, and it changes nobody else's.
   claim succeeds
     == (old @floor is :voting(before)
       and before.id == vote
       and @is_present(member)
       and before.voters.has(member)
-      and not before.ballots.has(member))
+      and not before.ballots.has(member)
+      and (choice == Int(Choice.yes) or choice == Int(Choice.no) or choice == Int(Choice.abstain)))
   claim if succeeds and old @floor is :voting(before) {
     @floor is :voting(after)
       and after.id == vote
       and after.voters == before.voters
-      and every voter: Member {
-        after.ballots.get(voter)
-          == if voter == member { some(choice) } else { before.ballots.get(voter) }
+      and after.ballots.get(member) is some(recorded)
+      and Int(recorded) == choice
+      and every other: Member {
+        other == member or after.ballots.get(other) == before.ballots.get(other)
       }
   }
 
   @check_present(member)
   if edit @floor is :voting(open) and open.id == vote {
-    open.cast(member, choice)
+    open.cast(member, read_choice(choice))
   } else {
     fail :vote_not_open
   }

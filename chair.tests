@@ -22,6 +22,12 @@ const usual = Bylaws {
 
 const five_members = [1, 2, 3, 4, 5]
 
+// The numbers that C passes.
+const yes = Int(Choice.yes)
+const no = Int(Choice.no)
+const abstain = Int(Choice.abstain)
+const special = Int(Matter.special)
+
 // Returns an assembly at which members 1 to 5 are all present.
 fn full_house(bylaws: Bylaws = usual) -> Assembly {
   var assembly = Assembly(bylaws, five_members)
@@ -33,7 +39,7 @@ fn full_house(bylaws: Bylaws = usual) -> Assembly {
 fn Assembly.decide(edit self, question: QuestionId, in_favor: Int) -> Decision {
   vote = @open_vote(question)
   for member in five_members {
-    @cast(member, vote, if member <= in_favor { :yes } else { :no })
+    @cast(member, vote, if member <= in_favor { yes } else { no })
   }
 
   @close_vote(vote)
@@ -185,12 +191,12 @@ test "a vote waits for its seconds and its quorum" {
 test "reconnecting neither costs a member their ballot nor gives them another" {
   var assembly = full_house()
   vote = assembly.open_vote(assembly.move(1, "Comprar"))
-  assembly.cast(1, vote, :yes)
+  assembly.cast(1, vote, yes)
   for member in [1, 2] { assembly.leave(member) }
-  expect assembly.cast(2, vote, :no) fails :not_present
+  expect assembly.cast(2, vote, no) fails :not_present
   for member in [1, 2] { assembly.arrive(member) }
-  expect assembly.cast(1, vote, :no) fails :already_voted
-  assembly.cast(2, vote, :abstain)
+  expect assembly.cast(1, vote, no) fails :already_voted
+  assembly.cast(2, vote, abstain)
   expect assembly.close_vote(vote).tally == Tally { yes: 1, no: 0, abstained: 1, silent: 3 }
 }
 
@@ -199,8 +205,8 @@ test "a vote doesn't wait for someone who arrives after it opened" {
   assembly.leave(5)
   vote = assembly.open_vote(assembly.move(1, "Comprar"))
   assembly.arrive(5)
-  expect assembly.cast(5, vote, :yes) fails :arrived_late
-  for member in 1..=4 { assembly.cast(member, vote, :yes) }
+  expect assembly.cast(5, vote, yes) fails :arrived_late
+  for member in 1..=4 { assembly.cast(member, vote, yes) }
   expect assembly.next() == :close_vote(vote)
 }
 
@@ -208,7 +214,7 @@ test "a vote stands if the quorum is lost, but can't be taken again without it" 
   var assembly = full_house()
   motion = assembly.move(1, "Comprar")
   vote = assembly.open_vote(motion)
-  assembly.cast(2, vote, :yes)
+  assembly.cast(2, vote, yes)
   for member in 2..=5 { assembly.leave(member) }
   var canceled = copy assembly
   expect assembly.close_vote(vote).is_adopted
@@ -220,15 +226,15 @@ test "a special motion needs the larger majority" {
   var assembly = full_house()
   expect not assembly.decide(assembly.move(1, "Comprar"), in_favor: 2).is_adopted
   expect assembly.decide(assembly.move(1, "Comprar"), in_favor: 3).is_adopted
-  expect not assembly.decide(assembly.move(1, "Fusionarnos", :special), in_favor: 3).is_adopted
-  expect assembly.decide(assembly.move(1, "Fusionarnos", :special), in_favor: 4).is_adopted
+  expect not assembly.decide(assembly.move(1, "Fusionarnos", special), in_favor: 3).is_adopted
+  expect assembly.decide(assembly.move(1, "Fusionarnos", special), in_favor: 4).is_adopted
 }
 
 test "each kind of question needs its own majority, even after an amendment" {
   unanimous = Majority { ..two_thirds, numerator: 3 }
   var assembly = full_house(Bylaws { ..usual, special_majority: unanimous })
   in_favor = each(2..=5)
-  motion = assembly.move(1, "Fusionarnos hoy", :special)
+  motion = assembly.move(1, "Fusionarnos hoy", special)
   amendment = assembly.propose(motion, "hoy", "mañana")
   expect assembly.decide(amendment, in_favor).is_adopted == (in_favor >= 3)
   expect assembly.decide(assembly.move_closure(1, motion), in_favor).is_adopted == (in_favor >= 4)
@@ -239,11 +245,11 @@ test "no ballot of a canceled vote reaches the next one" {
   var assembly = full_house()
   motion = assembly.move(1, "Comprar")
   canceled = assembly.open_vote(motion)
-  assembly.cast(1, canceled, :yes)
+  assembly.cast(1, canceled, yes)
   expect assembly.withdraw(1, motion) fails :vote_in_progress
   assembly.cancel_vote(canceled)
   vote = assembly.open_vote(motion)
-  expect assembly.cast(2, canceled, :yes) fails :vote_not_open
+  expect assembly.cast(2, canceled, yes) fails :vote_not_open
   expect assembly.close_vote(canceled) fails :vote_not_open
   expect assembly.close_vote(vote).tally.silent == 5
 }
@@ -307,7 +313,7 @@ test "the limit on turns is for each question" {
 
 test "amendments are settled from the top down, and each rewords the question under it" {
   var assembly = full_house()
-  motion = assembly.move(1, "Comprar dos servidores este año", :special)
+  motion = assembly.move(1, "Comprar dos servidores este año", special)
   first = assembly.propose(motion, "dos servidores", "tres portátiles")
   second = assembly.propose(first, "tres", "seis")
   expect assembly.propose(second, "seis", "diez") fails :too_many_amendments

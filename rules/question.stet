@@ -10,6 +10,11 @@ pub type QuestionId = Int
 // Which of the bylaws' majorities a motion needs.
 pub type Matter = ordinary | special
 
+// A matter comes in as a number, because a Matter that's out of range would abort the server.
+pub fn read_matter(number: Int) -> Matter fails Refusal {
+  Matter.all.get(number) else fail :no_such_matter
+}
+
 // Bytes `start` up to `end` of one revision of a question's wording. If they're equal, it's a place
 // to insert words.
 pub data Passage { question: QuestionId, revision: Int, start: Int, end: Int }

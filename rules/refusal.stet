@@ -28,7 +28,12 @@ pub table Refusal     | description: Str {
   ambiguous_passage   | "those words appear more than once"
   already_amended     | "a question that has been amended can't be withdrawn"
   debate_closed       | "that question isn't open to debate or amendment"
+  no_such_choice      | "a ballot has to be a yes, a no or an abstention"
+  no_such_matter      | "a motion has to be ordinary or special"
 }
 
-// Returns the reason in English. The text is static, and has no zero byte after it.
-export fn Refusal.message(self) -> Str { @description }
+// Returns the reason in English. The text is static, and has no zero byte after it. It takes a
+// number, because a Refusal that's out of range would abort the server.
+export fn Refusal.message(number: Int) -> Str {
+  Refusal.all.get(number)?.description else "that number isn't a reason for a refusal"
+}

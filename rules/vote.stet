@@ -10,6 +10,14 @@ pub type VoteId = Int
 // Abstaining comes first, so that a choice that C leaves at zero isn't a yes.
 pub type Choice = abstain | yes | no
 
+// No function takes or returns a Choice in C, so this is what puts its constants in the header.
+export const all_choices = Choice.all
+
+// A ballot comes in as a number, because a Choice that's out of range would abort the server.
+pub fn read_choice(number: Int) -> Choice fails Refusal {
+  Choice.all.get(number) else fail :no_such_choice
+}
+
 pub type Vote {
   pub readonly id: VoteId,
   // The members who were present when it opened.

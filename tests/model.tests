@@ -5,7 +5,7 @@ import random
 import /chair { Assembly, Next }
 import /rules/bylaws { Bylaws }
 import /rules/majority { Base, Comparison, Majority, Tally }
-import /rules/question { Passage }
+import /rules/question { Matter, Passage }
 import /rules/refusal { Refusal }
 import /rules/vote { Choice }
 
@@ -41,6 +41,7 @@ type Verb =
   | second_call
   | move
   | move_special
+  | move_stray
   | amend
   | move_closure
   | second
@@ -52,11 +53,21 @@ type Verb =
   | end_speech
   | open
   | cast
+  | cast_stray
   | close
   | cancel
 
 // Each verb uses the fields that it needs. The passage names the question.
-data Report { verb: Verb, member: Int, passage: Passage, words: Text, vote: Int, choice: Choice }
+data Report {
+  verb: Verb,
+  member: Int,
+  passage: Passage,
+  words: Text,
+  vote: Int,
+  choice: Choice,
+  // A number that's neither a choice nor a matter.
+  stray: Int,
+}
 
 data Item {
   id: Int,
@@ -150,6 +161,7 @@ fn Model.apply(edit self, report: Report) {
       only_if(@present.has(member) and @items.is_empty() and not report.words.is_blank())
       @push(report)
     }
+    :move_stray | :cast_stray => fail OutOfOrder {}
     :raise | :lower => {
       only_if(@present.has(member))
       level = @items.find_where(item => item.id == report.passage.question) else fail OutOfOrder {}
@@ -280,9 +292,11 @@ fn Model.bears_out(self, report: Report, reason: Refusal) -> Bool {
     :not_a_member => not 1 <= member <= @roll_size
     :not_present => 1 <= member <= @roll_size and not @present.has(member)
     :no_second_call => verb is :second_call and @bylaws.second_call_quorum is none
-    :business_pending => verb is :move | :move_special and not @items.is_empty()
+    :business_pending => verb is :move | :move_special | :move_stray and not @items.is_empty()
     :blank_motion if verb is :amend => @motion_after(report).is_blank()
     :blank_motion => report.words.is_blank()
+    :no_such_matter => verb is :move_stray
+    :no_such_choice => verb is :cast_stray
     :not_pending => @items.last()?.id != passage.question
     :not_on_stack => @items.all(item => item.id != passage.question)
     :no_quorum => @present.size < @quorum
@@ -318,14 +332,15 @@ fn Model.is_true_of(self, item: Item, report: Report, reason: Refusal) -> Bool {
 
 // Gives a report to the library. `model` hasn't had it yet.
 fn deliver(edit assembly: Assembly, report: Report, model: Model) {
-  Report { verb, member, passage, words, vote, choice } = report
+  Report { verb, member, passage, words, vote, choice, stray } = report
   question = passage.question
   match verb {
     :arrive => assembly.arrive(member)
     :leave => assembly.leave(member)
     :second_call => assembly.begin_second_call()
-    :move => _ = assembly.move(member, words, :ordinary)
-    :move_special => _ = assembly.move(member, words, :special)
+    :move => _ = assembly.move(member, words, Int(Matter.ordinary))
+    :move_special => _ = assembly.move(member, words, Int(Matter.special))
+    :move_stray => _ = assembly.move(member, words, stray)
     :amend => _ = assembly.amend(member, passage, words)
     :move_closure => _ = assembly.move_closure(member, question)
     :second => assembly.second(member, question)
@@ -336,7 +351,8 @@ fn deliver(edit assembly: Assembly, report: Report, model: Model) {
     :give_floor => assembly.give_floor(member, question)
     :end_speech => assembly.end_speech(member, question)
     :open => _ = assembly.open_vote(question)
-    :cast => assembly.cast(member, vote, choice)
+    :cast => assembly.cast(member, vote, Int(choice))
+    :cast_stray => assembly.cast(member, vote, stray)
     :cancel => assembly.cancel_vote(vote)
     :close => {
       decision = assembly.close_vote(vote)
@@ -378,6 +394,7 @@ fn random_report(edit rng: random.Rng, model: Model) -> Report {
     words: pick(edit rng, ["", " ", "sí", "año", "dos más"]),
     vote: lagging(edit rng, model.last_vote),
     choice: pick(edit rng, [Choice.yes, :yes, :yes, :no, :abstain]),
+    stray: pick(edit rng, [Int.min_value(), -1, 3, 7, 255, 256, 257]),
   }
 }
 
@@ -458,7 +475,8 @@ test "the library agrees with the model under other bylaws" (bylaws_seed: u64, s
 
 test "a long random meeting reaches every kind of report, most refusals, and amends an amendment" {
   reach = run_meeting(usual, 5, 1, 20_000)
-  expect reach.accepted.size == Verb.all.size and reach.amended_levels.has(1)
+  expect Verb.all.filter(verb => not reach.accepted.has(verb)) == [:move_stray, :cast_stray]
+  expect reach.amended_levels.has(1)
 
   // These bylaws have a second call, and the reports are all UTF-8 and name passages by offsets.
   unreached = Refusal.all.filter(reason => not reach.reasons.has(reason))

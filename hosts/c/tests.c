@@ -65,6 +65,7 @@ static void test_a_refusal_says_why(void) {
   chair_Assembly assembly = full_house();
   REFUSED(chair_Assembly_arrive(&assembly, INT64_MIN), not_a_member);
   CHECK(says(chair_Refusal_message(chair_Refusal_not_a_member), "that person isn't on the roll"));
+  CHECK(says(chair_Refusal_message(255), "that number isn't a reason for a refusal"));
   CHECK(chair_Assembly_present_count(&assembly) == 3);
   chair_drop_Assembly(&assembly);
 }
@@ -133,15 +134,24 @@ static chair_Assembly seconded_motion(void) {
 static void test_a_stray_ballot_or_matter_is_refused(void) {
   chair_Assembly assembly = seconded_motion();
   int64_t vote = ACCEPTED(chair_Assembly_open_vote(&assembly, 1)).ok;
-  CHECK(chair_Assembly_cast(&assembly, 1, vote, 3).kind == chair_NothingOrRefusal_failed);
-  CHECK(chair_Assembly_cast(&assembly, 1, vote, 7).kind == chair_NothingOrRefusal_failed);
-  CHECK(chair_Assembly_cast(&assembly, 1, vote, 255).kind == chair_NothingOrRefusal_failed);
+  REFUSED(chair_Assembly_cast(&assembly, 1, vote, 3), no_such_choice);
+  REFUSED(chair_Assembly_cast(&assembly, 1, vote, 7), no_such_choice);
+  REFUSED(chair_Assembly_cast(&assembly, 1, vote, 255), no_such_choice);
   ACCEPTED(chair_Assembly_cast(&assembly, 1, vote, chair_Choice_yes));
   ACCEPTED(chair_Assembly_cancel_vote(&assembly, vote));
   ACCEPTED(chair_Assembly_withdraw(&assembly, 1, 1));
 
-  CHECK(chair_Assembly_move(&assembly, 1, bytes("Vender"), 7).kind == chair_IntOrRefusal_failed);
+  REFUSED(chair_Assembly_move(&assembly, 1, bytes("Vender"), 7), no_such_matter);
   CHECK(ACCEPTED(chair_Assembly_move(&assembly, 1, bytes("Vender"), chair_Matter_ordinary)).ok == 2);
+  chair_drop_Assembly(&assembly);
+}
+
+static void test_a_wide_number_isnt_taken_for_its_low_byte(void) {
+  chair_Assembly assembly = full_house();
+  REFUSED(chair_Assembly_move(&assembly, 1, bytes("Vender"), 256 + chair_Matter_ordinary), no_such_matter);
+  ACCEPTED(chair_Assembly_move(&assembly, 1, bytes("Vender"), chair_Matter_ordinary));
+  ACCEPTED(chair_Assembly_open_vote(&assembly, 1));
+  REFUSED(chair_Assembly_cast(&assembly, 1, 1, 256 + chair_Choice_yes), no_such_choice);
   chair_drop_Assembly(&assembly);
 }
 
@@ -214,6 +224,7 @@ int main(void) {
   test_the_list_of_speakers_is_the_callers_to_free();
   test_wild_offsets_are_refused();
   test_a_stray_ballot_or_matter_is_refused();
+  test_a_wide_number_isnt_taken_for_its_low_byte();
   test_a_whole_crowd_speaks_before_anyone_speaks_again();
   test_members_who_vote_on_several_threads_count_once();
 }
