@@ -289,6 +289,16 @@ test "a vote waits for the speaker and for every hand" {
   expect assembly.raise_hand(3, motion) fails :vote_in_progress
 }
 
+test "a late report on one speech doesn't end the member's next" {
+  var assembly = full_house()
+  motion = assembly.move(1, "Comprar")
+  assembly.speak(1, motion)
+  assembly.raise_hand(1, motion)
+  assembly.give_floor(1, motion)
+  expect assembly.end_speech(1, motion) fails _
+  expect assembly.next() == :hear_speaker(1)
+}
+
 test "a dropped connection keeps a member's place and their turns, but not the floor" {
   var assembly = full_house()
   motion = assembly.move(1, "Comprar")
