@@ -437,7 +437,14 @@ fn run_meeting(bylaws: Bylaws, roll_size: Int, seed: u64, length: Int) -> Reach 
   var rng = random.new(seed), reach = Reach {}
   var assembly = Assembly(bylaws, List.filled_by(roll_size, index => index + 1))
   var model = Model { bylaws, roll_size, quorum: bylaws.quorum }
+  var endings = List<Report>()
   for _ in 0..length {
+    // A report that has ended something ends nothing else, whenever it comes again.
+    if not endings.is_empty() {
+      repeat = pick(edit rng, endings.last_items(4))
+      expect deliver(edit assembly, repeat, model) fails _
+    }
+
     report = random_report(edit rng, model)
     var is_accepted = true, is_in_order = true
     deliver(edit assembly, report, model) catch reason {
@@ -460,6 +467,9 @@ fn run_meeting(bylaws: Bylaws, roll_size: Int, seed: u64, length: Int) -> Reach 
     }
 
     if is_accepted { reach.accepted.add(report.verb) }
+    if is_accepted and report.verb is :end_speech | :close | :cancel | :drop | :withdraw {
+      endings.push(report)
+    }
   }
 
   reach
