@@ -18,6 +18,7 @@ None.
 9. **No escape by withdrawing.** A mover alone can't undo an adopted closure, or take a seconded
    question away from a present member who's waiting to speak on it.
 10. **Stray values.** A senseless ballot or motion never stops the server.
+11. **Speeches.** The end of one speech never ends another.
 
 ## Other rules
 - The roll is fixed when the assembly begins.
@@ -40,6 +41,7 @@ None.
   the earliest hand. The mover has no special place.
 - An absent member's hand keeps its place, but is skipped and holds up no vote. A speaker who leaves
   loses the floor, and the turn counts.
+- Speeches are numbered from 1 through the whole assembly, and not afresh for each question.
 - A vote waits for the speaker, and for every present member whose hand is up on that question.
 - A question is debated, amended and voted on only once it has its seconds.
 - A member may amend, move a closure or withdraw between speeches, or during their own, which ends it.

@@ -39,8 +39,8 @@ The server has to:
 - Decide whether a motion is ordinary or special. The library takes its word, and doesn't read the
   motion.
 - Give members time to vote. `close_vote` counts whatever ballots are in, even if that's one.
-- Report the end of each speech once. A second report would end that member's next speech on the
-  same question.
+- Keep the number that `give_floor` returns, and pass it to `end_speech`. Any other number is
+  refused, so a late or repeated report does no harm.
 - Hold a lock around each call, if threads share an assembly.
 - Go by a wording's size, and escape it for the screen or the minutes. It's kept just as it was
   moved, with any zero bytes and control characters.
@@ -74,8 +74,9 @@ For any bylaws that are accepted, and any order of reports:
   needs the closure majority. An ordinary motion or any amendment needs the ordinary one. A tally is
   compared with that share exactly, and nothing is adopted without more yeses than noes.
 - **Harmless refusals.** A refused report changes nothing.
-- **Speeches.** A speech ends when the server ends it, or its speaker leaves, amends, moves a
-  closure or withdraws. Nothing else cuts it short, and it never carries over to another question.
+- **Speeches.** A speech ends when the server ends it by its own number, or its speaker leaves,
+  amends, moves a closure or withdraws. Nothing else cuts it short, and it never carries over to
+  another question.
 - **Movers.** A question is in the name of the member who moved it. Only they can withdraw it, and
   they can't second it.
 
@@ -86,13 +87,13 @@ It's also proved that the library doesn't refuse what's in order:
 - Each report is accepted exactly when it's in order. A `claim` at the top of its function in
   [chair.stet](chair.stet) says when that is.
 - `next` always names the step that's due, and the right number of missing seconds or members.
-- No question gets an earlier question's id, and no vote an earlier vote's.
+- No question gets an earlier question's id, and the same goes for speeches and votes.
 
 ## Where the proofs stop
 
 - They say whether a report or a set of bylaws is refused, and not which reason is given.
 - They cover calls that return. The process aborts if memory runs out, or if the count of
-  questions, votes or revisions outgrows 64 bits.
+  questions, speeches, votes or revisions outgrows 64 bits.
 - They tell questions apart by id. A motion that's withdrawn and moved again is a new question, on
   which nobody has spoken and debate is open.
 - They take the server's word for who's present and who sent a report. They don't cover the C code,

@@ -1,9 +1,8 @@
 // Keeps the order of business in a cooperative's assembly. The meeting server reports what happens,
 // and keeps the connections, the clock and the minutes.
 //
-// A report names the question or the vote that it's about. So one that a slow connection delivers
-// late is never applied to another. Speeches have no ids, so a late `end_speech` does end that
-// member's next speech on the same question.
+// A report names the question, the speech or the vote that it's about. So one that a slow
+// connection delivers late is never applied to another.
 
 // A panic would abort the server in the middle of a meeting.
 must only panic explicitly
@@ -17,6 +16,9 @@ import ./rules/question {
 }
 import ./rules/refusal { Refusal }
 import ./rules/vote { Choice, Vote, VoteId, read_choice }
+
+// Speeches are numbered from 1 through the whole assembly, and no number is used twice.
+pub type SpeechId = Int
 
 // What's in order next.
 pub type Next =
@@ -55,6 +57,8 @@ pub type Assembly {
   stack: List<Business> = [],
   floor: Floor = :free,
   questions_moved: Int = 0,
+  // This is also the number of the speech in progress, if there is one.
+  speeches_begun: Int = 0,
   votes_opened: Int = 0,
 }
   claim @bylaws.is_workable(@attendance.roll.size)
@@ -173,7 +177,7 @@ pub type Assembly {
         and moved.debate.is_closed == (moved.question.purpose is :closure(_))
     }
   }
-  // No id is used twice, so a late report never reaches another question or vote.
+  // No id is used twice, so a late report never reaches another question, speech or vote.
   claim every level, business in @stack {
     business.question.id <= @questions_moved
       and every under in 0..level { @stack[under].question.id < business.question.id }
@@ -185,6 +189,7 @@ pub type Assembly {
       @questions_moved == old @questions_moved
     }
   }
+  claim every pub method except [give_floor] { @speeches_begun == old @speeches_begun }
   claim every pub method except [open_vote] { @votes_opened == old @votes_opened }
 
 // Begins an assembly with nobody present. The roll lists everyone who may vote, and a member who's
@@ -193,6 +198,7 @@ export fn Assembly.new(bylaws: Bylaws, roll: [Member]) -> Assembly fails BadByla
   claim succeeds == bylaws.is_workable(Set.of(roll).size)
   claim if succeeds { result.bylaws == bylaws and result.quorum() == bylaws.quorum }
   claim if succeeds { result.present_count() == 0 and result.depth() == 0 }
+  claim if succeeds { result.speeches_begun == 0 }
   claim if succeeds {
     every member: Member { result.attendance.roll.has(member) == roll.has(member) }
   }
@@ -561,10 +567,14 @@ export fn Assembly.speakers(self) -> List<Member> {
   pending.debate.speakers(@attendance.present)
 }
 
-// Gives the floor to the next speaker, and counts their turn.
-export fn Assembly.give_floor(edit self, member: Member, question: QuestionId) fails Refusal {
+// Gives the floor to the next speaker, and counts their turn. Returns the number of their speech.
+export fn Assembly.give_floor(edit self, member: Member, question: QuestionId) -> SpeechId
+    fails Refusal {
   claim succeeds
     == ((old self).next() == :give_floor(member) and (old self).pending()?.id == question)
+  claim if succeeds {
+    result == old @speeches_begun + 1 and @speeches_begun == result
+  }
 
   // **New voices first.** Nobody speaks again while someone is waiting for a first turn.
   claim if succeeds and (old self).has_spoken(member) {
@@ -597,15 +607,16 @@ export fn Assembly.give_floor(edit self, member: Member, question: QuestionId) f
 
   @stack[top].debate.begin_turn(member)
   @floor = :speaking(member)
+  @speeches_begun += 1
+  @speeches_begun
 }
 
 // Reports that the speaker has finished, or has run out of time.
-export fn Assembly.end_speech(edit self, member: Member, question: QuestionId) fails Refusal {
-  claim succeeds == (@is_pending(question) and (old self).next() == :hear_speaker(member))
+export fn Assembly.end_speech(edit self, speech: SpeechId) fails Refusal {
+  claim succeeds == ((old self).next() is :hear_speaker(_) and speech == @speeches_begun)
   claim if succeeds { @floor is :free }
 
-  _ = @pending_level(question)
-  if not @has_floor(member) { fail :not_speaking }
+  if @floor is not :speaking(_) or speech != @speeches_begun { fail :not_speaking }
   @floor = :free
 }
 

@@ -35,6 +35,21 @@ fn full_house(bylaws: Bylaws = usual) -> Assembly {
   assembly
 }
 
+// Returns an assembly under the small caller's bylaws, at which member 1 has moved question 1 and
+// member 2 has seconded it.
+fn seconded_motion() -> Assembly {
+  var assembly = full_house(Bylaws {
+    ..usual,
+    second_call_quorum: 2,
+    seconds_needed: 1,
+    max_turns: 2,
+    closure_majority: two_thirds,
+  })
+
+  assembly.second(2, assembly.move(1, "Comprar dos notebooks"))
+  assembly
+}
+
 // Takes the vote on a question. The first `in_favor` members vote yes, and the others no.
 fn Assembly.decide(edit self, question: QuestionId, in_favor: Int) -> Decision {
   vote = @open_vote(question)
@@ -48,8 +63,7 @@ fn Assembly.decide(edit self, question: QuestionId, in_favor: Int) -> Decision {
 // Has a member ask for the floor, get it and finish.
 fn Assembly.speak(edit self, member: Member, question: QuestionId) {
   @raise_hand(member, question)
-  @give_floor(member, question)
-  @end_speech(member, question)
+  @end_speech(@give_floor(member, question))
 }
 
 // Has member 2 move to replace some words of a question.
@@ -277,12 +291,12 @@ test "a vote waits for the speaker and for every hand" {
   var assembly = full_house()
   motion = assembly.move(1, "Comprar")
   for member in [2, 3] { assembly.raise_hand(member, motion) }
-  assembly.give_floor(2, motion)
+  speech = assembly.give_floor(2, motion)
   expect assembly.next() == :hear_speaker(2)
   expect assembly.open_vote(motion) fails :floor_taken
   expect assembly.withdraw(1, motion) fails :floor_taken
-  expect assembly.end_speech(3, motion) fails :not_speaking
-  assembly.end_speech(2, motion)
+  expect assembly.end_speech(speech + 1) fails :not_speaking
+  assembly.end_speech(speech)
   expect assembly.open_vote(motion) fails :speakers_waiting
   assembly.lower_hand(3, motion)
   _ = assembly.open_vote(motion)
@@ -290,20 +304,23 @@ test "a vote waits for the speaker and for every hand" {
 }
 
 test "a late report on one speech doesn't end the member's next" {
-  var assembly = full_house()
-  motion = assembly.move(1, "Comprar")
-  assembly.speak(1, motion)
-  assembly.raise_hand(1, motion)
-  assembly.give_floor(1, motion)
-  expect assembly.end_speech(1, motion) fails _
+  var assembly = seconded_motion()
+  assembly.raise_hand(1, 1)
+  expect assembly.give_floor(1, 1) == 1
+  assembly.end_speech(1)
+  assembly.raise_hand(1, 1)
+  expect assembly.give_floor(1, 1) == 2
+  expect assembly.end_speech(each(1, 3)) fails :not_speaking
   expect assembly.next() == :hear_speaker(1)
+  assembly.end_speech(2)
+  expect assembly.next() == :open_vote(1)
 }
 
 test "a dropped connection keeps a member's place and their turns, but not the floor" {
   var assembly = full_house()
   motion = assembly.move(1, "Comprar")
   for member in [1, 2, 3] { assembly.raise_hand(member, motion) }
-  assembly.give_floor(1, motion)
+  _ = assembly.give_floor(1, motion)
   for member in [1, 2] { assembly.leave(member) }
   expect assembly.next() == :give_floor(3)
   for member in [1, 2] { assembly.arrive(member) }
@@ -421,7 +438,7 @@ test "an amendment has its own debate, and the motion's resumes afterward" {
   var assembly = full_house()
   motion = assembly.move(1, "Comprar dos")
   for member in [2, 3] { assembly.raise_hand(member, motion) }
-  assembly.give_floor(2, motion)
+  _ = assembly.give_floor(2, motion)
   expect assembly.amend(3, assembly.find_passage(motion, "dos"), "mil") fails :floor_taken
   amendment = assembly.propose(motion, "dos", "tres")
   for question in [motion, amendment] {

@@ -20,7 +20,7 @@ pub table Refusal     | description: Str {
   no_turns_left       | "that member has used all of their turns on this question"
   out_of_turn         | "that member isn't the next speaker"
   floor_taken         | "someone has the floor"
-  not_speaking        | "that member doesn't have the floor"
+  not_speaking        | "that speech isn't in progress"
   speakers_waiting    | "members are waiting to speak"
   too_many_amendments | "the bylaws allow no amendment at this depth"
   wording_changed     | "the wording has changed since that passage was chosen"

@@ -63,6 +63,7 @@ data Report {
   member: Int,
   passage: Passage,
   words: Text,
+  speech: Int,
   vote: Int,
   choice: Choice,
   // A number that's neither a choice nor a matter.
@@ -93,6 +94,7 @@ data Model {
   silent: List<Int> = [],
   ballots: List<Choice> = [],
   last_question: Int = 0,
+  last_speech: Int = 0,
   last_vote: Int = 0,
 }
 
@@ -175,6 +177,10 @@ fn Model.apply(edit self, report: Report) {
         item.hands.push_unique(member)
       }
     }
+    :end_speech => {
+      only_if(@speaker is not none and report.speech == @last_speech)
+      @speaker = none
+    }
     :cast => {
       only_if(is_on_open_vote and @present.has(member) and @silent.has(member))
       @silent.retain(other => other != member)
@@ -223,10 +229,7 @@ fn Model.apply_to_pending(edit self, report: Report) {
       @items[level].hands.retain(other => other != member)
       @items[level].speeches.push(member)
       @speaker = member
-    }
-    :end_speech => {
-      only_if(@speaker == member)
-      @speaker = none
+      @last_speech += 1
     }
     :open => {
       only_if(@next() is :open_vote(_))
@@ -306,7 +309,7 @@ fn Model.bears_out(self, report: Report, reason: Refusal) -> Bool {
     :already_voted => @is_voting and @voters.has(member) and not @silent.has(member)
     :out_of_turn => @speakers().first() != member
     :floor_taken => @speaker is not none
-    :not_speaking => @speaker != member
+    :not_speaking => @speaker is none or report.speech != @last_speech
     :speakers_waiting => not @speakers().is_empty()
     :too_many_amendments => @items.size > @bylaws.max_amendment_depth
     else => @items.any(item => item.id == passage.question and @is_true_of(item, report, reason))
@@ -332,7 +335,7 @@ fn Model.is_true_of(self, item: Item, report: Report, reason: Refusal) -> Bool {
 
 // Gives a report to the library. `model` hasn't had it yet.
 fn deliver(edit assembly: Assembly, report: Report, model: Model) {
-  Report { verb, member, passage, words, vote, choice, stray } = report
+  Report { verb, member, passage, words, speech, vote, choice, stray } = report
   question = passage.question
   match verb {
     :arrive => assembly.arrive(member)
@@ -348,8 +351,11 @@ fn deliver(edit assembly: Assembly, report: Report, model: Model) {
     :withdraw => assembly.withdraw(member, question)
     :raise => assembly.raise_hand(member, question)
     :lower => assembly.lower_hand(member, question)
-    :give_floor => assembly.give_floor(member, question)
-    :end_speech => assembly.end_speech(member, question)
+    :give_floor => {
+      number = assembly.give_floor(member, question)
+      expect number == model.last_speech + 1
+    }
+    :end_speech => assembly.end_speech(speech)
     :open => _ = assembly.open_vote(question)
     :cast => assembly.cast(member, vote, Int(choice))
     :cast_stray => assembly.cast(member, vote, stray)
@@ -392,6 +398,7 @@ fn random_report(edit rng: random.Rng, model: Model) -> Report {
       end: start + rng.below(4),
     },
     words: pick(edit rng, ["", " ", "sí", "año", "dos más"]),
+    speech: lagging(edit rng, model.last_speech),
     vote: lagging(edit rng, model.last_vote),
     choice: pick(edit rng, [Choice.yes, :yes, :yes, :no, :abstain]),
     stray: pick(edit rng, [Int.min_value(), -1, 3, 7, 255, 256, 257]),

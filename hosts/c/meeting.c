@@ -1,10 +1,11 @@
 // A stand-in for the meeting server, for members 1 to 5. It reads one report from each line of
-// standard input, and prints what's in order next. M is a member, Q a question and V a vote.
+// standard input, and prints what's in order next. M is a member, Q a question, S a speech and V a
+// vote.
 //
 //   arrive M        leave M                second-call
 //   move M WORDS    move-special M WORDS   amend M Q OLD WORDS|NEW WORDS
 //   second M Q      withdraw M Q           drop Q        closure M Q
-//   raise M Q       lower M Q              floor M Q     done M Q
+//   raise M Q       lower M Q              floor M Q     done S
 //   open Q          yes M V                no M V        abstain M V
 //   close V         cancel V
 
@@ -140,8 +141,9 @@ static void report(chair_Assembly *assembly, char *text, size_t size) {
   else if (is(&line, "drop", 1)) show(chair_Assembly_drop_unseconded(assembly, n[0]));
   else if (is(&line, "raise", 2)) show(chair_Assembly_raise_hand(assembly, n[0], n[1]));
   else if (is(&line, "lower", 2)) show(chair_Assembly_lower_hand(assembly, n[0], n[1]));
-  else if (is(&line, "floor", 2)) show(chair_Assembly_give_floor(assembly, n[0], n[1]));
-  else if (is(&line, "done", 2)) show(chair_Assembly_end_speech(assembly, n[0], n[1]));
+  else if (is(&line, "floor", 2))
+    show_number("speech", chair_Assembly_give_floor(assembly, n[0], n[1]));
+  else if (is(&line, "done", 1)) show(chair_Assembly_end_speech(assembly, n[0]));
   else if (is(&line, "open", 1)) show_number("vote", chair_Assembly_open_vote(assembly, n[0]));
   else if (is(&line, "yes", 2)) show(chair_Assembly_cast(assembly, n[0], n[1], chair_Choice_yes));
   else if (is(&line, "no", 2)) show(chair_Assembly_cast(assembly, n[0], n[1], chair_Choice_no));

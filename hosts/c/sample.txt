@@ -12,14 +12,19 @@ next: 1 more for a quorum
 > raise 1 1
 next: call member 1
 > floor 1 1
+speech 1
 next: hear member 1
-> done 1 1
+> done 1
 next: 1 more for a quorum
 > raise 1 1
 next: call member 1
 > raise 2 1
 next: call member 2
 > floor 2 1
+speech 2
+next: hear member 2
+> done 1
+refused: that speech isn't in progress
 next: hear member 2
 > amend 2 1 10%|15%
 question 2

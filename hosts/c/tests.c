@@ -175,8 +175,8 @@ static void test_a_whole_crowd_speaks_before_anyone_speaks_again(void) {
   chair_Assembly assembly = crowded_house();
   for (int member = 0; member < crowd_size; member++) {
     ACCEPTED(chair_Assembly_raise_hand(&assembly, member, 1));
-    ACCEPTED(chair_Assembly_give_floor(&assembly, member, 1));
-    ACCEPTED(chair_Assembly_end_speech(&assembly, member, 1));
+    int64_t speech = ACCEPTED(chair_Assembly_give_floor(&assembly, member, 1)).ok;
+    ACCEPTED(chair_Assembly_end_speech(&assembly, speech));
     ACCEPTED(chair_Assembly_raise_hand(&assembly, member, 1));
   }
 
