@@ -26,7 +26,7 @@ order. A report that's out of order comes back with a `chair_Refusal`. Each name
 | Attendance | `arrive`, `leave`, `begin_second_call` |
 | Questions | `move`, `find_passage` and `amend`, `move_closure`, `second`, `withdraw`, `drop_unseconded` |
 | Speakers | `raise_hand`, `lower_hand`, `give_floor`, `end_speech` |
-| Votes | `open_vote`, `cast`, `close_vote`, `cancel_vote` |
+| Votes | `open_vote`, `cast`, `ballots_needed`, `close_vote`, `cancel_vote` |
 | The chair's screen | `next`, `speakers`, `pending`, `wording_if_adopted`, `depth`, `question_at`, `is_present`, `present_count`, `quorum` |
 
 The bylaws set the quorum, a lower one for a second call, the seconds that a question needs, the
@@ -38,7 +38,8 @@ The server has to:
   close or cancel a vote. The library doesn't know who the chair is.
 - Decide whether a motion is ordinary or special. The library takes its word, and doesn't read the
   motion.
-- Give members time to vote. `close_vote` counts whatever ballots are in, even if that's one.
+- Give members time to vote. `close_vote` counts the ballots that are in, as soon as they make a
+  quorum. Cancel a vote that can't get that many.
 - Keep the number that `give_floor` returns, and pass it to `end_speech`. Any other number is
   refused, so a late or repeated report does no harm.
 - Hold a lock around each call, if threads share an assembly.
@@ -57,6 +58,8 @@ For any bylaws that are accepted, and any order of reports:
 - **Amendments first.** An amendment lies directly above the question that it changes, no deeper
   than the bylaws allow. Only the top question can be voted on, withdrawn or dropped.
 - **Quorum.** A vote opens only with the quorum present, and exactly when `next` says that it should.
+- **Enough ballots.** No question is decided on fewer ballots than the quorum that its vote opened
+  with. `ballots_needed` says how many are missing, and it's 0 whenever `next` says to close a vote.
 - **Counted once.** Only members on the roll are present, and arriving or seconding twice adds
   nothing. Each member who was present when a vote opened can cast one ballot while they're present.
   The tally counts just those, and no ballot is lost unless the vote is canceled.

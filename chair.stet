@@ -34,7 +34,7 @@ pub type Next =
   | await_quorum(Int)
   // This question must be voted on.
   | open_vote(QuestionId)
-  // This vote is waiting for ballots, until the server's clock says to close it.
+  // This vote is waiting for ballots, until it has enough and the server's clock says to close it.
   | await_ballots(VoteId)
   // Every ballot of this vote is in.
   | close_vote(VoteId)
@@ -291,6 +291,9 @@ export fn Assembly.next(self) -> Next {
   claim if result is :open_vote(_) {
     every member: Member { not @is_waiting(member) }
   }
+
+  // **Enough ballots.** The chair is never told to close a vote that can't be closed.
+  claim if result is :close_vote(_) { @ballots_needed() == 0 }
 
   pending = @stack.last() else return :await_motion
   match @floor {
@@ -633,6 +636,7 @@ export fn Assembly.open_vote(edit self, question: QuestionId) -> VoteId fails Re
     @floor is :voting(vote)
       and vote.id == result
       and vote.voters == @attendance.present
+      and vote.quorum == (old self).quorum()
       and vote.ballots.is_empty()
   }
 
@@ -643,7 +647,7 @@ export fn Assembly.open_vote(edit self, question: QuestionId) -> VoteId fails Re
   if not @has_quorum() { fail :no_quorum }
 
   @votes_opened += 1
-  @floor = :voting(Vote(@votes_opened, @attendance.present))
+  @floor = :voting(Vote(@votes_opened, @attendance.present, @quorum()))
   @votes_opened
 }
 
@@ -662,6 +666,7 @@ export fn Assembly.cast(edit self, member: Member, vote: VoteId, choice: Int) fa
     @floor is :voting(after)
       and after.id == vote
       and after.voters == before.voters
+      and after.quorum == before.quorum
       and after.ballots.get(member) is some(recorded)
       and Int(recorded) == choice
       and every other: Member {
@@ -677,13 +682,33 @@ export fn Assembly.cast(edit self, member: Member, vote: VoteId, choice: Int) fa
   }
 }
 
-// Closes a vote and settles its question, whether or not every ballot is in.
+// If a vote is open, returns how many more ballots it needs before it can be closed.
+export fn Assembly.ballots_needed(self) -> Int? {
+  claim if @floor is :voting(vote) {
+    result is some(needed)
+      and needed
+        == if vote.ballots.size < vote.quorum { vote.quorum - vote.ballots.size } else { 0 }
+  } else {
+    result is none
+  }
+
+  if @floor is :voting(vote) { vote.ballots_needed() } else { none }
+}
+
+// Closes a vote and settles its question, once it has as many ballots as the quorum that it opened
+// with. The other voters may stay silent.
 export fn Assembly.close_vote(edit self, vote: VoteId) -> Decision fails Refusal {
-  claim succeeds == (old @floor is :voting(open) and open.id == vote)
+  claim succeeds
+    == (old @floor is :voting(open) and open.id == vote and open.ballots.size >= open.quorum)
   claim if succeeds {
     (old self).pending() == result.question
       and @depth() == (old self).depth() - 1
       and @floor is :free
+  }
+
+  // **Enough ballots.** The minutes never show a question that was decided by too few members.
+  claim if succeeds and old @floor is :voting(open) {
+    result.tally.yes + result.tally.no + result.tally.abstained >= open.quorum
   }
 
   // **Majority.**
@@ -733,7 +758,9 @@ export fn Assembly.close_vote(edit self, vote: VoteId) -> Decision fails Refusal
     }
   }
 
-  tally = @current_vote(vote).tally()
+  current = @current_vote(vote)
+  if current.ballots_needed() > 0 { fail :too_few_ballots }
+  tally = current.tally()
   new_wording = @wording_if_adopted()
   @floor = :free
   Business { question, .. } = @stack.remove(@stack.size - 1)

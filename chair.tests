@@ -211,7 +211,8 @@ test "reconnecting neither costs a member their ballot nor gives them another" {
   for member in [1, 2] { assembly.arrive(member) }
   expect assembly.cast(1, vote, no) fails :already_voted
   assembly.cast(2, vote, abstain)
-  expect assembly.close_vote(vote).tally == Tally { yes: 1, no: 0, abstained: 1, silent: 3 }
+  assembly.cast(3, vote, abstain)
+  expect assembly.close_vote(vote).tally == Tally { yes: 1, no: 0, abstained: 2, silent: 2 }
 }
 
 test "a vote doesn't wait for someone who arrives after it opened" {
@@ -224,16 +225,49 @@ test "a vote doesn't wait for someone who arrives after it opened" {
   expect assembly.next() == :close_vote(vote)
 }
 
-test "a vote stands if the quorum is lost, but can't be taken again without it" {
+test "a vote with enough ballots stands if the quorum is lost, but can't be taken again" {
   var assembly = full_house()
   motion = assembly.move(1, "Comprar")
   vote = assembly.open_vote(motion)
-  assembly.cast(2, vote, yes)
+  for member in 2..=4 { assembly.cast(member, vote, yes) }
   for member in 2..=5 { assembly.leave(member) }
   var canceled = copy assembly
   expect assembly.close_vote(vote).is_adopted
   canceled.cancel_vote(vote)
   expect canceled.open_vote(motion) fails :no_quorum
+}
+
+test "a vote needs as many ballots as the quorum that it opened with" {
+  var assembly = seconded_motion()
+  vote = assembly.open_vote(1)
+  expect assembly.ballots_needed() == 3
+  assembly.cast(2, vote, yes)
+  for member in 2..=5 { assembly.leave(member) }
+  assembly.cast(1, vote, yes)
+  expect assembly.close_vote(vote) fails :too_few_ballots
+  expect assembly.ballots_needed() == 1
+  assembly.begin_second_call()
+  expect assembly.close_vote(vote) fails :too_few_ballots
+  expect assembly.ballots_needed() == 1
+  assembly.arrive(3)
+  assembly.cast(3, vote, abstain)
+  expect assembly.ballots_needed() == 0
+  decision = assembly.close_vote(vote)
+  expect decision.is_adopted and decision.tally == Tally { yes: 2, no: 0, abstained: 1, silent: 2 }
+}
+
+test "a vote that opens after the second call needs only the lower quorum of ballots" {
+  var assembly = seconded_motion()
+  assembly.begin_second_call()
+  vote = assembly.open_vote(1)
+  expect assembly.ballots_needed() == 2
+  assembly.cast(1, vote, no)
+  expect assembly.close_vote(vote) fails :too_few_ballots
+  assembly.cast(2, vote, yes)
+  decision = assembly.close_vote(vote)
+  expect not decision.is_adopted
+  expect decision.tally == Tally { yes: 1, no: 1, abstained: 0, silent: 3 }
+  expect assembly.ballots_needed() is none
 }
 
 test "a special motion needs the larger majority" {
@@ -265,7 +299,8 @@ test "no ballot of a canceled vote reaches the next one" {
   vote = assembly.open_vote(motion)
   expect assembly.cast(2, canceled, yes) fails :vote_not_open
   expect assembly.close_vote(canceled) fails :vote_not_open
-  expect assembly.close_vote(vote).tally.silent == 5
+  for member in 3..=5 { assembly.cast(member, vote, no) }
+  expect assembly.close_vote(vote).tally == Tally { yes: 0, no: 3, abstained: 0, silent: 2 }
 }
 
 test "bylaws can't let a minority decide" {

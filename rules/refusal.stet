@@ -30,6 +30,7 @@ pub table Refusal     | description: Str {
   debate_closed       | "that question isn't open to debate or amendment"
   no_such_choice      | "a ballot has to be a yes, a no or an abstention"
   no_such_matter      | "a motion has to be ordinary or special"
+  too_few_ballots     | "the vote has fewer ballots than its quorum"
 }
 
 // Returns the reason in English. The text is static, and has no zero byte after it. It takes a

@@ -22,12 +22,20 @@ pub type Vote {
   pub readonly id: VoteId,
   // The members who were present when it opened.
   pub readonly voters: Set<Member>,
+  // The quorum that applied when it opened, which is how many ballots it takes to close it.
+  pub readonly quorum: Int,
   pub readonly ballots: Map<Member, Choice>,
 }
   // **Counted once.** Each ballot belongs to a different voter.
   claim every member, _ in @ballots { @voters.has(member) }
+  // There are enough voters to close it.
+  claim 0 <= @quorum <= @voters.size
 
-pub fn Vote.new(id: VoteId, voters: Set<Member>) -> Vote { Vote { id, voters, ballots: Map() } }
+pub fn Vote.new(id: VoteId, voters: Set<Member>, quorum: Int) -> Vote {
+  proved require 0 <= quorum <= voters.size
+
+  Vote { id, voters, quorum, ballots: Map() }
+}
 
 pub fn Vote.cast(edit self, member: Member, choice: Choice) fails Refusal {
   if not @voters.has(member) { fail :arrived_late }
@@ -40,6 +48,8 @@ pub fn Vote.silent_count(self) -> Size {
   proof pigeonhole(@ballots.keys(), member => member, @voters.keys())
   @voters.size - @ballots.size
 }
+
+pub fn Vote.ballots_needed(self) -> Int { max(@quorum - @ballots.size, 0) }
 
 pub fn Vote.tally(self) -> Tally {
   // **Counted once.**

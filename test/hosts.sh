@@ -32,7 +32,7 @@ adopt() {
   {
     printf 'arrive %s\n' 1 2 3
     printf "move 1 $1\n"
-    printf '%s\n' 'second 2 1' 'open 1' 'yes 1 1' 'close 1'
+    printf '%s\n' 'second 2 1' 'open 1' 'yes 1 1' 'yes 2 1' 'yes 3 1' 'close 1'
   } | dist/meeting | LC_ALL=C grep -av '^> '
 }
 

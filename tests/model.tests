@@ -90,6 +90,7 @@ data Model {
   items: List<Item> = [],
   speaker: Int? = none,
   is_voting: Bool = false,
+  quorum_at_opening: Int = 0,
   voters: List<Int> = [],
   silent: List<Int> = [],
   ballots: List<Choice> = [],
@@ -137,6 +138,10 @@ fn Model.tally(self) -> Tally {
     abstained: @ballots.count(choice => choice is :abstain),
     silent: @silent.size,
   }
+}
+
+fn Model.ballots_needed(self) -> Int? {
+  if @is_voting { max(@quorum_at_opening - @ballots.size, 0) } else { none }
 }
 
 type OutOfOrder {}
@@ -187,7 +192,7 @@ fn Model.apply(edit self, report: Report) {
       @ballots.push(report.choice)
     }
     :close | :cancel => {
-      only_if(is_on_open_vote)
+      only_if(is_on_open_vote and (report.verb is :cancel or @ballots_needed() == 0))
       @is_voting = false
       if report.verb is :close { @settle() }
     }
@@ -234,6 +239,7 @@ fn Model.apply_to_pending(edit self, report: Report) {
     :open => {
       only_if(@next() is :open_vote(_))
       (@is_voting, @voters, @silent, @ballots) = (true, @present, @present, [])
+      @quorum_at_opening = @quorum
       @last_vote += 1
     }
     else => panic("`apply` handles the other verbs")
@@ -307,6 +313,7 @@ fn Model.bears_out(self, report: Report, reason: Refusal) -> Bool {
     :vote_not_open => not (@is_voting and report.vote == @last_vote)
     :arrived_late => @is_voting and not @voters.has(member)
     :already_voted => @is_voting and @voters.has(member) and not @silent.has(member)
+    :too_few_ballots => @ballots_needed() is some(needed) and needed > 0
     :out_of_turn => @speakers().first() != member
     :floor_taken => @speaker is not none
     :not_speaking => @speaker is none or report.speech != @last_speech
@@ -464,7 +471,7 @@ fn run_meeting(bylaws: Bylaws, roll_size: Int, seed: u64, length: Int) -> Reach 
     expect (report, is_accepted) == (report, is_in_order)
     expect assembly.next() == model.next() and assembly.speakers() == model.speakers()
     expect assembly.present_count() == model.present.size and assembly.depth() == model.items.size
-    expect assembly.quorum() == model.quorum
+    expect assembly.quorum() == model.quorum and assembly.ballots_needed() == model.ballots_needed()
     if assembly.question_at(0) is some(motion) { expect not motion.wording.is_blank() }
     for level, item in model.items {
       question = assembly.question_at(level)

@@ -7,7 +7,7 @@
 //   second M Q      withdraw M Q           drop Q        closure M Q
 //   raise M Q       lower M Q              floor M Q     done S
 //   open Q          yes M V                no M V        abstain M V
-//   close V         cancel V
+//   close V         cancel V               needed
 
 #include "chair.h"
 
@@ -75,6 +75,12 @@ static void close_vote(chair_Assembly *assembly, int64_t vote) {
   printf("yes %" PRId64 ", no %" PRId64 ", abstained %" PRId64 ", silent %" PRId64 "\n", tally.yes,
          tally.no, tally.abstained, tally.silent);
   chair_drop_Decision(&result.ok);
+}
+
+static void print_ballots_needed(const chair_Assembly *assembly) {
+  chair_IntOrNone needed = chair_Assembly_ballots_needed(assembly);
+  if (needed.is_some) printf("ballots needed: %" PRId64 "\n", needed.value);
+  else puts("no vote is open");
 }
 
 static void print_next(const chair_Assembly *assembly) {
@@ -149,6 +155,7 @@ static void report(chair_Assembly *assembly, char *text, size_t size) {
   else if (is(&line, "no", 2)) show(chair_Assembly_cast(assembly, n[0], n[1], chair_Choice_no));
   else if (is(&line, "abstain", 2))
     show(chair_Assembly_cast(assembly, n[0], n[1], chair_Choice_abstain));
+  else if (is(&line, "needed", 0)) print_ballots_needed(assembly);
   else if (is(&line, "close", 1)) close_vote(assembly, n[0]);
   else if (is(&line, "cancel", 1)) show(chair_Assembly_cancel_vote(assembly, n[0]));
   else puts("can't read that line");

@@ -69,8 +69,19 @@ next: ballots for vote 2
 > yes 3 2
 next: ballots for vote 2
 > close 2
+refused: the vote has fewer ballots than its quorum
+next: ballots for vote 2
+> needed
+ballots needed: 1
+next: ballots for vote 2
+> abstain 1 2
+next: close vote 2
+> close 2
 adopted: closing debate
-yes 2, no 0, abstained 0, silent 1
+yes 2, no 0, abstained 1, silent 0
+next: vote on question 1
+> needed
+no vote is open
 next: vote on question 1
 > open 1
 vote 3
