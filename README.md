@@ -82,6 +82,9 @@ For any bylaws that are accepted, and any order of reports:
   another question.
 - **Movers.** A question is in the name of the member who moved it. Only they can withdraw it, and
   they can't second it.
+- **No escape by withdrawing.** Once a closure on a question is adopted, only its vote ends it. A
+  seconded question can't be withdrawn or dropped while a present member other than its mover has a
+  hand up on it.
 
 It's also proved that the library doesn't refuse what's in order:
 - Bylaws are accepted exactly when each setting is in the range that

@@ -167,6 +167,28 @@ pub type Assembly {
       @stack[level].debate.is_closed == (old @stack)[level].debate.is_closed
     }
   }
+  // **No escape by withdrawing.** Once a closure on a question is adopted, only its vote ends it.
+  claim every pub method except [close_vote] {
+    if (old @stack).last() is some(pending) and pending.has_adopted_closure() {
+      @stack.size == old @stack.size
+    }
+  }
+  // **No escape by withdrawing.** Nor is a seconded question taken from a member who's waiting.
+  claim every pub method except [close_vote] {
+    every member: Member {
+      if (old self).is_waiting(member)
+          and (old self).seconds_missing() <= 0
+          and (old self).pending()?.mover != member {
+        @stack.size >= old @stack.size
+      }
+    }
+  }
+  // Nothing is moved on a question that could still be dropped for lack of seconds.
+  claim every level, business in @stack {
+    if level < @stack.size - 1 or business.has_adopted_closure() {
+      business.seconders.size >= @bylaws.seconds_needed
+    }
+  }
   // Each question starts afresh, and any but a closure is open to debate.
   claim every pub method {
     if @stack.size > old @stack.size and @stack.last() is some(moved) {
@@ -496,7 +518,10 @@ export fn Assembly.withdraw(edit self, member: Member, question: QuestionId) fai
       and (old self).pending() is some(pending)
       and pending.id == question
       and pending.mover == member
-      and pending.revision <= 0)
+      and pending.revision <= 0
+      and not (old @stack)[old @stack.size - 1].has_adopted_closure()
+      and ((old self).seconds_missing() > 0
+        or every other: Member { other == member or not (old self).is_waiting(other) }))
 
   // **Amendments first.**
   claim if succeeds {
@@ -506,8 +531,14 @@ export fn Assembly.withdraw(edit self, member: Member, question: QuestionId) fai
   @check_present(member)
   top = @pending_level(question)
   @check_no_interruption(member)
-  if member != @stack[top].question.mover { fail :not_the_mover }
-  if @stack[top].question.revision > 0 { fail :already_amended }
+  Business { question: pending, debate, .. } = @stack[top]
+  if member != pending.mover { fail :not_the_mover }
+  if pending.revision > 0 { fail :already_amended }
+
+  // A closure's own debate is closed from the start, without a vote.
+  if debate.is_closed and pending.purpose is not :closure(_) { fail :closure_adopted }
+  others_are_waiting = debate.hands.any(other => other != member and @is_present(other))
+  if @is_seconded(@stack[top]) and others_are_waiting { fail :speakers_waiting }
   @floor = :free
   @stack.truncate(top)
 }
@@ -787,7 +818,7 @@ export fn Assembly.cancel_vote(edit self, vote: VoteId) fails Refusal {
 fn Assembly.push_question(edit self, mover: Member, purpose: Purpose, wording: Str) -> QuestionId {
   proved require if purpose is :amendment(_) { @stack.size <= @bylaws.max_amendment_depth }
   proved require if @stack.last() is some(pending) {
-    may_lie_on(purpose, pending.question)
+    may_lie_on(purpose, pending.question) and @seconds_missing() <= 0
   } else {
     purpose is :motion(_)
   }
@@ -884,6 +915,10 @@ spec fn may_lie_on(purpose: Purpose, under: Question) -> Bool {
     :amendment(passage) => under.has_passage(passage)
     :closure(question) => under.id == question
   }
+}
+
+spec fn Business.has_adopted_closure(self) -> Bool {
+  @debate.is_closed and @question.purpose is not :closure(_)
 }
 
 spec fn questions_in(stack: [Business]) -> [Question] { stack.map(business => business.question) }

@@ -182,6 +182,43 @@ test "only the mover withdraws a motion" {
   expect assembly.next() == :await_motion
 }
 
+test "a seconded motion isn't withdrawn while another member is there and waiting to speak" {
+  var assembly = seconded_motion()
+  for member in [1, 3] { assembly.raise_hand(member, 1) }
+  if each(false, true) { _ = assembly.give_floor(1, 1) }
+  expect assembly.withdraw(1, 1) fails :speakers_waiting
+  assembly.leave(3)
+  assembly.withdraw(1, 1)
+
+  expect assembly.move(1, "Comprar dos notebooks") == 2
+  assembly.raise_hand(4, 2)
+  assembly.withdraw(1, 2)
+  expect assembly.next() == :await_motion
+}
+
+test "a closure can be withdrawn, but not a question that one has been adopted on" {
+  var assembly = seconded_motion()
+  withdrawn = assembly.move_closure(2, 1)
+  assembly.second(4, withdrawn)
+  assembly.withdraw(2, withdrawn)
+  closure = assembly.move_closure(2, 1)
+  assembly.second(4, closure)
+  expect assembly.decide(closure, in_favor: 5).is_adopted
+  expect assembly.withdraw(1, 1) fails :closure_adopted
+  expect assembly.next() == :open_vote(1)
+}
+
+test "a closure that's rejected, or is on an amendment, doesn't stop the motion's withdrawal" {
+  var assembly = full_house()
+  motion = assembly.move(1, "Comprar dos")
+  _ = assembly.decide(assembly.move_closure(1, motion), in_favor: 0)
+  amendment = assembly.propose(motion, "dos", "tres")
+  _ = assembly.decide(assembly.move_closure(1, amendment), in_favor: 5)
+  expect assembly.withdraw(2, amendment) fails :closure_adopted
+  _ = assembly.decide(amendment, in_favor: 0)
+  assembly.withdraw(1, motion)
+}
+
 test "bylaws can't ask for more seconds than there are other members" {
   expect Assembly(
     Bylaws { ..usual, seconds_needed: each(-1, 5) },
@@ -481,6 +518,8 @@ test "an amendment has its own debate, and the motion's resumes afterward" {
   }
 
   expect assembly.speakers() == [2, 4] and assembly.next() == :give_floor(2)
+  expect assembly.withdraw(2, amendment) fails :speakers_waiting
+  assembly.lower_hand(4, amendment)
   assembly.withdraw(2, amendment)
   expect assembly.speakers() == [3, 4, 2]
 }

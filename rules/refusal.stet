@@ -31,6 +31,7 @@ pub table Refusal     | description: Str {
   no_such_choice      | "a ballot has to be a yes, a no or an abstention"
   no_such_matter      | "a motion has to be ordinary or special"
   too_few_ballots     | "the vote has fewer ballots than its quorum"
+  closure_adopted     | "a question can't be withdrawn once a vote has closed its debate"
 }
 
 // Returns the reason in English. The text is static, and has no zero byte after it. It takes a

@@ -77,6 +77,7 @@ data Item {
   revision: Int = 0,
   seconders: List<Int> = [],
   is_closed: Bool,
+  has_adopted_closure: Bool = false,
   hands: List<Int> = [],
   speeches: List<Int> = [],
 }
@@ -224,7 +225,9 @@ fn Model.apply_to_pending(edit self, report: Report) {
       @items[level].seconders.push_unique(member)
     }
     :drop | :withdraw => {
-      may_withdraw = may_act and member == top.moved.member and top.revision == 0
+      is_wanted = is_seconded and @speakers().any(other => other != member)
+      is_kept = top.revision > 0 or top.has_adopted_closure or is_wanted
+      may_withdraw = may_act and member == top.moved.member and not is_kept
       only_if(if report.verb is :drop { not is_seconded } else { may_withdraw })
       @items.truncate(level)
       @speaker = none
@@ -287,7 +290,7 @@ fn Model.settle(edit self) {
   if not is_adopted { return }
   edit under = @items.last() else return
   if item.moved.verb is :move_closure {
-    (under.is_closed, under.hands) = (true, [])
+    (under.is_closed, under.has_adopted_closure, under.hands) = (true, true, [])
   } else {
     under.wording = spliced(under.wording, item.moved.passage, item.wording)
     under.revision += 1
@@ -335,6 +338,7 @@ fn Model.is_true_of(self, item: Item, report: Report, reason: Refusal) -> Bool {
     :wording_changed => passage.revision != item.revision
     :no_such_passage => item.wording.slice(passage.start, passage.end) is none
     :already_amended => item.revision > 0
+    :closure_adopted => item.has_adopted_closure
     :debate_closed => item.is_closed
     else => false
   }
@@ -394,10 +398,18 @@ fn random_report(edit rng: random.Rng, model: Model) -> Report {
     :close_vote(_) => [:close]
   }
 
+  verb = if rng.below(2) == 0 { pick(edit rng, likely) } else { pick(edit rng, Verb.all) }
+  var member = rng.below(model.roll_size + 1)
+
+  // Only a withdrawal by the mover gets as far as the limits on withdrawing.
+  if verb is :withdraw and model.items.last() is some(top) and rng.below(2) == 0 {
+    member = top.moved.member
+  }
+
   start = rng.below(3)
   Report {
-    verb: if rng.below(2) == 0 { pick(edit rng, likely) } else { pick(edit rng, Verb.all) },
-    member: rng.below(model.roll_size + 1),
+    verb,
+    member,
     passage: Passage {
       question: lagging(edit rng, model.items.last()?.id else 0),
       revision: lagging(edit rng, model.items.last()?.revision else 0),
