@@ -24,7 +24,7 @@ order. A report that's out of order comes back with a `chair_Refusal`. Each name
 |-|-|
 | Starting | `new` |
 | Attendance | `arrive`, `leave`, `begin_second_call` |
-| Questions | `move`, `find_passage` and `amend`, `move_closure`, `second`, `withdraw`, `drop_unseconded` |
+| Questions | `move`, `find_passage` and `amend`, `move_closure`, `second`, `withdraw`, `drop_question` |
 | Speakers | `raise_hand`, `lower_hand`, `give_floor`, `end_speech` |
 | Votes | `open_vote`, `cast`, `ballots_needed`, `close_vote`, `cancel_vote` |
 | The chair's screen | `next`, `speakers`, `pending`, `wording_if_adopted`, `depth`, `question_at`, `is_present`, `present_count`, `quorum` |
@@ -82,6 +82,8 @@ For any bylaws that are accepted, and any order of reports:
   another question.
 - **Movers.** A question is in the name of the member who moved it. Only they can withdraw it, and
   they can't second it.
+- **Dropping.** The chair can drop a seconded question only if it's a closure, the quorum is missing
+  and no vote is open. The hands and turns under it stay as they were.
 - **No escape by withdrawing.** Once a closure on a question is adopted, only its vote ends it. A
   seconded question can't be withdrawn or dropped while a present member other than its mover has a
   hand up on it.

@@ -30,7 +30,8 @@ pub type Next =
   | give_floor(Member)
   // This member has the floor, until they finish or the server's clock says so.
   | hear_speaker(Member)
-  // The pending question must be voted on, once this many more members are present.
+  // The pending question must be voted on, once this many more members are present. If it's a
+  // closure, the chair may drop it instead.
   | await_quorum(Int)
   // This question must be voted on.
   | open_vote(QuestionId)
@@ -70,7 +71,7 @@ pub type Assembly {
     may_lie_on(@stack[level].question.purpose, @stack[level - 1].question)
   }
   claim every pub method { @stack.size >= old @stack.size - 1 }
-  claim every pub method except [close_vote, withdraw, drop_unseconded] {
+  claim every pub method except [close_vote, withdraw, drop_question] {
     @stack.size >= old @stack.size
   }
   claim every pub method except [move, amend, move_closure] { @stack.size <= old @stack.size }
@@ -188,6 +189,13 @@ pub type Assembly {
     if level < @stack.size - 1 or business.has_adopted_closure() {
       business.seconders.size >= @bylaws.seconds_needed
     }
+  }
+  // Nobody speaks on a closure, or waits to, so dropping one silences nobody.
+  claim every business in @stack {
+    if business.question.purpose is :closure(_) { business.debate.is_closed }
+  }
+  claim if @floor is :speaking(_) and @stack.last() is some(pending) {
+    not pending.debate.is_closed
   }
   // Each question starts afresh, and any but a closure is open to debate.
   claim every pub method {
@@ -496,9 +504,15 @@ export fn Assembly.second(edit self, member: Member, question: QuestionId) fails
   @stack[top].seconders.add(member)
 }
 
-// Drops the pending question, once the chair has waited long enough for its seconds.
-export fn Assembly.drop_unseconded(edit self, question: QuestionId) fails Refusal {
-  claim succeeds == ((old self).is_pending(question) and (old self).next() is :await_seconds(_))
+// Drops the pending question, once the chair has waited long enough for its seconds. A closure can
+// be dropped even with its seconds, while the quorum is missing and no vote is open.
+export fn Assembly.drop_question(edit self, question: QuestionId) fails Refusal {
+  claim succeeds
+    == ((old self).is_pending(question)
+      and ((old self).next() is :await_seconds(_)
+        or ((old self).pending()?.purpose is some(:closure(_))
+          and @members_missing() > 0
+          and old @floor is not :voting(_))))
 
   // **Amendments first.**
   claim if succeeds {
@@ -507,7 +521,8 @@ export fn Assembly.drop_unseconded(edit self, question: QuestionId) fails Refusa
 
   top = @pending_level(question)
   @check_floor_is_free()
-  if @is_seconded(@stack[top]) { fail :already_seconded }
+  is_stuck_closure = @stack[top].question.purpose is :closure(_) and not @has_quorum()
+  if @is_seconded(@stack[top]) and not is_stuck_closure { fail :already_seconded }
   @stack.truncate(top)
 }
 

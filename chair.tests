@@ -151,14 +151,14 @@ test "seconds come from different members, and not from the mover" {
   assembly.second(2, motion)
   expect assembly.next() == :await_seconds(1)
   assembly.second(3, motion)
-  expect assembly.drop_unseconded(motion) fails :already_seconded
+  expect assembly.drop_question(motion) fails :already_seconded
   expect assembly.next() == :open_vote(motion)
 }
 
 test "a late second isn't given to the next motion" {
   var assembly = full_house(Bylaws { ..usual, seconds_needed: 1 })
   dropped = assembly.move(1, "Comprar")
-  assembly.drop_unseconded(dropped)
+  assembly.drop_question(dropped)
   _ = assembly.move(1, "Vender")
   expect assembly.second(2, dropped) fails :not_pending
   expect assembly.next() == :await_seconds(1)
@@ -555,4 +555,35 @@ test "a closure can't be moved without a quorum" {
   motion = assembly.move(1, "Comprar")
   for member in 3..=5 { assembly.leave(member) }
   expect assembly.move_closure(1, motion) fails :no_quorum
+}
+
+test "the chair may drop a seconded closure only while it can't be voted on" {
+  var assembly = seconded_motion()
+  for member in [4, 5] { assembly.leave(member) }
+  assembly.raise_hand(1, 1)
+  expect assembly.move_closure(3, 1) == 2
+  assembly.second(2, 2)
+  expect assembly.drop_question(2) fails :already_seconded
+  vote = assembly.open_vote(2)
+  assembly.leave(3)
+  expect assembly.drop_question(2) fails :vote_in_progress
+  assembly.cancel_vote(vote)
+  expect assembly.next() == :await_quorum(1)
+  assembly.drop_question(2)
+  expect assembly.next() == :give_floor(1)
+  expect assembly.drop_question(1) fails :already_seconded
+}
+
+test "a dropped closure leaves the hands and turns as they were, unless the second call saves it" {
+  var assembly = seconded_motion()
+  assembly.speak(1, 1)
+  for member in [1, 2] { assembly.raise_hand(member, 1) }
+  closure = assembly.move_closure(3, 1)
+  assembly.second(2, closure)
+  for member in 3..=5 { assembly.leave(member) }
+  var second_call = copy assembly
+  assembly.drop_question(closure)
+  expect assembly.speakers() == [2, 1]
+  second_call.begin_second_call()
+  expect second_call.drop_question(closure) fails :already_seconded
 }

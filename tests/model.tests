@@ -228,7 +228,8 @@ fn Model.apply_to_pending(edit self, report: Report) {
       is_wanted = is_seconded and @speakers().any(other => other != member)
       is_kept = top.revision > 0 or top.has_adopted_closure or is_wanted
       may_withdraw = may_act and member == top.moved.member and not is_kept
-      only_if(if report.verb is :drop { not is_seconded } else { may_withdraw })
+      may_drop = not is_seconded or (top.moved.verb is :move_closure and @present.size < @quorum)
+      only_if(if report.verb is :drop { may_drop } else { may_withdraw })
       @items.truncate(level)
       @speaker = none
     }
@@ -358,7 +359,7 @@ fn deliver(edit assembly: Assembly, report: Report, model: Model) {
     :amend => _ = assembly.amend(member, passage, words)
     :move_closure => _ = assembly.move_closure(member, question)
     :second => assembly.second(member, question)
-    :drop => assembly.drop_unseconded(question)
+    :drop => assembly.drop_question(question)
     :withdraw => assembly.withdraw(member, question)
     :raise => assembly.raise_hand(member, question)
     :lower => assembly.lower_hand(member, question)

@@ -144,7 +144,7 @@ static void report(chair_Assembly *assembly, char *text, size_t size) {
     show_number("question", chair_Assembly_move_closure(assembly, n[0], n[1]));
   else if (is(&line, "second", 2)) show(chair_Assembly_second(assembly, n[0], n[1]));
   else if (is(&line, "withdraw", 2)) show(chair_Assembly_withdraw(assembly, n[0], n[1]));
-  else if (is(&line, "drop", 1)) show(chair_Assembly_drop_unseconded(assembly, n[0]));
+  else if (is(&line, "drop", 1)) show(chair_Assembly_drop_question(assembly, n[0]));
   else if (is(&line, "raise", 2)) show(chair_Assembly_raise_hand(assembly, n[0], n[1]));
   else if (is(&line, "lower", 2)) show(chair_Assembly_lower_hand(assembly, n[0], n[1]));
   else if (is(&line, "floor", 2))

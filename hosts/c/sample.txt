@@ -96,3 +96,22 @@ next: close vote 3
 adopted: Destinar el 15% del excedente a capacitación
 yes 2, no 0, abstained 1, silent 0
 next: a motion
+> move 1 Comprar dos notebooks
+question 4
+next: 1 more to second
+> second 2 4
+next: vote on question 4
+> raise 2 4
+next: call member 2
+> withdraw 1 4
+refused: members are waiting to speak
+next: call member 2
+> closure 3 4
+question 5
+next: 1 more to second
+> second 1 5
+next: vote on question 5
+> leave 3
+next: 1 more for a quorum
+> drop 5
+next: call member 2
