@@ -24,7 +24,7 @@ order. A report that's out of order comes back with a `chair_Refusal`. Each name
 |-|-|
 | Starting | `new` |
 | Attendance | `arrive`, `leave`, `begin_second_call` |
-| Questions | `move`, `find_passage` and `amend`, `move_closure`, `second`, `withdraw`, `drop_question` |
+| Questions | `move`, `mark_special`, `find_passage` and `amend`, `move_closure`, `second`, `withdraw`, `drop_question` |
 | Speakers | `raise_hand`, `lower_hand`, `give_floor`, `end_speech` |
 | Votes | `open_vote`, `cast`, `ballots_needed`, `close_vote`, `cancel_vote` |
 | The chair's screen | `next`, `speakers`, `pending`, `wording_if_adopted`, `depth`, `question_at`, `is_present`, `present_count`, `quorum` |
@@ -37,7 +37,7 @@ The server has to:
 - Know who's sending each report, and let only the chair give the floor, drop a question, or open,
   close or cancel a vote. The library doesn't know who the chair is.
 - Decide whether a motion is ordinary or special. The library takes its word, and doesn't read the
-  motion.
+  motion. If an amendment makes it special, call `mark_special` before the motion's vote opens.
 - Give members time to vote. `close_vote` counts the ballots that are in, as soon as they make a
   quorum. Cancel a vote that can't get that many.
 - Keep the number that `give_floor` returns, and pass it to `end_speech`. Any other number is
@@ -76,6 +76,8 @@ For any bylaws that are accepted, and any order of reports:
 - **Majority.** A special motion needs the special majority, however it's amended, and a closure
   needs the closure majority. An ordinary motion or any amendment needs the ordinary one. A tally is
   compared with that share exactly, and nothing is adopted without more yeses than noes.
+- **Becoming special.** `mark_special` makes the motion special for good, and changes nothing else
+  about any question. No question's majority changes during its vote.
 - **Harmless refusals.** A refused report changes nothing.
 - **Speeches.** A speech ends when the server ends it by its own number, or its speaker leaves,
   amends, moves a closure or withdraws. Nothing else cuts it short, and it never carries over to

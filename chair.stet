@@ -79,8 +79,8 @@ pub type Assembly {
   claim every level, business in @stack {
     if business.question.purpose is :amendment(_) { level <= @bylaws.max_amendment_depth }
   }
-  // **Faithful wording.** Only a vote changes a question.
-  claim every pub method except [close_vote] {
+  // **Faithful wording.** Only a vote changes a question, apart from making the motion special.
+  claim every pub method except [close_vote, mark_special] {
     every level in 0..min(@stack.size, old @stack.size) {
       @stack[level].question == (old @stack)[level].question
     }
@@ -92,11 +92,17 @@ pub type Assembly {
       or says_something(motion_from(@stack, level, business.question.wording.bytes))
   }
   // **Majority.** A question stays what it was moved as, so amending it never lowers its majority.
-  claim every pub method {
+  claim every pub method except [mark_special] {
     every level in 0..min(@stack.size, old @stack.size) {
       before = (old @stack)[level].question
       after = @stack[level].question
       after.id == before.id and after.mover == before.mover and after.purpose == before.purpose
+    }
+  }
+  // **Majority.** There's no way back from special.
+  claim every pub method {
+    if (old self).question_at(0)?.purpose == :motion(:special) and @stack.size > 0 {
+      @stack[0].question.purpose == :motion(:special)
     }
   }
   // **Harmless refusals.**
@@ -390,6 +396,38 @@ export fn Assembly.move(
   wording = read_words(words)
   if is_blank(wording) { fail :blank_motion }
   @push_question(mover, :motion(read_matter(matter)), wording)
+}
+
+// Reports that the motion now needs the special majority, as when it's amended into a merger. There
+// may be questions above it. Doing so again changes nothing.
+export fn Assembly.mark_special(edit self, question: QuestionId) fails Refusal {
+  claim succeeds
+    == ((old self).question_at(0)?.id == question
+      and not ((old self).is_pending(question) and old @floor is :voting(_)))
+
+  // **Majority.** The motion is special, and no question changes in any other way.
+  claim if succeeds {
+    every level, business in @stack {
+      before = (old @stack)[level].question
+      business.question
+        == if level == 0 { Question { ..before, purpose: :motion(:special) } } else { before }
+    }
+  }
+
+  if @stack.first()?.question.id != question { fail :not_the_motion }
+  if @stack.size == 1 { @check_not_voting() }
+  @stack[0].question.purpose = :motion(:special)
+  prove every level, business in @stack {
+    words = business.question.wording.bytes
+    motion_from(@stack, level, words) == motion_from(old @stack, level, words)
+  } by {
+    matter_changes_no_word(
+      questions_in((old @stack)[..level]),
+      questions_in(@stack[..level]),
+      business.question.purpose,
+      business.question.wording.bytes,
+    )
+  }
 }
 
 // Returns where the pending question has these exact bytes, if that's in just one place.
@@ -958,6 +996,33 @@ spec fn motion_with(under: [Question], purpose: Purpose, words: [u8]) -> [u8] {
 spec fn motion_from(stack: [Business], level: Int, words: [u8]) -> [u8] {
   business = stack.get(level) else return words
   motion_with(questions_in(stack[..level]), business.question.purpose, words)
+}
+
+// Amendments give the same wording, whether the motion under them is ordinary or special.
+proof fn matter_changes_no_word(
+  before: [Question],
+  after: [Question],
+  purpose: Purpose,
+  words: [u8],
+) {
+  require before.size == after.size
+  require every level, question in before {
+    after[level].wording == question.wording
+      and (level == 0 or after[level].purpose == question.purpose)
+  }
+
+  claim motion_with(after, purpose, words) == motion_with(before, purpose, words)
+
+  if before.last() is some(amended) {
+    top = before.size - 1
+    wording = amended.wording.bytes
+    if purpose is :amendment(passage) and 0 <= passage.start <= passage.end <= wording.size {
+      reworded = wording[..passage.start] + words + wording[passage.end..]
+      matter_changes_no_word(before[..top], after[..top], amended.purpose, reworded)
+    } else {
+      matter_changes_no_word(before[..top], after[..top], amended.purpose, words)
+    }
+  }
 }
 
 spec fn Assembly.may_raise_hand(self, member: Member, question: QuestionId) -> Bool {

@@ -326,6 +326,49 @@ test "each kind of question needs its own majority, even after an amendment" {
   expect assembly.decide(motion, in_favor).is_adopted == (in_favor == 5)
 }
 
+// Returns an assembly at which question 2, which is seconded, would make question 1 a merger.
+fn merger_proposed() -> Assembly {
+  var assembly = seconded_motion()
+  assembly.second(1, assembly.propose(1, "Comprar dos notebooks", "Fusionar la cooperativa"))
+  assembly
+}
+
+test "a motion that's reported as special needs the special majority, and its amendment doesn't" {
+  var assembly = merger_proposed()
+  expect assembly.mark_special(each(0, 2, 3)) fails :not_the_motion
+  for _ in 0..2 { assembly.mark_special(1) }
+  expect assembly.question_at(0)?.purpose == :motion(:special)
+  expect assembly.decide(2, in_favor: 3).is_adopted
+  expect not assembly.decide(1, in_favor: 3).is_adopted
+  expect assembly.mark_special(1) fails :not_the_motion
+}
+
+test "a motion doesn't become special during its own vote" {
+  var assembly = merger_proposed()
+  expect assembly.decide(2, in_favor: 3).is_adopted
+  vote = assembly.open_vote(1)
+  expect assembly.mark_special(1) fails :vote_in_progress
+  for member in five_members {
+    assembly.cast(member, vote, if member <= 3 { yes } else { no })
+  }
+
+  expect assembly.close_vote(vote).is_adopted
+}
+
+test "a motion may become special during a speech, or the vote on its amendment" {
+  var assembly = merger_proposed()
+  if each(false, true) {
+    _ = assembly.open_vote(2)
+  } else {
+    assembly.raise_hand(3, 2)
+    _ = assembly.give_floor(3, 2)
+  }
+
+  before = assembly.next()
+  assembly.mark_special(1)
+  expect assembly.question_at(0)?.purpose == :motion(:special) and assembly.next() == before
+}
+
 test "no ballot of a canceled vote reaches the next one" {
   var assembly = full_house()
   motion = assembly.move(1, "Comprar")

@@ -42,6 +42,7 @@ type Verb =
   | move
   | move_special
   | move_stray
+  | mark_special
   | amend
   | move_closure
   | second
@@ -170,6 +171,11 @@ fn Model.apply(edit self, report: Report) {
       @push(report)
     }
     :move_stray | :cast_stray => fail OutOfOrder {}
+    :mark_special => {
+      only_if(@items.first()?.id == report.passage.question)
+      only_if(not (@is_voting and @items.size == 1))
+      @items[0].moved.verb = :move_special
+    }
     :raise | :lower => {
       only_if(@present.has(member))
       level = @items.find_where(item => item.id == report.passage.question) else fail OutOfOrder {}
@@ -311,6 +317,7 @@ fn Model.bears_out(self, report: Report, reason: Refusal) -> Bool {
     :no_such_matter => verb is :move_stray
     :no_such_choice => verb is :cast_stray
     :not_pending => @items.last()?.id != passage.question
+    :not_the_motion => @items.first()?.id != passage.question
     :not_on_stack => @items.all(item => item.id != passage.question)
     :no_quorum => @present.size < @quorum
     :vote_in_progress => @is_voting
@@ -356,6 +363,7 @@ fn deliver(edit assembly: Assembly, report: Report, model: Model) {
     :move => _ = assembly.move(member, words, Int(Matter.ordinary))
     :move_special => _ = assembly.move(member, words, Int(Matter.special))
     :move_stray => _ = assembly.move(member, words, stray)
+    :mark_special => assembly.mark_special(question)
     :amend => _ = assembly.amend(member, passage, words)
     :move_closure => _ = assembly.move_closure(member, question)
     :second => assembly.second(member, question)
@@ -490,6 +498,7 @@ fn run_meeting(bylaws: Bylaws, roll_size: Int, seed: u64, length: Int) -> Reach 
       question = assembly.question_at(level)
       expect question?.id == item.id and question?.mover == item.moved.member
       expect question?.wording == item.wording and question?.revision == item.revision
+      expect (question?.purpose == :motion(:special)) == (item.moved.verb is :move_special)
       if item.revision > 0 { reach.amended_levels.add(level) }
     }
 

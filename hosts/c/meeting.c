@@ -7,7 +7,7 @@
 //   second M Q      withdraw M Q           drop Q        closure M Q
 //   raise M Q       lower M Q              floor M Q     done S
 //   open Q          yes M V                no M V        abstain M V
-//   close V         cancel V               needed
+//   close V         cancel V               needed        special Q
 
 #include "chair.h"
 
@@ -138,6 +138,7 @@ static void report(chair_Assembly *assembly, char *text, size_t size) {
   else if (begins(&line, "move-special", 1))
     show_number("question",
                 chair_Assembly_move(assembly, n[0], bytes(line.words), chair_Matter_special));
+  else if (is(&line, "special", 1)) show(chair_Assembly_mark_special(assembly, n[0]));
   else if (begins(&line, "amend", 2) && strchr(line.words, '|'))
     amend(assembly, n[0], n[1], line.words);
   else if (is(&line, "closure", 2))

@@ -115,3 +115,27 @@ next: vote on question 5
 next: 1 more for a quorum
 > drop 5
 next: call member 2
+> arrive 3
+next: call member 2
+> arrive 4
+next: call member 2
+> special 5
+refused: that isn't the motion before the assembly
+next: call member 2
+> special 4
+next: call member 2
+> lower 2 4
+next: vote on question 4
+> open 4
+vote 4
+next: ballots for vote 4
+> yes 1 4
+next: ballots for vote 4
+> yes 2 4
+next: ballots for vote 4
+> no 3 4
+next: ballots for vote 4
+> close 4
+rejected: Comprar dos notebooks
+yes 2, no 1, abstained 0, silent 1
+next: a motion
