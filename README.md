@@ -38,8 +38,8 @@ The server has to:
   close or cancel a vote. The library doesn't know who the chair is.
 - Decide whether a motion is ordinary or special. The library takes its word, and doesn't read the
   motion. If an amendment makes it special, call `mark_special` before the motion's vote opens.
-- Give members time to vote. `close_vote` counts the ballots that are in, as soon as they make a
-  quorum. Cancel a vote that can't get that many.
+- Give members time to vote. `close_vote` is accepted once a quorum of ballots is in, even if others
+  have yet to vote. Cancel a vote that can't get that many.
 - Keep the number that `give_floor` returns, and pass it to `end_speech`. Any other number is
   refused, so a late or repeated report does no harm.
 - Hold a lock around each call, if threads share an assembly.

@@ -185,6 +185,27 @@ static void test_a_whole_crowd_speaks_before_anyone_speaks_again(void) {
   chair_drop_Assembly(&assembly);
 }
 
+static void test_a_crowd_that_leaves_blocks_neither_a_drop_nor_a_withdrawal(void) {
+  chair_Assembly assembly = crowded_house();
+  for (int member = 0; member < crowd_size; member++)
+    ACCEPTED(chair_Assembly_raise_hand(&assembly, member, 1));
+  REFUSED(chair_Assembly_withdraw(&assembly, 0, 1), speakers_waiting);
+
+  int64_t closure = ACCEPTED(chair_Assembly_move_closure(&assembly, 1, 1)).ok;
+  int64_t vote = ACCEPTED(chair_Assembly_open_vote(&assembly, closure)).ok;
+  ACCEPTED(chair_Assembly_mark_special(&assembly, 1));
+  ACCEPTED(chair_Assembly_cast(&assembly, 1, vote, chair_Choice_yes));
+  for (int member = 1; member < crowd_size; member++) ACCEPTED(chair_Assembly_leave(&assembly, member));
+  chair_IntOrNone needed = chair_Assembly_ballots_needed(&assembly);
+  CHECK(needed.is_some && needed.value == 1);
+  REFUSED(chair_Assembly_close_vote(&assembly, vote), too_few_ballots);
+
+  ACCEPTED(chair_Assembly_cancel_vote(&assembly, vote));
+  ACCEPTED(chair_Assembly_drop_question(&assembly, closure));
+  ACCEPTED(chair_Assembly_withdraw(&assembly, 0, 1));
+  chair_drop_Assembly(&assembly);
+}
+
 // The library has no lock, so a server with threads holds its own around each call.
 static pthread_mutex_t lock = PTHREAD_MUTEX_INITIALIZER;
 static int ballots_accepted;
@@ -226,5 +247,6 @@ int main(void) {
   test_a_stray_ballot_or_matter_is_refused();
   test_a_wide_number_isnt_taken_for_its_low_byte();
   test_a_whole_crowd_speaks_before_anyone_speaks_again();
+  test_a_crowd_that_leaves_blocks_neither_a_drop_nor_a_withdrawal();
   test_members_who_vote_on_several_threads_count_once();
 }
