@@ -19,12 +19,17 @@ None.
    question away from a present member who's waiting to speak on it.
 10. **Stray values.** A senseless ballot or motion never stops the server.
 11. **Speeches.** The end of one speech never ends another.
+12. **Kept whole.** A postponed motion is never lost, doubled or changed. It stays on the list until
+    it's resumed, and comes back with its amendments just as it left, whatever happened meanwhile.
+13. **Postponed by vote.** While the quorum is present, only a vote postpones a motion.
+14. **No shortcut by postponing.** Postponing never gets a motion voted on before its amendments, or
+    gives anyone a fresh turn on it.
 
 ## Other rules
 - The roll is fixed when the assembly begins.
 - Members may move and debate without a quorum.
 - A question and its seconds stand when the members who gave them leave. Nothing lapses by itself,
-  and a question can't be postponed or ruled out of order.
+  and a question can't be ruled out of order.
 - A vote's voters are the members present when it opens. One who drops out may vote on returning,
   and one who wasn't there waits for the next vote. There are no proxies.
 - A ballot can't be changed, and stands if its member leaves.
@@ -44,7 +49,8 @@ None.
 - Speeches are numbered from 1 through the whole assembly, and not afresh for each question.
 - A vote waits for the speaker, and for every present member whose hand is up on that question.
 - A question is debated, amended and voted on only once it has its seconds.
-- A member may amend, move a closure or withdraw between speeches, or during their own, which ends it.
+- A member may amend, move a closure or a postponement, or withdraw between speeches, or during
+  their own, which ends it.
 - A passage is found by its exact bytes, so "dos" is found inside "todos", and an "ñ" that's stored
   as an n and a tilde doesn't match the single character.
 - An amendment is refused if it, with the amendments under it, would leave the motion blank.
@@ -52,9 +58,27 @@ None.
   invisible. In a motion that has words too, such characters are kept.
 - The mover may withdraw the pending question until an amendment to it or a closure on it has been
   adopted, but not while it has its seconds and another present member has a hand up on it. A
-  closure can itself be withdrawn.
+  closure or a postponement can itself be withdrawn.
 - A motion to close debate needs a quorum to be moved, and can't be debated or amended. If adopted,
   it ends speeches and amendments on just the question under it. If rejected, it may be moved again.
 - The chair may drop the pending question if it lacks its seconds. A seconded one can be dropped
-  only if it's a closure, the quorum is missing and no vote is open. Debate then resumes with its
-  hands and turns as they were.
+  only if it's a closure or a postponement, the quorum is missing and no vote is open. Debate then
+  goes on with its hands and turns as they were.
+- A member may move a postponement on the pending motion or amendment whenever a closure would be in
+  order, and also once that debate is closed. It doesn't count toward the depth of amendments.
+- A postponement is a question with no wording, and shows the motion that it would postpone. It needs
+  its seconds and the ordinary majority, even for a special motion. It can't be debated or amended,
+  and no closure or postponement can be moved on it.
+- If a postponement is adopted, the motion and its unsettled amendments leave the stack together. If
+  it's rejected, it may be moved again.
+- The chair may postpone them without a vote exactly when next is to wait for a quorum, and the
+  pending question is the motion or an amendment.
+- Any number of motions may be postponed. They're listed in the order of their latest postponement,
+  each with its amendments, and with whether that was by vote or for want of a quorum.
+- Apart from resuming, every report that names a postponed motion or one of its amendments is
+  refused, even a lowered hand.
+- When nothing is pending, the chair may resume a postponed motion by its own id, with no vote and no
+  quorum. It may be postponed again.
+- Whenever nothing is pending and the quorum is present, next is to resume the earliest motion on the
+  list that was postponed for want of a quorum. A new motion, or resuming any other, is then refused.
+  Business that's already pending is never interrupted.
