@@ -31,7 +31,7 @@ pub type Next =
   // This member has the floor, until they finish or the server's clock says so.
   | hear_speaker(Member)
   // The pending question must be voted on, once this many more members are present. If it's a
-  // closure, the chair may drop it instead.
+  // closure or a postponement, the chair may drop it instead.
   | await_quorum(Int)
   // This question must be voted on.
   | open_vote(QuestionId)
@@ -43,11 +43,20 @@ pub type Next =
 // How a vote came out, for the minutes.
 pub data Decision { question: Question, tally: Tally, is_adopted: Bool }
 
+// Why a motion was last postponed.
+pub type Cause = by_vote
+
+// The motion is the first question, and its unsettled amendments follow as they lay on the stack.
+pub data PostponedMotion { cause: Cause, questions: List<Question> }
+
 // What's happening on the pending question.
 type Floor = free | speaking(Member) | voting(Vote)
 
 // A question that hasn't been settled, and how far it has come.
 type Business { question: Question, seconders: Set<Member> = Set(), debate: Debate }
+
+// The whole stack, as it was when its motion was postponed.
+type PostponedStack { cause: Cause, stack: List<Business> }
 
 // One meeting. Nothing else may use it while a call edits it.
 pub type Assembly {
@@ -56,6 +65,8 @@ pub type Assembly {
   is_second_call: Bool = false,
   // The motion is first, and the pending question is last.
   stack: List<Business> = [],
+  // In the order of their latest postponement.
+  postponed: List<PostponedStack> = [],
   floor: Floor = :free,
   questions_moved: Int = 0,
   // This is also the number of the speech in progress, if there is one.
@@ -467,6 +478,7 @@ export fn Assembly.amend(edit self, mover: Member, passage: Passage, words: [u8]
   }
 
   top = @level_to_move_on(mover, passage.question)
+  @stack[top].debate.check_open()
   if top >= @bylaws.max_amendment_depth { fail :too_many_amendments }
   if passage.revision != @stack[top].question.revision { fail :wording_changed }
   if not @stack[top].question.has_passage(passage) { fail :no_such_passage }
@@ -509,11 +521,55 @@ export fn Assembly.move_closure(edit self, mover: Member, question: QuestionId) 
       and moved.wording.is_empty()
   }
 
-  _ = @level_to_move_on(mover, question)
+  top = @level_to_move_on(mover, question)
+  @stack[top].debate.check_open()
 
   // It couldn't be voted on, so it would silence the speakers without a majority.
   if not @has_quorum() { fail :no_quorum }
   @push_question(mover, :closure(question), "")
+}
+
+// Reports a motion to postpone the motion with its amendments. It names the pending question, and
+// is voted on without being debated.
+export fn Assembly.move_postponement(edit self, mover: Member, question: QuestionId) -> QuestionId
+    fails Refusal {
+  claim succeeds
+    == ((old self).is_pending(question)
+      and (old self).pending()?.purpose is some(:motion(_) | :amendment(_))
+      and (old self).seconds_missing() <= 0
+      and (old self).may_step_in(mover)
+      and @members_missing() <= 0)
+
+  claim if succeeds {
+    @depth() == (old self).depth() + 1
+      and @pending() is some(moved)
+      and moved.id == result
+      and moved.mover == mover
+      and moved.purpose == :postponement(@stack[0].question.id)
+      and moved.wording.is_empty()
+  }
+
+  top = @level_to_move_on(mover, question)
+  if @stack[top].question.purpose.is_procedural() { fail :not_postponable }
+  if not @has_quorum() { fail :no_quorum }
+  @push_question(mover, :postponement(@stack[0].question.id), "")
+}
+
+// Returns how many motions are postponed.
+export fn Assembly.postponed_count(self) -> Int { @postponed.size }
+
+// Returns a copy of a postponed motion. They're in the order of their latest postponement, from 0.
+export fn Assembly.postponed_at(self, position: Int) -> PostponedMotion? {
+  claim if @postponed.get(position) is some(kept) {
+    result is some(shown)
+      and shown.cause == kept.cause
+      and shown.questions == questions_in(kept.stack)
+  } else {
+    result is none
+  }
+
+  PostponedStack { cause, stack } = try @postponed.get(position)
+  PostponedMotion { cause, questions: stack.map(business => business.question) }
 }
 
 // Reports that a member seconds the pending question. Doing so again changes nothing.
@@ -542,13 +598,13 @@ export fn Assembly.second(edit self, member: Member, question: QuestionId) fails
   @stack[top].seconders.add(member)
 }
 
-// Drops the pending question, once the chair has waited long enough for its seconds. A closure can
-// be dropped even with its seconds, while the quorum is missing and no vote is open.
+// Drops the pending question, once the chair has waited long enough for its seconds. A seconded
+// closure or postponement can be dropped too, while the quorum is missing and no vote is open.
 export fn Assembly.drop_question(edit self, question: QuestionId) fails Refusal {
   claim succeeds
     == ((old self).is_pending(question)
       and ((old self).next() is :await_seconds(_)
-        or ((old self).pending()?.purpose is some(:closure(_))
+        or ((old self).pending()?.purpose is some(:closure(_) | :postponement(_))
           and @members_missing() > 0
           and old @floor is not :voting(_))))
 
@@ -559,8 +615,8 @@ export fn Assembly.drop_question(edit self, question: QuestionId) fails Refusal 
 
   top = @pending_level(question)
   @check_floor_is_free()
-  is_stuck_closure = @stack[top].question.purpose is :closure(_) and not @has_quorum()
-  if @is_seconded(@stack[top]) and not is_stuck_closure { fail :already_seconded }
+  is_stuck = @stack[top].question.purpose.is_procedural() and not @has_quorum()
+  if @is_seconded(@stack[top]) and not is_stuck { fail :already_seconded }
   @stack.truncate(top)
 }
 
@@ -588,8 +644,8 @@ export fn Assembly.withdraw(edit self, member: Member, question: QuestionId) fai
   if member != pending.mover { fail :not_the_mover }
   if pending.revision > 0 { fail :already_amended }
 
-  // A closure's own debate is closed from the start, without a vote.
-  if debate.is_closed and pending.purpose is not :closure(_) { fail :closure_adopted }
+  // A procedural question's own debate is closed from the start, without a vote.
+  if debate.is_closed and not pending.purpose.is_procedural() { fail :closure_adopted }
   others_are_waiting = debate.hands.any(other => other != member and @is_present(other))
   if @is_seconded(@stack[top]) and others_are_waiting { fail :speakers_waiting }
   @floor = :free
@@ -803,6 +859,7 @@ export fn Assembly.close_vote(edit self, vote: VoteId) -> Decision fails Refusal
       :motion(:special) => @bylaws.special_majority.is_reached(result.tally)
       :amendment(_) => @bylaws.ordinary_majority.is_reached(result.tally)
       :closure(_) => @bylaws.closure_majority.is_reached(result.tally)
+      :postponement(_) => @bylaws.ordinary_majority.is_reached(result.tally)
     }
   }
 
@@ -856,6 +913,7 @@ export fn Assembly.close_vote(edit self, vote: VoteId) -> Decision fails Refusal
   }
 
   if is_adopted and question.purpose is :closure(_) { @stack[@stack.size - 1].debate.close() }
+  if is_adopted and question.purpose is :postponement(_) { @put_aside(:by_vote) }
   Decision { question, tally, is_adopted }
 }
 
@@ -882,8 +940,12 @@ fn Assembly.push_question(edit self, mover: Member, purpose: Purpose, wording: S
   @floor = :free
   @questions_moved += 1
   question = Question { id: @questions_moved, mover, purpose, wording }
-  @stack.push(Business { question, debate: Debate(is_closed: purpose is :closure(_)) })
+  @stack.push(Business { question, debate: Debate(is_closed: purpose.is_procedural()) })
   @questions_moved
+}
+
+fn Assembly.put_aside(edit self, cause: Cause) {
+  @postponed.push(PostponedStack { cause, stack: replace(edit @stack, []) })
 }
 
 // Returns how the motion would read if the pending question had this wording, and every amendment
@@ -911,13 +973,12 @@ fn Assembly.pending_level(self, question: QuestionId) -> Size fails Refusal {
   @stack.size - 1
 }
 
-// Returns a question's level, if this member may move an amendment or a closure on it.
+// Returns a question's level, if this member may move another question on it.
 fn Assembly.level_to_move_on(self, mover: Member, question: QuestionId) -> Size fails Refusal {
   @check_present(mover)
   top = @pending_level(question)
   @check_no_interruption(mover)
   if not @is_seconded(@stack[top]) { fail :needs_seconds }
-  if @stack[top].debate.is_closed { fail :debate_closed }
   top
 }
 
@@ -967,6 +1028,7 @@ spec fn may_lie_on(purpose: Purpose, under: Question) -> Bool {
     :motion(_) => false
     :amendment(passage) => under.has_passage(passage)
     :closure(question) => under.id == question
+    :postponement(_) => under.purpose is :motion(_) | :amendment(_)
   }
 }
 

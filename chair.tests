@@ -630,3 +630,74 @@ test "a dropped closure leaves the hands and turns as they were, unless the seco
   second_call.begin_second_call()
   expect second_call.drop_question(closure) fails :already_seconded
 }
+
+// Has member 3 move a postponement and member 2 second it, and adopts it by 3 to 2.
+fn Assembly.vote_to_postpone(edit self, question: QuestionId) {
+  postponement = @move_postponement(3, question)
+  @second(2, postponement)
+  expect @decide(postponement, in_favor: 3).is_adopted
+}
+
+// Returns the cause of each postponement on the list, and the ids of its questions.
+fn Assembly.listed(self) -> List<(Cause, List<QuestionId>)> {
+  List.filled_by(@postponed_count(), position => {
+    motion = @postponed_at(position) else panic("the count is the list's size")
+    (motion.cause, motion.questions.map(question => question.id))
+  })
+}
+
+test "a postponement isn't debated, and if it's rejected it may be moved again" {
+  var assembly = seconded_motion()
+  assembly.raise_hand(4, 1)
+  expect assembly.move_postponement(3, 1) == 2
+  assembly.second(2, 2)
+  expect assembly.raise_hand(4, 2) fails :debate_closed
+  at_the_start = Passage { question: 2, revision: 0, start: 0, end: 0 }
+  expect assembly.amend(4, at_the_start, "hasta mañana") fails :debate_closed
+  expect assembly.move_closure(4, 2) fails :debate_closed
+  expect assembly.move_postponement(4, 2) fails :not_postponable
+  vote = assembly.open_vote(2)
+  for index, choice in [yes, yes, no, no, abstain] { assembly.cast(index + 1, vote, choice) }
+  expect not assembly.close_vote(vote).is_adopted
+  expect assembly.next() == :give_floor(4) and assembly.postponed_count() == 0
+
+  expect assembly.move_postponement(3, 1) == 3
+  assembly.second(2, 3)
+  assembly.withdraw(3, 3)
+  expect assembly.next() == :give_floor(4)
+}
+
+test "a postponement can't be moved on a closure, or on a question that lacks its seconds" {
+  var assembly = seconded_motion()
+  amendment = assembly.propose(1, "dos", "tres")
+  expect assembly.move_postponement(3, amendment) fails :needs_seconds
+  assembly.second(1, amendment)
+  closure = assembly.move_closure(1, amendment)
+  assembly.second(2, closure)
+  expect assembly.move_postponement(3, closure) fails :not_postponable
+}
+
+test "postponed motions are listed in order, and no report reaches them or their amendments" {
+  var assembly = seconded_motion()
+  assembly.second(1, assembly.propose(1, "dos", "tres"))
+  assembly.vote_to_postpone(2)
+  assembly.second(2, assembly.move(1, "Pintar la oficina"))
+  assembly.vote_to_postpone(4)
+  expect assembly.listed() == [(:by_vote, [1, 2]), (:by_vote, [4])]
+  expect assembly.postponed_at(each(-1, 2)) is none
+
+  question = each(1, 2, 4)
+  passage = Passage { question, revision: 0, start: 0, end: 1 }
+  if each(false, true) { assembly.second(2, assembly.move(1, "Vender")) }
+  expect assembly.second(3, question) fails :not_pending
+  expect assembly.amend(3, passage, "x") fails :not_pending
+  expect assembly.move_closure(3, question) fails :not_pending
+  expect assembly.move_postponement(3, question) fails :not_pending
+  expect assembly.withdraw(each(1, 2), question) fails :not_pending
+  expect assembly.drop_question(question) fails :not_pending
+  expect assembly.give_floor(3, question) fails :not_pending
+  expect assembly.open_vote(question) fails :not_pending
+  expect assembly.raise_hand(3, question) fails :not_on_stack
+  expect assembly.lower_hand(3, question) fails :not_on_stack
+  expect assembly.mark_special(question) fails :not_the_motion
+}

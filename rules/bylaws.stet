@@ -15,7 +15,7 @@ pub data Bylaws {
   max_turns: Int?,
   // How many amendments may be stacked on a motion. With 2, an amendment can itself be amended.
   max_amendment_depth: Int,
-  // What adopts an ordinary motion, and any amendment.
+  // What adopts an ordinary motion, and any amendment or postponement.
   ordinary_majority: Majority,
   // What adopts a special motion, such as a merger.
   special_majority: Majority,
@@ -60,7 +60,7 @@ pub fn Bylaws.check(self, roll_size: Int) fails BadBylaws {
 
 pub fn Bylaws.majority_for(self, purpose: Purpose) -> Majority {
   match purpose {
-    :motion(:ordinary) | :amendment(_) => @ordinary_majority
+    :motion(:ordinary) | :amendment(_) | :postponement(_) => @ordinary_majority
     :motion(:special) => @special_majority
     :closure(_) => @closure_majority
   }

@@ -23,8 +23,12 @@ pub fn Debate.close(edit self) {
 
 pub fn Debate.turns_taken(self, member: Member) -> Int { @turns.get(member) else 0 }
 
-pub fn Debate.raise_hand(edit self, member: Member, max_turns: Int?) fails Refusal {
+pub fn Debate.check_open(self) fails Refusal {
   if @is_closed { fail :debate_closed }
+}
+
+pub fn Debate.raise_hand(edit self, member: Member, max_turns: Int?) fails Refusal {
+  @check_open()
   if max_turns is some(limit) and @turns_taken(member) >= limit { fail :no_turns_left }
   if not @hands.has(member) { @hands.push(member) }
 }

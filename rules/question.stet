@@ -25,6 +25,16 @@ pub type Purpose =
   | amendment(Passage)
   // To close debate on this question, and go to its vote. A closure has no wording.
   | closure(QuestionId)
+  // To put this motion aside with its amendments. A postponement has no wording.
+  | postponement(QuestionId)
+
+// Returns whether a question is about how to proceed, and so is voted on without being debated.
+pub fn Purpose.is_procedural(self) -> Bool {
+  match self {
+    :motion(_) | :amendment(_) => false
+    :closure(_) | :postponement(_) => true
+  }
+}
 
 pub data Question {
   id: QuestionId,

@@ -2,10 +2,10 @@
 // NOTES.md, which shares only the library's data types.
 
 import random
-import /chair { Assembly, Next }
+import /chair { Assembly, Cause, Next }
 import /rules/bylaws { Bylaws }
 import /rules/majority { Base, Comparison, Majority, Tally }
-import /rules/question { Matter, Passage }
+import /rules/question { Matter, Passage, Question }
 import /rules/refusal { Refusal }
 import /rules/vote { Choice }
 
@@ -45,6 +45,7 @@ type Verb =
   | mark_special
   | amend
   | move_closure
+  | move_postponement
   | second
   | drop
   | withdraw
@@ -83,6 +84,8 @@ data Item {
   speeches: List<Int> = [],
 }
 
+data Postponed { cause: Cause, items: List<Item> }
+
 data Model {
   bylaws: Bylaws,
   // The members are numbered from 1.
@@ -90,6 +93,7 @@ data Model {
   quorum: Int,
   present: List<Int> = [],
   items: List<Item> = [],
+  postponed: List<Postponed> = [],
   speaker: Int? = none,
   is_voting: Bool = false,
   quorum_at_opening: Int = 0,
@@ -104,6 +108,8 @@ data Model {
 fn spliced(wording: Str, passage: Passage, words: Str) -> Text {
   "{wording[..passage.start]}{words}{wording[passage.end..]}"
 }
+
+fn Item.is_motion_or_amendment(self) -> Bool { @moved.verb is :move | :move_special | :amend }
 
 fn Model.speakers(self) -> List<Int> {
   top = @items.last() else return []
@@ -226,6 +232,10 @@ fn Model.apply_to_pending(edit self, report: Report) {
       only_if(may_move and @present.size >= @quorum)
       @push(Report { ..report, words: "" })
     }
+    :move_postponement => {
+      only_if(may_act and is_seconded and top.is_motion_or_amendment() and @present.size >= @quorum)
+      @push(Report { ..report, words: "" })
+    }
     :second => {
       only_if(@present.has(member) and member != top.moved.member)
       @items[level].seconders.push_unique(member)
@@ -234,7 +244,7 @@ fn Model.apply_to_pending(edit self, report: Report) {
       is_wanted = is_seconded and @speakers().any(other => other != member)
       is_kept = top.revision > 0 or top.has_adopted_closure or is_wanted
       may_withdraw = may_act and member == top.moved.member and not is_kept
-      may_drop = not is_seconded or (top.moved.verb is :move_closure and @present.size < @quorum)
+      may_drop = not is_seconded or (not top.is_motion_or_amendment() and @present.size < @quorum)
       only_if(if report.verb is :drop { may_drop } else { may_withdraw })
       @items.truncate(level)
       @speaker = none
@@ -270,7 +280,7 @@ fn Model.motion_after(self, amendment: Report) -> Text {
 fn Model.push(edit self, moved: Report) {
   @last_question += 1
   @speaker = none
-  is_closed = moved.verb is :move_closure
+  is_closed = moved.verb is :move_closure | :move_postponement
   @items.push(Item { id: @last_question, moved, wording: moved.words, is_closed })
 }
 
@@ -295,6 +305,12 @@ fn Model.settle(edit self) {
   is_adopted = @would_adopt()
   item = @items.remove(@items.size - 1)
   if not is_adopted { return }
+  if item.moved.verb is :move_postponement {
+    @postponed.push(Postponed { cause: :by_vote, items: @items })
+    @items = []
+    return
+  }
+
   edit under = @items.last() else return
   if item.moved.verb is :move_closure {
     (under.is_closed, under.has_adopted_closure, under.hands) = (true, true, [])
@@ -347,7 +363,8 @@ fn Model.is_true_of(self, item: Item, report: Report, reason: Refusal) -> Bool {
     :no_such_passage => item.wording.slice(passage.start, passage.end) is none
     :already_amended => item.revision > 0
     :closure_adopted => item.has_adopted_closure
-    :debate_closed => item.is_closed
+    :debate_closed => item.is_closed and report.verb is not :move_postponement
+    :not_postponable => not item.is_motion_or_amendment()
     else => false
   }
 }
@@ -366,6 +383,7 @@ fn deliver(edit assembly: Assembly, report: Report, model: Model) {
     :mark_special => assembly.mark_special(question)
     :amend => _ = assembly.amend(member, passage, words)
     :move_closure => _ = assembly.move_closure(member, question)
+    :move_postponement => _ = assembly.move_postponement(member, question)
     :second => assembly.second(member, question)
     :drop => assembly.drop_question(question)
     :withdraw => assembly.withdraw(member, question)
@@ -402,7 +420,12 @@ fn random_report(edit rng: random.Rng, model: Model) -> Report {
     :give_floor(_) => [:give_floor, :give_floor, :raise]
     :hear_speaker(_) => [:end_speech, :raise]
     :await_quorum(_) => [:arrive]
-    :open_vote(_) => [:open, :open, :amend, :amend, :amend, :raise]
+    :open_vote(_) if model.items.last()?.has_adopted_closure == true => [
+      :open,
+      :withdraw,
+      :move_postponement,
+    ]
+    :open_vote(_) => [:open, :open, :amend, :amend, :amend, :raise, :move_closure]
     :await_ballots(_) => [:cast]
     :close_vote(_) => [:close]
   }
@@ -415,12 +438,17 @@ fn random_report(edit rng: random.Rng, model: Model) -> Report {
     member = top.moved.member
   }
 
+  var question = lagging(edit rng, model.items.last()?.id else 0)
+  if not model.postponed.is_empty() and rng.below(10) == 0 {
+    question = pick(edit rng, pick(edit rng, model.postponed).items).id
+  }
+
   start = rng.below(3)
   Report {
     verb,
     member,
     passage: Passage {
-      question: lagging(edit rng, model.items.last()?.id else 0),
+      question,
       revision: lagging(edit rng, model.items.last()?.revision else 0),
       start,
       end: start + rng.below(4),
@@ -468,6 +496,25 @@ data Reach {
   amended_levels: Set<Int> = Set(),
 }
 
+// Expects the library to show a question as the model has it at this level of a stack.
+fn expect_shown(question: Question?, items: [Item], level: Int) {
+  item = items[level]
+  expect question?.id == item.id and question?.mover == item.moved.member
+  expect question?.wording == item.wording and question?.revision == item.revision
+  expect (question?.purpose == :motion(:special)) == (item.moved.verb is :move_special)
+  expect (question?.purpose == :postponement(items[0].id))
+    == (item.moved.verb is :move_postponement)
+}
+
+fn expect_listed(assembly: Assembly, postponed: [Postponed]) {
+  expect assembly.postponed_count() == postponed.size
+  for position, kept in postponed {
+    shown = assembly.postponed_at(position) else panic("the count is the list's size")
+    expect shown.cause == kept.cause and shown.questions.size == kept.items.size
+    for level, question in shown.questions { expect_shown(question, kept.items, level) }
+  }
+}
+
 fn run_meeting(bylaws: Bylaws, roll_size: Int, seed: u64, length: Int) -> Reach {
   var rng = random.new(seed), reach = Reach {}
   var assembly = Assembly(bylaws, List.filled_by(roll_size, index => index + 1))
@@ -495,13 +542,11 @@ fn run_meeting(bylaws: Bylaws, roll_size: Int, seed: u64, length: Int) -> Reach 
     expect assembly.quorum() == model.quorum and assembly.ballots_needed() == model.ballots_needed()
     if assembly.question_at(0) is some(motion) { expect not motion.wording.is_blank() }
     for level, item in model.items {
-      question = assembly.question_at(level)
-      expect question?.id == item.id and question?.mover == item.moved.member
-      expect question?.wording == item.wording and question?.revision == item.revision
-      expect (question?.purpose == :motion(:special)) == (item.moved.verb is :move_special)
+      expect_shown(assembly.question_at(level), model.items, level)
       if item.revision > 0 { reach.amended_levels.add(level) }
     }
 
+    expect_listed(assembly, model.postponed)
     if is_accepted { reach.accepted.add(report.verb) }
     if is_accepted and report.verb is :end_speech | :close | :cancel | :drop | :withdraw {
       endings.push(report)

@@ -8,6 +8,7 @@
 //   raise M Q       lower M Q              floor M Q     done S
 //   open Q          yes M V                no M V        abstain M V
 //   close V         cancel V               needed        special Q
+//   postponement M Q                       postponed
 
 #include "chair.h"
 
@@ -59,6 +60,14 @@ static void amend(chair_Assembly *assembly, int64_t member, int64_t question, ch
   }
 }
 
+static void move_postponement(chair_Assembly *assembly, int64_t member, int64_t question) {
+  if (show_number("question", chair_Assembly_move_postponement(assembly, member, question))) {
+    chair_Question moved = chair_Assembly_pending(assembly).value;
+    printf("if adopted: question %" PRId64 " is postponed\n", moved.purpose.postponement);
+    chair_drop_Question(&moved);
+  }
+}
+
 static void close_vote(chair_Assembly *assembly, int64_t vote) {
   chair_DecisionOrRefusal result = chair_Assembly_close_vote(assembly, vote);
   if (result.kind == chair_DecisionOrRefusal_failed) {
@@ -69,6 +78,8 @@ static void close_vote(chair_Assembly *assembly, int64_t vote) {
   const chair_Question *question = &result.ok.question;
   const char *outcome = result.ok.is_adopted ? "adopted" : "rejected";
   if (question->purpose.kind == chair_Purpose_closure) printf("%s: closing debate\n", outcome);
+  else if (question->purpose.kind == chair_Purpose_postponement)
+    printf("%s: postponing question %" PRId64 "\n", outcome, question->purpose.postponement);
   else print_text(outcome, question->wording.data, question->wording.size);
 
   chair_Tally tally = result.ok.tally;
@@ -81,6 +92,21 @@ static void print_ballots_needed(const chair_Assembly *assembly) {
   chair_IntOrNone needed = chair_Assembly_ballots_needed(assembly);
   if (needed.is_some) printf("ballots needed: %" PRId64 "\n", needed.value);
   else puts("no vote is open");
+}
+
+static void print_postponed(const chair_Assembly *assembly) {
+  int64_t count = chair_Assembly_postponed_count(assembly);
+  if (count == 0) puts("nothing is postponed");
+  for (int64_t position = 0; position < count; position++) {
+    chair_PostponedMotion motion = chair_Assembly_postponed_at(assembly, position).value;
+    puts("postponed by vote");
+    for (size_t level = 0; level < motion.questions.size; level++) {
+      const chair_Question *question = &motion.questions.data[level];
+      printf("  question %" PRId64 ", ", question->id);
+      print_text(level == 0 ? "motion" : "amendment", question->wording.data, question->wording.size);
+    }
+    chair_drop_PostponedMotion(&motion);
+  }
 }
 
 static void print_next(const chair_Assembly *assembly) {
@@ -143,6 +169,8 @@ static void report(chair_Assembly *assembly, char *text, size_t size) {
     amend(assembly, n[0], n[1], line.words);
   else if (is(&line, "closure", 2))
     show_number("question", chair_Assembly_move_closure(assembly, n[0], n[1]));
+  else if (is(&line, "postponement", 2)) move_postponement(assembly, n[0], n[1]);
+  else if (is(&line, "postponed", 0)) print_postponed(assembly);
   else if (is(&line, "second", 2)) show(chair_Assembly_second(assembly, n[0], n[1]));
   else if (is(&line, "withdraw", 2)) show(chair_Assembly_withdraw(assembly, n[0], n[1]));
   else if (is(&line, "drop", 1)) show(chair_Assembly_drop_question(assembly, n[0]));

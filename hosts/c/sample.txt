@@ -139,3 +139,43 @@ next: ballots for vote 4
 rejected: Comprar dos notebooks
 yes 2, no 1, abstained 0, silent 1
 next: a motion
+> postponed
+nothing is postponed
+next: a motion
+> move 1 Alquilar dos oficinas
+question 6
+next: 1 more to second
+> second 2 6
+next: vote on question 6
+> amend 2 6 dos|tres
+question 7
+if adopted: Alquilar tres oficinas
+next: 1 more to second
+> second 1 7
+next: vote on question 7
+> raise 4 7
+next: call member 4
+> postponement 3 7
+question 8
+if adopted: question 6 is postponed
+next: 1 more to second
+> second 2 8
+next: vote on question 8
+> open 8
+vote 5
+next: ballots for vote 5
+> yes 2 5
+next: ballots for vote 5
+> yes 3 5
+next: ballots for vote 5
+> no 4 5
+next: ballots for vote 5
+> close 5
+adopted: postponing question 6
+yes 2, no 1, abstained 0, silent 1
+next: a motion
+> postponed
+postponed by vote
+  question 6, motion: Alquilar dos oficinas
+  question 7, amendment: tres
+next: a motion
