@@ -57,6 +57,9 @@ type Business { question: Question, seconders: Set<Member> = Set(), debate: Deba
 
 // The whole stack, as it was when its motion was postponed.
 type PostponedStack { cause: Cause, stack: List<Business> }
+  claim @stack.size > 0
+
+fn PostponedStack.motion_id(self) -> QuestionId { @stack[0].question.id }
 
 // One meeting. Nothing else may use it while a call edits it.
 pub type Assembly {
@@ -570,6 +573,17 @@ export fn Assembly.postponed_at(self, position: Int) -> PostponedMotion? {
 
   PostponedStack { cause, stack } = try @postponed.get(position)
   PostponedMotion { cause, questions: stack.map(business => business.question) }
+}
+
+// Brings back a postponed motion with its amendments, when nothing is pending. It takes no vote and
+// no quorum.
+export fn Assembly.resume(edit self, motion: QuestionId) fails Refusal {
+  claim succeeds
+    == ((old self).depth() == 0 and any kept in old @postponed { kept.motion_id() == motion })
+
+  if not @stack.is_empty() { fail :business_pending }
+  position = @postponed.find_where(kept => kept.motion_id() == motion) else fail :not_postponed
+  @stack = @postponed.remove(position).stack
 }
 
 // Reports that a member seconds the pending question. Doing so again changes nothing.

@@ -701,3 +701,97 @@ test "postponed motions are listed in order, and no report reaches them or their
   expect assembly.lower_hand(3, question) fails :not_on_stack
   expect assembly.mark_special(question) fails :not_the_motion
 }
+
+test "a postponed motion comes back with its hands and turns, once nothing else is pending" {
+  var assembly = seconded_motion()
+  assembly.speak(3, 1)
+  for member in [3, 4] { assembly.raise_hand(member, 1) }
+  expect assembly.move_postponement(5, 1) == 2 and assembly.next() == :await_seconds(1)
+  assembly.second(2, 2)
+  expect assembly.next() == :open_vote(2)
+  expect assembly.decide(2, in_favor: 3).is_adopted
+  expect assembly.depth() == 0 and assembly.next() == :await_motion
+  expect assembly.listed() == [(:by_vote, [1])]
+
+  expect assembly.move(2, "Pintar la oficina") == 3
+  expect assembly.resume(1) fails :business_pending
+  assembly.second(1, 3)
+  expect assembly.decide(3, in_favor: 5).is_adopted
+  assembly.resume(1)
+  expect assembly.speakers() == [4, 3] and assembly.postponed_count() == 0
+  expect assembly.resume(1) fails :business_pending
+}
+
+test "amendments are postponed with their motion, and are still settled first" {
+  var assembly = seconded_motion()
+  assembly.second(1, assembly.propose(1, "dos", "tres"))
+  assembly.second(1, assembly.amend(3, assembly.find_passage(2, "tres"), "cuatro"))
+  expect assembly.move_postponement(4, 1) fails :not_pending
+  expect assembly.move_postponement(4, 3) == 4
+  expect assembly.pending()?.purpose == :postponement(1) and assembly.pending()?.wording == ""
+  assembly.second(1, 4)
+  expect assembly.decide(4, in_favor: 3).is_adopted
+  expect assembly.listed() == [(:by_vote, [1, 2, 3])]
+  wordings = assembly.postponed_at(0).map(kept => kept.questions.map(question => question.wording))
+  expect wordings == ["Comprar dos notebooks", "tres", "cuatro"]
+
+  expect assembly.resume(each(0, 2, 3, 4, 5)) fails :not_postponed
+  assembly.resume(1)
+  expect assembly.depth() == 3 and assembly.next() == :open_vote(3)
+  for amendment in [3, 2] { expect assembly.decide(amendment, in_favor: 3).is_adopted }
+  expect assembly.pending()?.wording == "Comprar cuatro notebooks"
+}
+
+test "a postponed motion stays special, and its debate stays closed" {
+  var assembly = seconded_motion()
+  assembly.mark_special(1)
+  assembly.second(2, assembly.move_closure(3, 1))
+  expect assembly.decide(2, in_favor: 5).is_adopted
+  assembly.vote_to_postpone(1)
+  expect assembly.second(3, 1) fails :not_pending
+  expect assembly.lower_hand(3, 1) fails :not_on_stack
+  expect assembly.withdraw(1, 1) fails :not_pending
+  expect assembly.mark_special(1) fails :not_the_motion
+
+  assembly.resume(1)
+  expect assembly.raise_hand(3, 1) fails :debate_closed
+  expect assembly.withdraw(1, 1) fails :closure_adopted
+  expect assembly.next() == :open_vote(1)
+  expect not assembly.decide(1, in_favor: 3).is_adopted
+}
+
+test "a speaker may move to postpone, and an absent member's hand keeps its place" {
+  var assembly = seconded_motion()
+  assembly.raise_hand(3, 1)
+  expect assembly.give_floor(3, 1) == 1
+  for member in [4, 5] { assembly.raise_hand(member, 1) }
+  expect assembly.move_postponement(4, 1) fails :floor_taken
+  expect assembly.move_postponement(3, 1) == 2
+  expect assembly.end_speech(1) fails :not_speaking
+  assembly.second(2, 2)
+  expect assembly.decide(2, in_favor: 3).is_adopted
+
+  assembly.leave(4)
+  assembly.resume(1)
+  expect assembly.speakers() == [5]
+  assembly.arrive(4)
+  expect assembly.speakers() == [4, 5]
+  expect assembly.give_floor(4, 1) == 2
+}
+
+test "postponing again and again gives nobody another turn, and doesn't undo an amendment" {
+  var assembly = seconded_motion()
+  amendment = assembly.propose(1, "dos", "tres")
+  assembly.second(1, amendment)
+  _ = assembly.decide(amendment, in_favor: 5)
+  for _ in 0..2 {
+    assembly.speak(4, 1)
+    assembly.vote_to_postpone(1)
+    assembly.resume(1)
+  }
+
+  expect assembly.raise_hand(4, 1) fails :no_turns_left
+  expect assembly.withdraw(1, 1) fails :already_amended
+  expect assembly.decide(1, in_favor: 5).question.wording == "Comprar tres notebooks"
+  expect assembly.resume(1) fails :not_postponed
+}

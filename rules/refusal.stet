@@ -34,6 +34,7 @@ pub table Refusal     | description: Str {
   closure_adopted     | "a question can't be withdrawn once a vote has closed its debate"
   not_the_motion      | "that isn't the motion before the assembly"
   not_postponable     | "only a motion or an amendment can be postponed"
+  not_postponed       | "that isn't a postponed motion"
 }
 
 // Returns the reason in English. The text is static, and has no zero byte after it. It takes a

@@ -46,6 +46,7 @@ type Verb =
   | amend
   | move_closure
   | move_postponement
+  | resume
   | second
   | drop
   | withdraw
@@ -175,6 +176,12 @@ fn Model.apply(edit self, report: Report) {
     :move | :move_special => {
       only_if(@present.has(member) and @items.is_empty() and not report.words.is_blank())
       @push(report)
+    }
+    :resume => {
+      id = report.passage.question
+      only_if(@items.is_empty())
+      @items = @postponed.first_where(kept => kept.items[0].id == id)?.items else fail OutOfOrder {}
+      @postponed.retain(kept => kept.items[0].id != id)
     }
     :move_stray | :cast_stray => fail OutOfOrder {}
     :mark_special => {
@@ -327,7 +334,8 @@ fn Model.bears_out(self, report: Report, reason: Refusal) -> Bool {
     :not_a_member => not 1 <= member <= @roll_size
     :not_present => 1 <= member <= @roll_size and not @present.has(member)
     :no_second_call => verb is :second_call and @bylaws.second_call_quorum is none
-    :business_pending => verb is :move | :move_special | :move_stray and not @items.is_empty()
+    :business_pending =>
+      verb is :move | :move_special | :move_stray | :resume and not @items.is_empty()
     :blank_motion if verb is :amend => @motion_after(report).is_blank()
     :blank_motion => report.words.is_blank()
     :no_such_matter => verb is :move_stray
@@ -335,6 +343,7 @@ fn Model.bears_out(self, report: Report, reason: Refusal) -> Bool {
     :not_pending => @items.last()?.id != passage.question
     :not_the_motion => @items.first()?.id != passage.question
     :not_on_stack => @items.all(item => item.id != passage.question)
+    :not_postponed => @postponed.all(kept => kept.items[0].id != passage.question)
     :no_quorum => @present.size < @quorum
     :vote_in_progress => @is_voting
     :vote_not_open => not (@is_voting and report.vote == @last_vote)
@@ -384,6 +393,7 @@ fn deliver(edit assembly: Assembly, report: Report, model: Model) {
     :amend => _ = assembly.amend(member, passage, words)
     :move_closure => _ = assembly.move_closure(member, question)
     :move_postponement => _ = assembly.move_postponement(member, question)
+    :resume => assembly.resume(question)
     :second => assembly.second(member, question)
     :drop => assembly.drop_question(question)
     :withdraw => assembly.withdraw(member, question)
@@ -415,7 +425,7 @@ fn lagging(edit rng: random.Rng, current: Int) -> Int {
 // Half of the reports suit the moment, or few meetings would get as far as amending an amendment.
 fn random_report(edit rng: random.Rng, model: Model) -> Report {
   likely: List<Verb> = match model.next() {
-    :await_motion => [:arrive, :move, :move_special]
+    :await_motion => [:arrive, :move, :move_special, :resume]
     :await_seconds(_) => [:second]
     :give_floor(_) => [:give_floor, :give_floor, :raise]
     :hear_speaker(_) => [:end_speech, :raise]
@@ -439,7 +449,7 @@ fn random_report(edit rng: random.Rng, model: Model) -> Report {
   }
 
   var question = lagging(edit rng, model.items.last()?.id else 0)
-  if not model.postponed.is_empty() and rng.below(10) == 0 {
+  if not model.postponed.is_empty() and (verb is :resume or rng.below(10) == 0) {
     question = pick(edit rng, pick(edit rng, model.postponed).items).id
   }
 
@@ -494,6 +504,7 @@ data Reach {
   accepted: Set<Verb> = Set(),
   reasons: Set<Refusal> = Set(),
   amended_levels: Set<Int> = Set(),
+  resumed_depths: Set<Int> = Set(),
 }
 
 // Expects the library to show a question as the model has it at this level of a stack.
@@ -548,6 +559,7 @@ fn run_meeting(bylaws: Bylaws, roll_size: Int, seed: u64, length: Int) -> Reach 
 
     expect_listed(assembly, model.postponed)
     if is_accepted { reach.accepted.add(report.verb) }
+    if is_accepted and report.verb is :resume { reach.resumed_depths.add(assembly.depth()) }
     if is_accepted and report.verb is :end_speech | :close | :cancel | :drop | :withdraw {
       endings.push(report)
     }
@@ -568,6 +580,7 @@ test "a long random meeting reaches every kind of report, most refusals, and ame
   reach = run_meeting(usual, 5, 1, 20_000)
   expect Verb.all.filter(verb => not reach.accepted.has(verb)) == [:move_stray, :cast_stray]
   expect reach.amended_levels.has(1)
+  expect reach.resumed_depths == Set.of([1, 2, 3])
 
   // These bylaws have a second call, and the reports are all UTF-8 and name passages by offsets.
   unreached = Refusal.all.filter(reason => not reach.reasons.has(reason))

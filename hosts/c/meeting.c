@@ -8,7 +8,7 @@
 //   raise M Q       lower M Q              floor M Q     done S
 //   open Q          yes M V                no M V        abstain M V
 //   close V         cancel V               needed        special Q
-//   postponement M Q                       postponed
+//   postponement M Q                       postponed     resume Q
 
 #include "chair.h"
 
@@ -171,6 +171,7 @@ static void report(chair_Assembly *assembly, char *text, size_t size) {
     show_number("question", chair_Assembly_move_closure(assembly, n[0], n[1]));
   else if (is(&line, "postponement", 2)) move_postponement(assembly, n[0], n[1]);
   else if (is(&line, "postponed", 0)) print_postponed(assembly);
+  else if (is(&line, "resume", 1)) show(chair_Assembly_resume(assembly, n[0]));
   else if (is(&line, "second", 2)) show(chair_Assembly_second(assembly, n[0], n[1]));
   else if (is(&line, "withdraw", 2)) show(chair_Assembly_withdraw(assembly, n[0], n[1]));
   else if (is(&line, "drop", 1)) show(chair_Assembly_drop_question(assembly, n[0]));

@@ -179,3 +179,8 @@ postponed by vote
   question 6, motion: Alquilar dos oficinas
   question 7, amendment: tres
 next: a motion
+> resume 7
+refused: that isn't a postponed motion
+next: a motion
+> resume 6
+next: call member 4
