@@ -30,8 +30,8 @@ pub type Next =
   | give_floor(Member)
   // This member has the floor, until they finish or the server's clock says so.
   | hear_speaker(Member)
-  // The pending question must be voted on, once this many more members are present. If it's a
-  // closure or a postponement, the chair may drop it instead.
+  // The pending question must be voted on, once this many more members are present. The chair may
+  // instead postpone a motion or an amendment, or drop a closure or a postponement.
   | await_quorum(Int)
   // This question must be voted on.
   | open_vote(QuestionId)
@@ -44,7 +44,7 @@ pub type Next =
 pub data Decision { question: Question, tally: Tally, is_adopted: Bool }
 
 // Why a motion was last postponed.
-pub type Cause = by_vote
+pub type Cause = by_vote | for_want_of_quorum
 
 // The motion is the first question, and its unsettled amendments follow as they lay on the stack.
 pub data PostponedMotion { cause: Cause, questions: List<Question> }
@@ -558,6 +558,20 @@ export fn Assembly.move_postponement(edit self, mover: Member, question: Questio
   @push_question(mover, :postponement(@stack[0].question.id), "")
 }
 
+// Postpones the motion with its amendments, in place of waiting for a quorum. It names the pending
+// question.
+export fn Assembly.postpone_without_quorum(edit self, question: QuestionId) fails Refusal {
+  claim succeeds
+    == ((old self).is_pending(question)
+      and (old self).pending()?.purpose is some(:motion(_) | :amendment(_))
+      and (old self).next() is :await_quorum(_))
+
+  top = @level_ready_for_vote(question)
+  if @stack[top].question.purpose.is_procedural() { fail :not_postponable }
+  if @has_quorum() { fail :quorum_present }
+  @put_aside(:for_want_of_quorum)
+}
+
 // Returns how many motions are postponed.
 export fn Assembly.postponed_count(self) -> Int { @postponed.size }
 
@@ -794,10 +808,7 @@ export fn Assembly.open_vote(edit self, question: QuestionId) -> VoteId fails Re
       and vote.ballots.is_empty()
   }
 
-  top = @pending_level(question)
-  @check_floor_is_free()
-  if not @is_seconded(@stack[top]) { fail :needs_seconds }
-  if @next_speaker(@stack[top]) is not none { fail :speakers_waiting }
+  _ = @level_ready_for_vote(question)
   if not @has_quorum() { fail :no_quorum }
 
   @votes_opened += 1
@@ -993,6 +1004,15 @@ fn Assembly.level_to_move_on(self, mover: Member, question: QuestionId) -> Size 
   top = @pending_level(question)
   @check_no_interruption(mover)
   if not @is_seconded(@stack[top]) { fail :needs_seconds }
+  top
+}
+
+// Returns a question's level, if nothing but the quorum could hold up its vote.
+fn Assembly.level_ready_for_vote(self, question: QuestionId) -> Size fails Refusal {
+  top = @pending_level(question)
+  @check_floor_is_free()
+  if not @is_seconded(@stack[top]) { fail :needs_seconds }
+  if @next_speaker(@stack[top]) is not none { fail :speakers_waiting }
   top
 }
 

@@ -795,3 +795,38 @@ test "postponing again and again gives nobody another turn, and doesn't undo an 
   expect assembly.decide(1, in_favor: 5).question.wording == "Comprar tres notebooks"
   expect assembly.resume(1) fails :not_postponed
 }
+
+test "the chair drops a postponement that can't be voted on, and only then may postpone" {
+  var assembly = seconded_motion()
+  expect assembly.move_postponement(3, 1) == 2
+  assembly.second(2, 2)
+  expect assembly.drop_question(2) fails :already_seconded
+  for member in 3..=5 { assembly.leave(member) }
+  expect assembly.postpone_without_quorum(1) fails :not_pending
+  expect assembly.postpone_without_quorum(2) fails :not_postponable
+  assembly.drop_question(2)
+  expect assembly.next() == :await_quorum(1)
+  assembly.postpone_without_quorum(1)
+  expect assembly.listed() == [(:for_want_of_quorum, [1])]
+}
+
+test "the chair's postponing waits for an open vote, for seconds and for a speaker" {
+  var assembly = seconded_motion()
+  vote = assembly.open_vote(1)
+  for member in 3..=5 { assembly.leave(member) }
+  expect assembly.postpone_without_quorum(1) fails :vote_in_progress
+  assembly.cancel_vote(vote)
+  amendment = assembly.propose(1, "dos", "tres")
+  expect assembly.postpone_without_quorum(amendment) fails :needs_seconds
+  assembly.second(1, amendment)
+  for question in [1, amendment] { assembly.raise_hand(1, question) }
+  speech = assembly.give_floor(1, amendment)
+  expect assembly.postpone_without_quorum(amendment) fails :floor_taken
+  assembly.end_speech(speech)
+
+  assembly.postpone_without_quorum(amendment)
+  expect assembly.listed() == [(:for_want_of_quorum, [1, amendment])]
+  assembly.resume(1)
+  assembly.withdraw(2, amendment)
+  expect assembly.speakers() == [1]
+}

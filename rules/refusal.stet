@@ -35,6 +35,7 @@ pub table Refusal     | description: Str {
   not_the_motion      | "that isn't the motion before the assembly"
   not_postponable     | "only a motion or an amendment can be postponed"
   not_postponed       | "that isn't a postponed motion"
+  quorum_present      | "with the quorum present, only a vote postpones a motion"
 }
 
 // Returns the reason in English. The text is static, and has no zero byte after it. It takes a

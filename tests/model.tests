@@ -46,6 +46,7 @@ type Verb =
   | amend
   | move_closure
   | move_postponement
+  | postpone
   | resume
   | second
   | drop
@@ -243,6 +244,11 @@ fn Model.apply_to_pending(edit self, report: Report) {
       only_if(may_act and is_seconded and top.is_motion_or_amendment() and @present.size >= @quorum)
       @push(Report { ..report, words: "" })
     }
+    :postpone => {
+      only_if(@next() is :await_quorum(_) and top.is_motion_or_amendment())
+      @postponed.push(Postponed { cause: :for_want_of_quorum, items: @items })
+      @items = []
+    }
     :second => {
       only_if(@present.has(member) and member != top.moved.member)
       @items[level].seconders.push_unique(member)
@@ -345,6 +351,7 @@ fn Model.bears_out(self, report: Report, reason: Refusal) -> Bool {
     :not_on_stack => @items.all(item => item.id != passage.question)
     :not_postponed => @postponed.all(kept => kept.items[0].id != passage.question)
     :no_quorum => @present.size < @quorum
+    :quorum_present => @present.size >= @quorum
     :vote_in_progress => @is_voting
     :vote_not_open => not (@is_voting and report.vote == @last_vote)
     :arrived_late => @is_voting and not @voters.has(member)
@@ -393,6 +400,7 @@ fn deliver(edit assembly: Assembly, report: Report, model: Model) {
     :amend => _ = assembly.amend(member, passage, words)
     :move_closure => _ = assembly.move_closure(member, question)
     :move_postponement => _ = assembly.move_postponement(member, question)
+    :postpone => assembly.postpone_without_quorum(question)
     :resume => assembly.resume(question)
     :second => assembly.second(member, question)
     :drop => assembly.drop_question(question)
@@ -429,13 +437,13 @@ fn random_report(edit rng: random.Rng, model: Model) -> Report {
     :await_seconds(_) => [:second]
     :give_floor(_) => [:give_floor, :give_floor, :raise]
     :hear_speaker(_) => [:end_speech, :raise]
-    :await_quorum(_) => [:arrive]
+    :await_quorum(_) => [:arrive, :arrive, :arrive, :postpone]
     :open_vote(_) if model.items.last()?.has_adopted_closure == true => [
       :open,
       :withdraw,
       :move_postponement,
     ]
-    :open_vote(_) => [:open, :open, :amend, :amend, :amend, :raise, :move_closure]
+    :open_vote(_) => [:open, :open, :amend, :amend, :amend, :amend, :amend, :raise, :move_closure]
     :await_ballots(_) => [:cast]
     :close_vote(_) => [:close]
   }

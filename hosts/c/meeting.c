@@ -8,7 +8,7 @@
 //   raise M Q       lower M Q              floor M Q     done S
 //   open Q          yes M V                no M V        abstain M V
 //   close V         cancel V               needed        special Q
-//   postponement M Q                       postponed     resume Q
+//   postponement M Q      postpone Q       postponed     resume Q
 
 #include "chair.h"
 
@@ -99,7 +99,7 @@ static void print_postponed(const chair_Assembly *assembly) {
   if (count == 0) puts("nothing is postponed");
   for (int64_t position = 0; position < count; position++) {
     chair_PostponedMotion motion = chair_Assembly_postponed_at(assembly, position).value;
-    puts("postponed by vote");
+    puts(motion.cause == chair_Cause_by_vote ? "postponed by vote" : "postponed for want of a quorum");
     for (size_t level = 0; level < motion.questions.size; level++) {
       const chair_Question *question = &motion.questions.data[level];
       printf("  question %" PRId64 ", ", question->id);
@@ -170,6 +170,7 @@ static void report(chair_Assembly *assembly, char *text, size_t size) {
   else if (is(&line, "closure", 2))
     show_number("question", chair_Assembly_move_closure(assembly, n[0], n[1]));
   else if (is(&line, "postponement", 2)) move_postponement(assembly, n[0], n[1]);
+  else if (is(&line, "postpone", 1)) show(chair_Assembly_postpone_without_quorum(assembly, n[0]));
   else if (is(&line, "postponed", 0)) print_postponed(assembly);
   else if (is(&line, "resume", 1)) show(chair_Assembly_resume(assembly, n[0]));
   else if (is(&line, "second", 2)) show(chair_Assembly_second(assembly, n[0], n[1]));

@@ -184,3 +184,17 @@ refused: that isn't a postponed motion
 next: a motion
 > resume 6
 next: call member 4
+> leave 4
+next: vote on question 7
+> postpone 7
+refused: with the quorum present, only a vote postpones a motion
+next: vote on question 7
+> leave 3
+next: 1 more for a quorum
+> postpone 7
+next: a motion
+> postponed
+postponed for want of a quorum
+  question 6, motion: Alquilar dos oficinas
+  question 7, amendment: tres
+next: a motion
