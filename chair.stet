@@ -22,7 +22,7 @@ pub type SpeechId = Int
 
 // What's in order next.
 pub type Next =
-  // Nothing is pending.
+  // Nothing is pending. A member may move, or the chair may resume any postponed motion.
   | await_motion
   // The pending question needs this many more seconds, or else the chair drops it.
   | await_seconds(Int)
@@ -39,6 +39,8 @@ pub type Next =
   | await_ballots(VoteId)
   // Every ballot of this vote is in.
   | close_vote(VoteId)
+  // This motion was postponed for want of a quorum, and must be resumed before any other business.
+  | resume(QuestionId)
 
 // How a vote came out, for the minutes.
 pub data Decision { question: Question, tally: Tally, is_adopted: Bool }
@@ -314,11 +316,12 @@ export fn Assembly.quorum(self) -> Int {
 
 // Returns what's in order next. Ask again after each report.
 export fn Assembly.next(self) -> Next {
-  claim (result is :await_motion) == @stack.is_empty()
+  claim (result is :await_motion | :resume(_)) == @stack.is_empty()
 
   // No two of these hold at once, so a speech or a vote that's due is always announced.
   claim match result {
-    :await_motion => @stack.is_empty()
+    :await_motion => @stack.is_empty() and not @is_resumption_due()
+    :resume(motion) => @stack.is_empty() and @is_resumption_due() and @comes_back_first(motion)
     :await_seconds(missing) => @floor is :free and missing > 0 and missing == @seconds_missing()
     :give_floor(speaker) => @is_between_speeches() and @is_first_in_line(speaker)
     :hear_speaker(speaker) => @floor is :speaking(member) and member == speaker
@@ -345,6 +348,7 @@ export fn Assembly.next(self) -> Next {
   // **Enough ballots.** The chair is never told to close a vote that can't be closed.
   claim if result is :close_vote(_) { @ballots_needed() == 0 }
 
+  if @motion_due_back() is some(motion) { return :resume(motion) }
   pending = @stack.last() else return :await_motion
   match @floor {
     :speaking(member) => return :hear_speaker(member)
@@ -380,8 +384,8 @@ export fn Assembly.pending(self) -> Question? {
   @question_at(@depth() - 1)
 }
 
-// Reports a motion, which is in order when nothing is pending. `matter` is one of Matter's
-// constants.
+// Reports a motion, which is in order when nothing is pending or due to be resumed. `matter` is one
+// of Matter's constants.
 export fn Assembly.move(
   edit self,
   mover: Member,
@@ -391,6 +395,7 @@ export fn Assembly.move(
   claim succeeds
     == (@is_present(mover)
       and (old self).depth() == 0
+      and not (old self).is_resumption_due()
       and says_something(words)
       and (matter == Int(Matter.ordinary) or matter == Int(Matter.special)))
 
@@ -407,6 +412,7 @@ export fn Assembly.move(
 
   @check_present(mover)
   if not @stack.is_empty() { fail :business_pending }
+  if @motion_due_back() is not none { fail :resumption_due }
   wording = read_words(words)
   if is_blank(wording) { fail :blank_motion }
   @push_question(mover, :motion(read_matter(matter)), wording)
@@ -593,10 +599,13 @@ export fn Assembly.postponed_at(self, position: Int) -> PostponedMotion? {
 // no quorum.
 export fn Assembly.resume(edit self, motion: QuestionId) fails Refusal {
   claim succeeds
-    == ((old self).depth() == 0 and any kept in old @postponed { kept.motion_id() == motion })
+    == ((old self).depth() == 0
+      and (not (old self).is_resumption_due() or (old self).comes_back_first(motion))
+      and any kept in old @postponed { kept.motion_id() == motion })
 
   if not @stack.is_empty() { fail :business_pending }
   position = @postponed.find_where(kept => kept.motion_id() == motion) else fail :not_postponed
+  if @motion_due_back() is some(due) and due != motion { fail :resumption_due }
   @stack = @postponed.remove(position).stack
 }
 
@@ -1024,6 +1033,12 @@ fn Assembly.current_vote(self, id: VoteId) -> read Vote fails Refusal {
   if @floor is :voting(vote) and vote.id == id { vote } else { fail :vote_not_open }
 }
 
+// Returns the motion that has to be resumed now, if any.
+fn Assembly.motion_due_back(self) -> QuestionId? {
+  if not @stack.is_empty() or not @has_quorum() { return none }
+  (try @postponed.first_where(kept => kept.cause is :for_want_of_quorum)).motion_id()
+}
+
 fn Assembly.has_quorum(self) -> Bool { @present_count() >= @quorum() }
 
 fn Assembly.is_seconded(self, business: Business) -> Bool {
@@ -1147,6 +1162,19 @@ spec fn only_hand_lowered(
       } else {
         hands
       }
+  }
+}
+
+spec fn Assembly.is_resumption_due(self) -> Bool {
+  @members_missing() <= 0 and any kept in @postponed { kept.cause is :for_want_of_quorum }
+}
+
+// Whether this is the earliest motion on the list that was postponed for want of a quorum.
+spec fn Assembly.comes_back_first(self, motion: QuestionId) -> Bool {
+  any position, kept in @postponed {
+    kept.motion_id() == motion
+      and kept.cause is :for_want_of_quorum
+      and every earlier in 0..position { @postponed[earlier].cause is :by_vote }
   }
 }
 

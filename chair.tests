@@ -830,3 +830,60 @@ test "the chair's postponing waits for an open vote, for seconds and for a speak
   assembly.withdraw(2, amendment)
   expect assembly.speakers() == [1]
 }
+
+test "a motion that was postponed for want of a quorum comes back first, but interrupts nothing" {
+  var assembly = seconded_motion()
+  expect assembly.postpone_without_quorum(1) fails :quorum_present
+  for member in 3..=5 { assembly.leave(member) }
+  assembly.raise_hand(2, 1)
+  expect assembly.move_postponement(1, 1) fails :no_quorum
+  expect assembly.postpone_without_quorum(1) fails :speakers_waiting
+  assembly.end_speech(assembly.give_floor(2, 1))
+  assembly.postpone_without_quorum(1)
+  expect assembly.next() == :await_motion
+
+  expect assembly.move(2, "Pintar la oficina") == 2
+  assembly.second(1, 2)
+  assembly.arrive(3)
+  expect assembly.next() == :open_vote(2)
+  vote = assembly.open_vote(2)
+  for member in 1..=3 { assembly.cast(member, vote, yes) }
+  expect assembly.close_vote(vote).is_adopted
+  expect assembly.next() == :resume(1)
+  expect assembly.move(2, "Vender") fails :resumption_due
+  assembly.resume(1)
+  expect assembly.next() == :open_vote(1)
+}
+
+test "the earliest such motion comes back first, and only while the quorum is present" {
+  var assembly = seconded_motion()
+  assembly.vote_to_postpone(1)
+  for member in 3..=5 { assembly.leave(member) }
+  for motion in [3, 4] {
+    expect assembly.move(1, "Pintar la oficina") == motion
+    assembly.second(2, motion)
+    assembly.postpone_without_quorum(motion)
+  }
+
+  lacking = Cause.for_want_of_quorum
+  expect assembly.listed() == [(:by_vote, [1]), (lacking, [3]), (lacking, [4])]
+  expect assembly.next() == :await_motion
+  assembly.begin_second_call()
+  expect assembly.next() == :resume(3)
+  expect assembly.resume(each(1, 4)) fails :resumption_due
+  assembly.leave(2)
+  expect assembly.next() == :await_motion
+  assembly.resume(1)
+  assembly.postpone_without_quorum(1)
+  expect assembly.listed() == [(lacking, [3]), (lacking, [4]), (lacking, [1])]
+}
+
+test "a motion that comes back first can then be postponed by vote, and no longer does" {
+  var assembly = seconded_motion()
+  for member in 3..=5 { assembly.leave(member) }
+  assembly.postpone_without_quorum(1)
+  for member in 3..=5 { assembly.arrive(member) }
+  assembly.resume(1)
+  assembly.vote_to_postpone(1)
+  expect assembly.listed() == [(:by_vote, [1])] and assembly.next() == :await_motion
+}

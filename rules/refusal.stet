@@ -36,6 +36,7 @@ pub table Refusal     | description: Str {
   not_postponable     | "only a motion or an amendment can be postponed"
   not_postponed       | "that isn't a postponed motion"
   quorum_present      | "with the quorum present, only a vote postpones a motion"
+  resumption_due      | "a motion that was postponed for want of a quorum has to be resumed first"
 }
 
 // Returns the reason in English. The text is static, and has no zero byte after it. It takes a

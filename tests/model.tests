@@ -130,7 +130,12 @@ fn Model.speakers(self) -> List<Int> {
 fn Model.seconds_missing(self, item: Item) -> Int { @bylaws.seconds_needed - item.seconders.size }
 
 fn Model.next(self) -> Next {
-  top = @items.last() else return :await_motion
+  top = @items.last() else {
+    unvoted = @postponed.filter(kept => kept.cause is :for_want_of_quorum)
+    if unvoted.is_empty() or @present.size < @quorum { return :await_motion }
+    return :resume(unvoted[0].items[0].id)
+  }
+
   if @seconds_missing(top) > 0 { return :await_seconds(@seconds_missing(top)) }
   if @is_voting {
     return if @silent.is_empty() { :close_vote(@last_vote) } else { :await_ballots(@last_vote) }
@@ -175,12 +180,12 @@ fn Model.apply(edit self, report: Report) {
     }
     :second_call => @quorum = @bylaws.second_call_quorum else fail OutOfOrder {}
     :move | :move_special => {
-      only_if(@present.has(member) and @items.is_empty() and not report.words.is_blank())
+      only_if(@present.has(member) and @next() is :await_motion and not report.words.is_blank())
       @push(report)
     }
     :resume => {
       id = report.passage.question
-      only_if(@items.is_empty())
+      only_if(@next() is :await_motion or @next() == :resume(id))
       @items = @postponed.first_where(kept => kept.items[0].id == id)?.items else fail OutOfOrder {}
       @postponed.retain(kept => kept.items[0].id != id)
     }
@@ -350,6 +355,7 @@ fn Model.bears_out(self, report: Report, reason: Refusal) -> Bool {
     :not_the_motion => @items.first()?.id != passage.question
     :not_on_stack => @items.all(item => item.id != passage.question)
     :not_postponed => @postponed.all(kept => kept.items[0].id != passage.question)
+    :resumption_due => @next() is :resume(due) and (verb is not :resume or due != passage.question)
     :no_quorum => @present.size < @quorum
     :quorum_present => @present.size >= @quorum
     :vote_in_progress => @is_voting
@@ -446,6 +452,7 @@ fn random_report(edit rng: random.Rng, model: Model) -> Report {
     :open_vote(_) => [:open, :open, :amend, :amend, :amend, :amend, :amend, :raise, :move_closure]
     :await_ballots(_) => [:cast]
     :close_vote(_) => [:close]
+    :resume(_) => [:resume]
   }
 
   verb = if rng.below(2) == 0 { pick(edit rng, likely) } else { pick(edit rng, Verb.all) }

@@ -121,6 +121,7 @@ static void print_next(const chair_Assembly *assembly) {
   case chair_Next_open_vote: printf("vote on question %" PRId64, next.open_vote); break;
   case chair_Next_await_ballots: printf("ballots for vote %" PRId64, next.await_ballots); break;
   case chair_Next_close_vote: printf("close vote %" PRId64, next.close_vote); break;
+  case chair_Next_resume: printf("resume question %" PRId64, next.resume); break;
   }
   putchar('\n');
 }

@@ -198,3 +198,10 @@ postponed for want of a quorum
   question 6, motion: Alquilar dos oficinas
   question 7, amendment: tres
 next: a motion
+> arrive 4
+next: resume question 6
+> move 4 Pintar la oficina
+refused: a motion that was postponed for want of a quorum has to be resumed first
+next: resume question 6
+> resume 6
+next: call member 4
