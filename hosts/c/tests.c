@@ -206,6 +206,68 @@ static void test_a_crowd_that_leaves_blocks_neither_a_drop_nor_a_withdrawal(void
   chair_drop_Assembly(&assembly);
 }
 
+// Has members 1 and 2 vote to postpone, under bylaws that need no seconds.
+static void vote_to_postpone(chair_Assembly *assembly, int64_t question) {
+  int64_t postponement = ACCEPTED(chair_Assembly_move_postponement(assembly, 1, question)).ok;
+  int64_t vote = ACCEPTED(chair_Assembly_open_vote(assembly, postponement)).ok;
+  for (int member = 1; member <= 2; member++)
+    ACCEPTED(chair_Assembly_cast(assembly, member, vote, chair_Choice_yes));
+  chair_Decision decision = ACCEPTED(chair_Assembly_close_vote(assembly, vote)).ok;
+  CHECK(decision.is_adopted && decision.question.purpose.kind == chair_Purpose_postponement);
+  chair_drop_Decision(&decision);
+}
+
+static void test_a_long_motion_comes_back_with_a_crowd_of_hands(void) {
+  chair_Assembly assembly = crowded_house();
+  for (int member = 0; member < crowd_size; member++)
+    ACCEPTED(chair_Assembly_raise_hand(&assembly, member, 1));
+  vote_to_postpone(&assembly, 1);
+  CHECK(!chair_Assembly_postponed_at(&assembly, INT64_MIN).is_some);
+  chair_PostponedMotionOrNone listed = chair_Assembly_postponed_at(&assembly, 0);
+  ACCEPTED(chair_Assembly_resume(&assembly, 1));
+
+  chair_IntList speakers = chair_Assembly_speakers(&assembly);
+  CHECK(speakers.size == crowd_size);
+  for (int member = 0; member < crowd_size; member++) CHECK(speakers.data[member] == member);
+  chair_drop_IntList(&speakers);
+  chair_drop_Assembly(&assembly);
+
+  // What was listed is the caller's own copy.
+  CHECK(listed.is_some && listed.value.cause == chair_Cause_by_vote);
+  CHECK(listed.value.questions.size == 1);
+  chair_Text wording = listed.value.questions.data[0].wording;
+  CHECK(wording.size == 1 << 20 && wording.data[wording.size - 1] == 'a');
+  chair_drop_PostponedMotion(&listed.value);
+}
+
+enum { backlog_size = 5000 };
+
+static int64_t move_to_buy(chair_Assembly *assembly) {
+  return ACCEPTED(chair_Assembly_move(assembly, 1, bytes("Comprar"), chair_Matter_ordinary)).ok;
+}
+
+static void test_a_long_backlog_comes_back_in_order(void) {
+  chair_Assembly assembly = full_house();
+  for (int i = 0; i < backlog_size; i++) vote_to_postpone(&assembly, move_to_buy(&assembly));
+  for (int member = 2; member <= 3; member++) ACCEPTED(chair_Assembly_leave(&assembly, member));
+  for (int i = 0; i < backlog_size; i++)
+    ACCEPTED(chair_Assembly_postpone_without_quorum(&assembly, move_to_buy(&assembly)));
+  CHECK(chair_Assembly_postponed_count(&assembly) == 2 * backlog_size);
+
+  // Each motion that was postponed by vote took two ids.
+  ACCEPTED(chair_Assembly_arrive(&assembly, 2));
+  for (int64_t motion = 2 * backlog_size + 1; motion <= 3 * backlog_size; motion++) {
+    chair_Next next = chair_Assembly_next(&assembly);
+    CHECK(next.kind == chair_Next_resume && next.resume == motion);
+    ACCEPTED(chair_Assembly_resume(&assembly, motion));
+    ACCEPTED(chair_Assembly_withdraw(&assembly, 1, motion));
+  }
+
+  CHECK(chair_Assembly_next(&assembly).kind == chair_Next_await_motion);
+  CHECK(chair_Assembly_postponed_count(&assembly) == backlog_size);
+  chair_drop_Assembly(&assembly);
+}
+
 // The library has no lock, so a server with threads holds its own around each call.
 static pthread_mutex_t lock = PTHREAD_MUTEX_INITIALIZER;
 static int ballots_accepted;
@@ -237,6 +299,33 @@ static void test_members_who_vote_on_several_threads_count_once(void) {
   chair_drop_Assembly(&assembly);
 }
 
+static int postponements_accepted, resumptions_accepted;
+
+static void *postpone_and_resume(void *assembly) {
+  for (int i = 0; i < 1000; i++) {
+    pthread_mutex_lock(&lock);
+    if (i % 2 == 0)
+      postponements_accepted +=
+          chair_Assembly_postpone_without_quorum(assembly, 1).kind == chair_NothingOrRefusal_ok;
+    else resumptions_accepted += chair_Assembly_resume(assembly, 1).kind == chair_NothingOrRefusal_ok;
+    CHECK(chair_Assembly_postponed_count(assembly) + chair_Assembly_depth(assembly) == 1);
+    pthread_mutex_unlock(&lock);
+  }
+  return NULL;
+}
+
+static void test_a_motion_that_several_threads_postpone_and_resume_is_never_doubled(void) {
+  chair_Assembly assembly = seconded_motion();
+  for (int member = 3; member <= 5; member++) ACCEPTED(chair_Assembly_leave(&assembly, member));
+  pthread_t threads[connection_count];
+  for (int i = 0; i < connection_count; i++)
+    CHECK(pthread_create(&threads[i], NULL, postpone_and_resume, &assembly) == 0);
+  for (int i = 0; i < connection_count; i++) pthread_join(threads[i], NULL);
+
+  CHECK(postponements_accepted > 0 && resumptions_accepted == postponements_accepted);
+  chair_drop_Assembly(&assembly);
+}
+
 int main(void) {
   test_bylaws_left_at_zero_are_refused();
   test_a_refusal_says_why();
@@ -248,5 +337,8 @@ int main(void) {
   test_a_wide_number_isnt_taken_for_its_low_byte();
   test_a_whole_crowd_speaks_before_anyone_speaks_again();
   test_a_crowd_that_leaves_blocks_neither_a_drop_nor_a_withdrawal();
+  test_a_long_motion_comes_back_with_a_crowd_of_hands();
+  test_a_long_backlog_comes_back_in_order();
   test_members_who_vote_on_several_threads_count_once();
+  test_a_motion_that_several_threads_postpone_and_resume_is_never_doubled();
 }
