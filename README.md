@@ -25,6 +25,7 @@ order. A report that's out of order comes back with a `chair_Refusal`. Each name
 | Starting | `new` |
 | Attendance | `arrive`, `leave`, `begin_second_call` |
 | Questions | `move`, `mark_special`, `find_passage` and `amend`, `move_closure`, `second`, `withdraw`, `drop_question` |
+| Postponing | `move_postponement`, `postpone_without_quorum`, `resume`, `postponed_count`, `postponed_at` |
 | Speakers | `raise_hand`, `lower_hand`, `give_floor`, `end_speech` |
 | Votes | `open_vote`, `cast`, `ballots_needed`, `close_vote`, `cancel_vote` |
 | The chair's screen | `next`, `speakers`, `pending`, `wording_if_adopted`, `depth`, `question_at`, `is_present`, `present_count`, `quorum` |
@@ -34,8 +35,12 @@ turns for each speaker, how deep amendments go, and the majorities for ordinary 
 motions and closing debate. [NOTES.md](NOTES.md) has the finer rules of procedure.
 
 The server has to:
-- Know who's sending each report, and let only the chair give the floor, drop a question, or open,
-  close or cancel a vote. The library doesn't know who the chair is.
+- Know who's sending each report, and let only the chair give the floor, drop a question, postpone
+  without a quorum, resume a motion, or open, close or cancel a vote. The library doesn't know who
+  the chair is.
+- Keep the time that was agreed for a postponed motion, and call `resume` then. `next` only asks for
+  one that was postponed for want of a quorum. A motion keeps its id, so a repeated `resume` or
+  `postpone_without_quorum` is accepted if it's in order again.
 - Decide whether a motion is ordinary or special. The library takes its word, and doesn't read the
   motion. If an amendment makes it special, call `mark_special` before the motion's vote opens.
 - Give members time to vote. `close_vote` is accepted once a quorum of ballots is in, even if others
@@ -45,7 +50,8 @@ The server has to:
 - Hold a lock around each call, if threads share an assembly.
 - Go by a wording's size, and escape it for the screen or the minutes. It's kept just as it was
   moved, with any zero bytes and control characters.
-- Free each assembly, question, decision, text and list that it gets, with its `chair_drop_` function.
+- Free each assembly, question, decision, postponed motion, text and list that it gets, with its
+  `chair_drop_` function.
 - Use only the header's constants for a majority's `comparison` and `base` in the bylaws, since any
   other value there aborts the process, as running out of memory does. Bad ballots, matters, ids,
   offsets and UTF-8 are refused.
@@ -74,21 +80,32 @@ For any bylaws that are accepted, and any order of reports:
   passage of any other revision is refused. A motion is never blank, however the votes on its
   amendments go.
 - **Majority.** A special motion needs the special majority, however it's amended, and a closure
-  needs the closure majority. An ordinary motion or any amendment needs the ordinary one. A tally is
-  compared with that share exactly, and nothing is adopted without more yeses than noes.
+  needs the closure majority. An ordinary motion, an amendment or a postponement needs the ordinary
+  one. A tally is compared with that share exactly, and nothing is adopted without more yeses than
+  noes.
 - **Becoming special.** `mark_special` makes the motion special for good, and changes nothing else
   about any question. No question's majority changes during its vote.
 - **Harmless refusals.** A refused report changes nothing.
 - **Speeches.** A speech ends when the server ends it by its own number, or its speaker leaves,
-  amends, moves a closure or withdraws. Nothing else cuts it short, and it never carries over to
-  another question.
+  amends, moves a closure or a postponement, or withdraws. Nothing else cuts it short, and it never
+  carries over to another question.
 - **Movers.** A question is in the name of the member who moved it. Only they can withdraw it, and
   they can't second it.
-- **Dropping.** The chair can drop a seconded question only if it's a closure, the quorum is missing
-  and no vote is open. The hands and turns under it stay as they were.
-- **No escape by withdrawing.** Once a closure on a question is adopted, only its vote ends it. A
-  seconded question can't be withdrawn or dropped while a present member other than its mover has a
-  hand up on it.
+- **Dropping.** The chair can drop a seconded question only if it's a closure or a postponement, the
+  quorum is missing and no vote is open. The hands and turns under it stay as they were.
+- **No escape by withdrawing.** Once a closure on a question is adopted, only its vote ends it, though
+  it may be postponed first. A seconded question can't be withdrawn or dropped while a present member
+  other than its mover has a hand up on it.
+- **Kept whole.** A postponed motion goes to the end of the list with all of its unsettled
+  amendments, and with the cause. It stays there unchanged until it's resumed, and no question is
+  ever in two places. Resuming puts back just the stack that left, with the same wordings, seconds,
+  hands and turns, and the rest of the list keeps its order. So its amendments are still settled
+  first, and nobody gets a fresh turn. Any other report that names a postponed question is refused.
+- **Postponed by vote.** While the quorum is present, a motion is postponed only by an adopted
+  postponement, which shows that motion's id. A rejected one changes nothing under it.
+- **Coming back first.** With nothing pending and the quorum present, `next` names the earliest
+  motion on the list that was postponed for want of a quorum, if there is one. No other can then be
+  moved or resumed.
 
 It's also proved that the library doesn't refuse what's in order:
 - Bylaws are accepted exactly when each setting is in the range that
@@ -113,8 +130,8 @@ It's also proved that the library doesn't refuse what's in order:
 
 - The reason that a refusal gives, by examples, and by checking in the random meetings below that
   each one is true. If several are, the library may give any of them.
-- Calls from C. Those tests run with memory sanitizers, and include 3,000 members, a motion of 1 MiB
-  and ballots from several threads.
+- Calls from C. Those tests run with memory sanitizers, and include 3,000 members, a motion of
+  1 MiB, 10,000 postponed motions and reports from several threads.
 - That a bad value from C aborts no call but `new`. A script checks the header's list of the calls
   that can.
 

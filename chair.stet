@@ -80,32 +80,40 @@ pub type Assembly {
 }
   claim @bylaws.is_workable(@attendance.roll.size)
   claim @floor is :free or @stack.size > 0
-  // **Amendments first.** An amendment lies directly on the wording that it was written for, and
-  // nothing under the pending question is settled or withdrawn.
-  claim if @stack.size > 0 { @stack[0].question.purpose is :motion(_) }
-  claim every level in 1..@stack.size {
-    may_lie_on(@stack[level].question.purpose, @stack[level - 1].question)
+  // The same rules hold of a stack, whether it's before the assembly or postponed.
+  claim is_well_stacked(@stack, @bylaws)
+  claim every kept in @postponed { is_well_stacked(kept.stack, @bylaws) }
+  claim is_never_blank(@stack)
+  claim every kept in @postponed { is_never_blank(kept.stack) }
+  // **Amendments first.** Nothing under the pending question is settled or withdrawn. It leaves the
+  // stack only to be postponed.
+  claim every pub method {
+    @stack.size >= old @stack.size - 1 or @postponed.size > old @postponed.size
   }
-  claim every pub method { @stack.size >= old @stack.size - 1 }
-  claim every pub method except [close_vote, withdraw, drop_question] {
+  claim every pub method except [close_vote, withdraw, drop_question, postpone_without_quorum] {
     @stack.size >= old @stack.size
   }
-  claim every pub method except [move, amend, move_closure] { @stack.size <= old @stack.size }
-  // Amendments are never stacked deeper than the bylaws allow.
-  claim every level, business in @stack {
-    if business.question.purpose is :amendment(_) { level <= @bylaws.max_amendment_depth }
+  claim every pub method except [move, amend, move_closure, move_postponement, resume] {
+    @stack.size <= old @stack.size
+  }
+  // **Kept whole.** Nothing else touches the list, and each exception claims just what it moves.
+  claim every pub method except [close_vote, postpone_without_quorum, resume] {
+    identical(@postponed, old @postponed)
+  }
+  // **Kept whole.** No id is in two places, so no report on the stack reaches a postponed question.
+  claim every position, kept in @postponed {
+    share_no_id(kept.stack, @stack)
+      and every earlier in 0..position { share_no_id(@postponed[earlier].stack, kept.stack) }
+  }
+  // **Postponed by vote.**
+  claim every pub method except [close_vote] {
+    if (old self).members_missing() <= 0 { @postponed.size <= old @postponed.size }
   }
   // **Faithful wording.** Only a vote changes a question, apart from making the motion special.
   claim every pub method except [close_vote, mark_special] {
     every level in 0..min(@stack.size, old @stack.size) {
       @stack[level].question == (old @stack)[level].question
     }
-  }
-  // The motion is never blank, whichever of its amendments are adopted.
-  claim if @stack.size > 0 { says_something(@stack[0].question.wording.bytes) }
-  claim every level, business in @stack {
-    business.question.purpose is :closure(_)
-      or says_something(motion_from(@stack, level, business.question.wording.bytes))
   }
   // **Majority.** A question stays what it was moved as, so amending it never lowers its majority.
   claim every pub method except [mark_special] {
@@ -161,7 +169,14 @@ pub type Assembly {
   // The assembly never waits on a speaker who has gone.
   claim if @floor is :speaking(speaker) { @attendance.present.has(speaker) }
   // Nobody is cut short. Each exception claims that it ends only its own member's speech.
-  claim every pub method except [end_speech, leave, amend, move_closure, withdraw] {
+  claim every pub method except [
+    end_speech,
+    leave,
+    amend,
+    move_closure,
+    move_postponement,
+    withdraw,
+  ] {
     if old @floor is :speaking(_) { identical(@floor, old @floor) }
   }
   // **New voices first.** Nothing makes the chair forget who has spoken on a question.
@@ -182,8 +197,6 @@ pub type Assembly {
       identical(@stack[level].seconders, (old @stack)[level].seconders)
     }
   }
-  // A mover never supplies their own second.
-  claim every business in @stack { not business.seconders.has(business.question.mover) }
   // Only a vote closes a debate.
   claim every pub method except [close_vote] {
     every level in 0..min(@stack.size, old @stack.size) {
@@ -191,7 +204,8 @@ pub type Assembly {
     }
   }
   // **No escape by withdrawing.** Once a closure on a question is adopted, only its vote ends it.
-  claim every pub method except [close_vote] {
+  // It may be postponed meanwhile.
+  claim every pub method except [close_vote, move_postponement, postpone_without_quorum] {
     if (old @stack).last() is some(pending) and pending.has_adopted_closure() {
       @stack.size == old @stack.size
     }
@@ -206,36 +220,27 @@ pub type Assembly {
       }
     }
   }
-  // Nothing is moved on a question that could still be dropped for lack of seconds.
-  claim every level, business in @stack {
-    if level < @stack.size - 1 or business.has_adopted_closure() {
-      business.seconders.size >= @bylaws.seconds_needed
-    }
-  }
-  // Nobody speaks on a closure, or waits to, so dropping one silences nobody.
-  claim every business in @stack {
-    if business.question.purpose is :closure(_) { business.debate.is_closed }
-  }
+  // Nobody speaks once a debate is closed.
   claim if @floor is :speaking(_) and @stack.last() is some(pending) {
     not pending.debate.is_closed
   }
-  // Each question starts afresh, and any but a closure is open to debate.
-  claim every pub method {
+  // Each question starts afresh, and a motion or an amendment is open to debate.
+  claim every pub method except [resume] {
     if @stack.size > old @stack.size and @stack.last() is some(moved) {
       moved.question.revision == 0
         and moved.seconders.is_empty()
         and moved.debate.hands.is_empty()
         and moved.debate.turns.is_empty()
-        and moved.debate.is_closed == (moved.question.purpose is :closure(_))
+        and moved.debate.is_closed == (moved.question.purpose is :closure(_) | :postponement(_))
     }
   }
   // No id is used twice, so a late report never reaches another question, speech or vote.
-  claim every level, business in @stack {
-    business.question.id <= @questions_moved
-      and every under in 0..level { @stack[under].question.id < business.question.id }
+  claim every business in @stack { business.question.id <= @questions_moved }
+  claim every kept in @postponed {
+    every business in kept.stack { business.question.id <= @questions_moved }
   }
   claim every pub method {
-    if @stack.size > old @stack.size {
+    if @stack.size > old @stack.size and @postponed.size == old @postponed.size {
       @questions_moved == old @questions_moved + 1 and @is_pending(@questions_moved)
     } else {
       @questions_moved == old @questions_moved
@@ -250,7 +255,7 @@ export fn Assembly.new(bylaws: Bylaws, roll: [Member]) -> Assembly fails BadByla
   claim succeeds == bylaws.is_workable(Set.of(roll).size)
   claim if succeeds { result.bylaws == bylaws and result.quorum() == bylaws.quorum }
   claim if succeeds { result.present_count() == 0 and result.depth() == 0 }
-  claim if succeeds { result.speeches_begun == 0 }
+  claim if succeeds { result.speeches_begun == 0 and result.postponed_count() == 0 }
   claim if succeeds {
     every member: Member { result.attendance.roll.has(member) == roll.has(member) }
   }
@@ -572,6 +577,11 @@ export fn Assembly.postpone_without_quorum(edit self, question: QuestionId) fail
       and (old self).pending()?.purpose is some(:motion(_) | :amendment(_))
       and (old self).next() is :await_quorum(_))
 
+  // **Kept whole.**
+  claim if succeeds {
+    @depth() == 0 and is_listed_last(old @postponed, @postponed, :for_want_of_quorum, old @stack)
+  }
+
   top = @level_ready_for_vote(question)
   if @stack[top].question.purpose.is_procedural() { fail :not_postponable }
   if @has_quorum() { fail :quorum_present }
@@ -602,6 +612,16 @@ export fn Assembly.resume(edit self, motion: QuestionId) fails Refusal {
     == ((old self).depth() == 0
       and (not (old self).is_resumption_due() or (old self).comes_back_first(motion))
       and any kept in old @postponed { kept.motion_id() == motion })
+
+  // **Kept whole.** The stack is just as it left, and the rest of the list stays as it was.
+  claim if succeeds { @question_at(0)?.id == motion }
+  claim if succeeds {
+    any position, kept in old @postponed {
+      kept.motion_id() == motion
+        and identical(@stack, kept.stack)
+        and identical(@postponed, (old @postponed)[..position] + (old @postponed)[position + 1..])
+    }
+  }
 
   if not @stack.is_empty() { fail :business_pending }
   position = @postponed.find_where(kept => kept.motion_id() == motion) else fail :not_postponed
@@ -874,10 +894,18 @@ export fn Assembly.ballots_needed(self) -> Int? {
 export fn Assembly.close_vote(edit self, vote: VoteId) -> Decision fails Refusal {
   claim succeeds
     == (old @floor is :voting(open) and open.id == vote and open.ballots.size >= open.quorum)
+  claim if succeeds { (old self).pending() == result.question and @floor is :free }
+
+  // **Kept whole.** An adopted postponement lists all that was under it, and no other vote does.
   claim if succeeds {
-    (old self).pending() == result.question
-      and @depth() == (old self).depth() - 1
-      and @floor is :free
+    if result.is_adopted and result.question.purpose is :postponement(motion) {
+      under = (old @stack)[..old @stack.size - 1]
+      @depth() == 0
+        and (old self).question_at(0)?.id == motion
+        and is_listed_last(old @postponed, @postponed, :by_vote, under)
+    } else {
+      @depth() == (old self).depth() - 1 and identical(@postponed, old @postponed)
+    }
   }
 
   // **Enough ballots.** The minutes never show a question that was decided by too few members.
@@ -946,6 +974,8 @@ export fn Assembly.close_vote(edit self, vote: VoteId) -> Decision fails Refusal
     amended.revision += 1
   }
 
+  // Without this step, the proof needs a long search.
+  prove is_never_blank(@stack)
   if is_adopted and question.purpose is :closure(_) { @stack[@stack.size - 1].debate.close() }
   if is_adopted and question.purpose is :postponement(_) { @put_aside(:by_vote) }
   Decision { question, tally, is_adopted }
@@ -963,12 +993,12 @@ export fn Assembly.cancel_vote(edit self, vote: VoteId) fails Refusal {
 fn Assembly.push_question(edit self, mover: Member, purpose: Purpose, wording: Str) -> QuestionId {
   proved require if purpose is :amendment(_) { @stack.size <= @bylaws.max_amendment_depth }
   proved require if @stack.last() is some(pending) {
-    may_lie_on(purpose, pending.question) and @seconds_missing() <= 0
+    may_lie_on(purpose, pending.question, @stack[0].question) and @seconds_missing() <= 0
   } else {
     purpose is :motion(_)
   }
 
-  proved require purpose is :closure(_)
+  proved require purpose is :closure(_) | :postponement(_)
     or says_something(motion_with(questions_in(@stack), purpose, wording.bytes))
 
   @floor = :free
@@ -979,6 +1009,8 @@ fn Assembly.push_question(edit self, mover: Member, purpose: Purpose, wording: S
 }
 
 fn Assembly.put_aside(edit self, cause: Cause) {
+  proved require @stack.size > 0 and @floor is :free
+
   @postponed.push(PostponedStack { cause, stack: replace(edit @stack, []) })
 }
 
@@ -1072,17 +1104,71 @@ fn Assembly.check_no_interruption(self, member: Member) fails Refusal {
   if not @has_floor(member) { @check_floor_is_free() }
 }
 
-spec fn may_lie_on(purpose: Purpose, under: Question) -> Bool {
-  match purpose {
+spec fn is_well_stacked(stack: [Business], bylaws: Bylaws) -> Bool {
+  every level, business in stack {
+    Business { question, seconders, debate } = business
+
+    // **Amendments first.** An amendment lies directly on the wording that it was written for.
+    is_in_place = if level == 0 {
+      question.purpose is :motion(_)
+    } else {
+      may_lie_on(question.purpose, stack[level - 1].question, stack[0].question)
+    }
+
+    is_in_place
+      // Amendments are never stacked deeper than the bylaws allow.
+      and (question.purpose is not :amendment(_) or level <= bylaws.max_amendment_depth)
+      // A mover never supplies their own second.
+      and not seconders.has(question.mover)
+      // Nothing is moved on a question that could still be dropped for lack of seconds.
+      and (seconders.size >= bylaws.seconds_needed
+        or (level == stack.size - 1 and not business.has_adopted_closure()))
+      // Nobody waits to speak on a closure or a postponement, so dropping one silences nobody.
+      and (question.purpose is :motion(_) | :amendment(_) or debate.is_closed)
+      // No id is there twice.
+      and every under in 0..level { stack[under].question.id < question.id }
+  }
+}
+
+// Whether the motion says something, whichever of its amendments are adopted.
+spec fn is_never_blank(stack: [Business]) -> Bool {
+  (stack.is_empty() or says_something(stack[0].question.wording.bytes))
+    and every level, business in stack {
+      business.question.purpose is :closure(_) | :postponement(_)
+        or says_something(motion_from(stack, level, business.question.wording.bytes))
+    }
+}
+
+spec fn share_no_id(stack: [Business], other_stack: [Business]) -> Bool {
+  every business in stack {
+    every other in other_stack { business.question.id != other.question.id }
+  }
+}
+
+// Whether the list has gained this stack at its end, and is otherwise as it was.
+spec fn is_listed_last(
+  before: [PostponedStack],
+  after: [PostponedStack],
+  cause: Cause,
+  stack: [Business],
+) -> Bool {
+  after.last() is some(kept)
+    and kept.cause == cause
+    and identical(kept.stack, stack)
+    and identical(after[..after.size - 1], before)
+}
+
+spec fn may_lie_on(purpose: Purpose, under: Question, motion: Question) -> Bool {
+  under.purpose is :motion(_) | :amendment(_) and match purpose {
     :motion(_) => false
     :amendment(passage) => under.has_passage(passage)
     :closure(question) => under.id == question
-    :postponement(_) => under.purpose is :motion(_) | :amendment(_)
+    :postponement(question) => motion.id == question
   }
 }
 
 spec fn Business.has_adopted_closure(self) -> Bool {
-  @debate.is_closed and @question.purpose is not :closure(_)
+  @debate.is_closed and @question.purpose is :motion(_) | :amendment(_)
 }
 
 spec fn questions_in(stack: [Business]) -> [Question] { stack.map(business => business.question) }
