@@ -1,7 +1,11 @@
 # Notes
 
 ## Open questions
-None.
+- **What if so many stand aside that fewer voters than the quorum are left?** Any number may stand
+  aside, and the vote doesn't wait for them, but rule 8 asks for a quorum of ballots. Rule 8 is kept,
+  so that vote doesn't open until there are enough voters. If too few on the whole roll may vote, the
+  motion can never be decided, and can only be withdrawn or postponed. Should the bylaws let fewer
+  ballots decide it?
 
 ## Rules that must always hold
 1. **Amendments first.** An amendment is settled before the motion that it changes.
@@ -24,14 +28,19 @@ None.
 13. **Postponed by vote.** While the quorum is present, only a vote postpones a motion.
 14. **No shortcut by postponing.** Postponing never gets a motion voted on before its amendments, or
     gives anyone a fresh turn on it.
+15. **Standing aside.** A member who stands aside never has a ballot counted on that motion or its
+    amendments.
+16. **Still a member.** Standing aside never costs a member a turn to speak, or their vote on another
+    motion.
 
 ## Other rules
 - The roll is fixed when the assembly begins.
 - Members may move and debate without a quorum.
 - A question and its seconds stand when the members who gave them leave. Nothing lapses by itself,
   and a question can't be ruled out of order.
-- A vote's voters are the members present when it opens. One who drops out may vote on returning,
-  and one who wasn't there waits for the next vote. There are no proxies.
+- A vote's voters are the members present when it opens, apart from any who stand aside from it. One
+  who drops out may vote on returning, and one who wasn't there waits for the next vote. There are no
+  proxies.
 - A ballot can't be changed, and stands if its member leaves.
 - A vote closes only with as many ballots as the quorum that applied when it opened, even if the
   second call has begun since. Abstentions count, and silence doesn't. Until then it stays open, for
@@ -82,3 +91,18 @@ None.
 - Whenever nothing is pending and the quorum is present, next is to resume the earliest motion on the
   list that was postponed for want of a quorum. A new motion, or resuming any other, is then refused.
   Business that's already pending is never interrupted.
+- The server may report that a member stands aside from the motion on the stack, by the motion's own
+  id, even with questions above it. The member must be on the roll, and may be absent. The report
+  doesn't end a speech. It's refused while any vote is open, even if it's a repeat.
+- Standing aside covers the motion and all of its amendments, including later ones. It lasts through
+  leaving and through postponing, and there's no way back. Any number of members may stand aside. A
+  motion that's withdrawn and moved again is a new one, from which nobody stands aside.
+- In those votes the member's ballot is refused, even an abstention. The vote doesn't wait for them,
+  and they're in no part of its tally, so a majority of those present is worked out without them.
+- A member who stands aside still counts as present for the quorum. They may move, second and speak,
+  and they vote on a closure or a postponement.
+- With the quorum present but fewer voters than the quorum, the vote doesn't open, and next is to wait
+  for voters. An arrival or the second call may end the wait. Members may still speak, amend, withdraw
+  or postpone by vote as usual, but the chair can't postpone (rule 13).
+- Asked whether a member stands aside, the library answers for the motion on the stack, whatever is
+  above it. With nothing pending, the answer is no.
