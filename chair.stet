@@ -55,7 +55,13 @@ pub data PostponedMotion { cause: Cause, questions: List<Question> }
 type Floor = free | speaking(Member) | voting(Vote)
 
 // A question that hasn't been settled, and how far it has come.
-type Business { question: Question, seconders: Set<Member> = Set(), debate: Debate }
+type Business {
+  question: Question,
+  seconders: Set<Member> = Set(),
+  debate: Debate,
+  // Only the motion has any, and they stand aside from its amendments too.
+  standing_aside: Set<Member> = Set(),
+}
 
 // The whole stack, as it was when its motion was postponed.
 type PostponedStack { cause: Cause, stack: List<Business> }
@@ -453,6 +459,20 @@ export fn Assembly.mark_special(edit self, question: QuestionId) fails Refusal {
       business.question.wording.bytes,
     )
   }
+}
+
+// Reports that a member, who may be absent, won't vote on the motion or on any amendment to it.
+// There may be questions above it. Doing so again changes nothing, and there's no way back.
+export fn Assembly.stand_aside(edit self, member: Member, motion: QuestionId) fails Refusal {
+  if not @attendance.roll.has(member) { fail :not_a_member }
+  if @stack.first()?.question.id != motion { fail :not_the_motion }
+  @check_not_voting()
+  @stack[0].standing_aside.add(member)
+}
+
+// Returns whether a member stands aside from the motion on the stack, if there is one.
+export fn Assembly.is_standing_aside(self, member: Member) -> Bool {
+  @stack.first() is some(motion) and motion.standing_aside.has(member)
 }
 
 // Returns where the pending question has these exact bytes, if that's in just one place.
@@ -1106,7 +1126,7 @@ fn Assembly.check_no_interruption(self, member: Member) fails Refusal {
 
 spec fn is_well_stacked(stack: [Business], bylaws: Bylaws) -> Bool {
   every level, business in stack {
-    Business { question, seconders, debate } = business
+    Business { question, seconders, debate, .. } = business
 
     // **Amendments first.** An amendment lies directly on the wording that it was written for.
     is_in_place = if level == 0 {

@@ -37,7 +37,7 @@ fn full_house(bylaws: Bylaws = usual) -> Assembly {
 
 // Returns an assembly under the small caller's bylaws, at which member 1 has moved question 1 and
 // member 2 has seconded it.
-fn seconded_motion() -> Assembly {
+fn seconded_motion(wording: Str = "Comprar dos notebooks") -> Assembly {
   var assembly = full_house(Bylaws {
     ..usual,
     second_call_quorum: 2,
@@ -46,7 +46,7 @@ fn seconded_motion() -> Assembly {
     closure_majority: two_thirds,
   })
 
-  assembly.second(2, assembly.move(1, "Comprar dos notebooks"))
+  assembly.second(2, assembly.move(1, wording))
   assembly
 }
 
@@ -886,4 +886,36 @@ test "a motion that comes back first can then be postponed by vote, and no longe
   assembly.resume(1)
   assembly.vote_to_postpone(1)
   expect assembly.listed() == [(:by_vote, [1])] and assembly.next() == :await_motion
+}
+
+const accounts = "Aprobar el balance de 2026"
+
+// Returns the members who stand aside from the motion on the stack.
+fn Assembly.members_aside(self) -> List<Member> {
+  five_members.filter(member => @is_standing_aside(member))
+}
+
+test "a member stands aside from just the motion that's named, and keeps it through a postponement" {
+  var assembly = seconded_motion(accounts)
+  assembly.second(1, assembly.propose(1, "2026", "2025"))
+  expect assembly.stand_aside(5, each(0, 2, 3)) fails :not_the_motion
+  assembly.stand_aside(5, 1)
+  assembly.vote_to_postpone(2)
+  expect assembly.stand_aside(4, 1) fails :not_the_motion
+  expect assembly.members_aside() == []
+
+  expect assembly.move(1, "Pintar la oficina") == 4 and assembly.members_aside() == []
+  assembly.stand_aside(4, 4)
+  assembly.withdraw(1, 4)
+  assembly.resume(1)
+  expect assembly.members_aside() == [5]
+}
+
+test "nobody stands aside during any vote, even as a repeat" {
+  var assembly = seconded_motion(accounts)
+  assembly.stand_aside(5, 1)
+  assembly.second(2, assembly.move_closure(3, 1))
+  _ = assembly.open_vote(2)
+  expect assembly.stand_aside(each(4, 5), 1) fails :vote_in_progress
+  expect assembly.members_aside() == [5]
 }

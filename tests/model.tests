@@ -43,6 +43,7 @@ type Verb =
   | move_special
   | move_stray
   | mark_special
+  | stand_aside
   | amend
   | move_closure
   | move_postponement
@@ -96,6 +97,8 @@ data Model {
   present: List<Int> = [],
   items: List<Item> = [],
   postponed: List<Postponed> = [],
+  // Each member who has ever stood aside, with the id of that motion.
+  stood_aside: List<(Int, Int)> = [],
   speaker: Int? = none,
   is_voting: Bool = false,
   quorum_at_opening: Int = 0,
@@ -128,6 +131,10 @@ fn Model.speakers(self) -> List<Int> {
 }
 
 fn Model.seconds_missing(self, item: Item) -> Int { @bylaws.seconds_needed - item.seconders.size }
+
+fn Model.stands_aside(self, member: Int) -> Bool {
+  @items.first() is some(motion) and @stood_aside.has((member, motion.id))
+}
 
 fn Model.next(self) -> Next {
   top = @items.last() else {
@@ -194,6 +201,11 @@ fn Model.apply(edit self, report: Report) {
       only_if(@items.first()?.id == report.passage.question)
       only_if(not (@is_voting and @items.size == 1))
       @items[0].moved.verb = :move_special
+    }
+    :stand_aside => {
+      only_if(1 <= member <= @roll_size and not @is_voting)
+      only_if(@items.first()?.id == report.passage.question)
+      @stood_aside.push_unique((member, report.passage.question))
     }
     :raise | :lower => {
       only_if(@present.has(member))
@@ -403,6 +415,7 @@ fn deliver(edit assembly: Assembly, report: Report, model: Model) {
     :move_special => _ = assembly.move(member, words, Int(Matter.special))
     :move_stray => _ = assembly.move(member, words, stray)
     :mark_special => assembly.mark_special(question)
+    :stand_aside => assembly.stand_aside(member, question)
     :amend => _ = assembly.amend(member, passage, words)
     :move_closure => _ = assembly.move_closure(member, question)
     :move_postponement => _ = assembly.move_postponement(member, question)
@@ -464,6 +477,7 @@ fn random_report(edit rng: random.Rng, model: Model) -> Report {
   }
 
   var question = lagging(edit rng, model.items.last()?.id else 0)
+  if verb is :stand_aside and rng.below(2) == 0 { question = model.items.first()?.id else 0 }
   if not model.postponed.is_empty() and (verb is :resume or rng.below(10) == 0) {
     question = pick(edit rng, pick(edit rng, model.postponed).items).id
   }
@@ -570,6 +584,10 @@ fn run_meeting(bylaws: Bylaws, roll_size: Int, seed: u64, length: Int) -> Reach 
     for level, item in model.items {
       expect_shown(assembly.question_at(level), model.items, level)
       if item.revision > 0 { reach.amended_levels.add(level) }
+    }
+
+    for member in 0..=roll_size {
+      expect assembly.is_standing_aside(member) == model.stands_aside(member)
     }
 
     expect_listed(assembly, model.postponed)

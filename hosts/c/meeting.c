@@ -9,6 +9,7 @@
 //   open Q          yes M V                no M V        abstain M V
 //   close V         cancel V               needed        special Q
 //   postponement M Q      postpone Q       postponed     resume Q
+//   stand-aside M Q       is-aside M
 
 #include "chair.h"
 
@@ -166,6 +167,9 @@ static void report(chair_Assembly *assembly, char *text, size_t size) {
     show_number("question",
                 chair_Assembly_move(assembly, n[0], bytes(line.words), chair_Matter_special));
   else if (is(&line, "special", 1)) show(chair_Assembly_mark_special(assembly, n[0]));
+  else if (is(&line, "stand-aside", 2)) show(chair_Assembly_stand_aside(assembly, n[0], n[1]));
+  else if (is(&line, "is-aside", 1))
+    printf("stands aside: %s\n", chair_Assembly_is_standing_aside(assembly, n[0]) ? "yes" : "no");
   else if (begins(&line, "amend", 2) && strchr(line.words, '|'))
     amend(assembly, n[0], n[1], line.words);
   else if (is(&line, "closure", 2))

@@ -205,3 +205,14 @@ refused: a motion that was postponed for want of a quorum has to be resumed firs
 next: resume question 6
 > resume 6
 next: call member 4
+> stand-aside 4 7
+refused: that isn't the motion before the assembly
+next: call member 4
+> stand-aside 4 6
+next: call member 4
+> is-aside 4
+stands aside: yes
+next: call member 4
+> is-aside 2
+stands aside: no
+next: call member 4
