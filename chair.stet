@@ -30,7 +30,7 @@ pub type Next =
   | give_floor(Member)
   // This member has the floor, until they finish or the server's clock says so.
   | hear_speaker(Member)
-  // The pending question must be voted on, once this many more members are present. The chair may
+  // The pending question can't be voted on until this many more members are present. The chair may
   // instead postpone a motion or an amendment, or drop a closure or a postponement.
   | await_quorum(Int)
   // This question must be voted on.
@@ -41,6 +41,9 @@ pub type Next =
   | close_vote(VoteId)
   // This motion was postponed for want of a quorum, and must be resumed before any other business.
   | resume(QuestionId)
+  // The quorum is present, but the pending question's vote needs this many more members who don't
+  // stand aside from it. The chair can't postpone it, but a member may move to.
+  | await_voters(Int)
 
 // How a vote came out, for the minutes.
 pub data Decision { question: Question, tally: Tally, is_adopted: Bool }
@@ -337,7 +340,12 @@ export fn Assembly.next(self) -> Next {
     :give_floor(speaker) => @is_between_speeches() and @is_first_in_line(speaker)
     :hear_speaker(speaker) => @floor is :speaking(member) and member == speaker
     :await_quorum(missing) => @is_debate_over() and missing > 0 and missing == @members_missing()
-    :open_vote(question) => @is_debate_over() and @members_missing() <= 0 and @is_pending(question)
+    :await_voters(missing) =>
+      @is_debate_over() and @members_missing() <= 0 and missing > 0 and missing == @voters_missing()
+    :open_vote(question) => @is_debate_over()
+      and @members_missing() <= 0
+      and @voters_missing() <= 0
+      and @is_pending(question)
     :await_ballots(id) =>
       @floor is :voting(vote) and vote.id == id and vote.ballots.size < vote.voters.size
     :close_vote(id) =>
@@ -374,7 +382,8 @@ export fn Assembly.next(self) -> Next {
 
   if @next_speaker(pending) is some(member) { return :give_floor(member) }
   if not @has_quorum() { return :await_quorum(@quorum() - @present_count()) }
-  :open_vote(pending.question.id)
+  missing = @quorum() - @voter_count()
+  if missing > 0 { :await_voters(missing) } else { :open_vote(pending.question.id) }
 }
 
 // Returns how many questions haven't been settled.
@@ -840,7 +849,8 @@ export fn Assembly.end_speech(edit self, speech: SpeechId) fails Refusal {
   @floor = :free
 }
 
-// Opens the vote on the pending question. The members who are present now are its voters.
+// Opens the vote on the pending question. The members who are present now are its voters, apart
+// from any who stand aside from it.
 export fn Assembly.open_vote(edit self, question: QuestionId) -> VoteId fails Refusal {
   // **Amendments first.**
   claim if succeeds { (old self).pending()?.id == question }
@@ -852,16 +862,22 @@ export fn Assembly.open_vote(edit self, question: QuestionId) -> VoteId fails Re
   claim if succeeds {
     @floor is :voting(vote)
       and vote.id == result
-      and vote.voters == @attendance.present
       and vote.quorum == (old self).quorum()
       and vote.ballots.is_empty()
+      and every member: Member { vote.voters.has(member) == (old self).may_vote(member) }
   }
 
   _ = @level_ready_for_vote(question)
   if not @has_quorum() { fail :no_quorum }
 
+  var voters = copy @attendance.present
+  if @is_on_substance() { voters.remove_all(@stack[0].standing_aside) }
+
+  // Such a vote could never get enough ballots to close.
+  if voters.size < @quorum() { fail :too_few_voters }
+
   @votes_opened += 1
-  @floor = :voting(Vote(@votes_opened, @attendance.present, @quorum()))
+  @floor = :voting(Vote(@votes_opened, voters, @quorum()))
   @votes_opened
 }
 
@@ -889,7 +905,9 @@ export fn Assembly.cast(edit self, member: Member, vote: VoteId, choice: Int) fa
   }
 
   @check_present(member)
+  stands_aside = @is_on_substance() and @is_standing_aside(member)
   if edit @floor is :voting(open) and open.id == vote {
+    if stands_aside { fail :standing_aside }
     open.cast(member, read_choice(choice))
   } else {
     fail :vote_not_open
@@ -1092,6 +1110,17 @@ fn Assembly.motion_due_back(self) -> QuestionId? {
 }
 
 fn Assembly.has_quorum(self) -> Bool { @present_count() >= @quorum() }
+
+// Returns whether the pending question is the motion or an amendment, which standing aside covers.
+fn Assembly.is_on_substance(self) -> Bool {
+  @stack.last() is some(pending) and not pending.question.purpose.is_procedural()
+}
+
+// Returns how many voters the pending question would have, if its vote opened now.
+fn Assembly.voter_count(self) -> Int {
+  if not @is_on_substance() { return @present_count() }
+  @present_count() - @stack[0].standing_aside.count(member => @is_present(member))
+}
 
 fn Assembly.is_seconded(self, business: Business) -> Bool {
   business.seconders.size >= @bylaws.seconds_needed
@@ -1324,6 +1353,15 @@ spec fn Assembly.seconds_missing(self) -> Int {
 }
 
 spec fn Assembly.members_missing(self) -> Int { @quorum() - @attendance.present.size }
+
+spec fn Assembly.may_vote(self, member: Member) -> Bool {
+  @attendance.present.has(member)
+    and not (@pending()?.purpose is some(:motion(_) | :amendment(_)) and @is_standing_aside(member))
+}
+
+spec fn Assembly.voters_missing(self) -> Int {
+  @quorum() - @attendance.present.count(member => @may_vote(member))
+}
 
 spec fn Assembly.is_between_speeches(self) -> Bool {
   @stack.size > 0 and @seconds_missing() <= 0 and @floor is :free

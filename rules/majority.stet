@@ -7,7 +7,8 @@ pub data Tally { yes: Size, no: Size, abstained: Size, silent: Size }
 pub type Base =
   // Yes and no. An abstention has no effect.
   | votes_cast
-  // Everyone who was present when the vote opened. An abstention or a silence works like a no.
+  // Everyone who was present when the vote opened, and doesn't stand aside from it. An abstention
+  // or a silence works like a no.
   | members_present
 
 pub type Comparison = more_than | at_least

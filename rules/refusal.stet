@@ -37,6 +37,8 @@ pub table Refusal     | description: Str {
   not_postponed       | "that isn't a postponed motion"
   quorum_present      | "with the quorum present, only a vote postpones a motion"
   resumption_due      | "a motion that was postponed for want of a quorum has to be resumed first"
+  standing_aside      | "that member stands aside from this motion and its amendments"
+  too_few_voters      | "without those who stand aside, there are fewer voters than the quorum"
 }
 
 // Returns the reason in English. The text is static, and has no zero byte after it. It takes a

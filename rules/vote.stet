@@ -20,7 +20,7 @@ pub fn read_choice(number: Int) -> Choice fails Refusal {
 
 pub type Vote {
   pub readonly id: VoteId,
-  // The members who were present when it opened.
+  // The members who were present when it opened, apart from any who stand aside from it.
   pub readonly voters: Set<Member>,
   // The quorum that applied when it opened, which is how many ballots it takes to close it.
   pub readonly quorum: Int,

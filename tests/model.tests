@@ -136,6 +136,12 @@ fn Model.stands_aside(self, member: Int) -> Bool {
   @items.first() is some(motion) and @stood_aside.has((member, motion.id))
 }
 
+fn Model.is_left_out(self, member: Int) -> Bool {
+  @stands_aside(member) and @items[@items.size - 1].is_motion_or_amendment()
+}
+
+fn Model.would_be_voters(self) -> List<Int> { @present.filter(member => not @is_left_out(member)) }
+
 fn Model.next(self) -> Next {
   top = @items.last() else {
     unvoted = @postponed.filter(kept => kept.cause is :for_want_of_quorum)
@@ -150,7 +156,9 @@ fn Model.next(self) -> Next {
 
   if @speaker is some(member) { return :hear_speaker(member) }
   if @speakers().first() is some(member) { return :give_floor(member) }
-  if @present.size < @quorum { :await_quorum(@quorum - @present.size) } else { :open_vote(top.id) }
+  if @present.size < @quorum { return :await_quorum(@quorum - @present.size) }
+  voters = @would_be_voters()
+  if voters.size < @quorum { :await_voters(@quorum - voters.size) } else { :open_vote(top.id) }
 }
 
 fn Model.tally(self) -> Tally {
@@ -288,7 +296,8 @@ fn Model.apply_to_pending(edit self, report: Report) {
     }
     :open => {
       only_if(@next() is :open_vote(_))
-      (@is_voting, @voters, @silent, @ballots) = (true, @present, @present, [])
+      voters = @would_be_voters()
+      (@is_voting, @voters, @silent, @ballots) = (true, voters, voters, [])
       @quorum_at_opening = @quorum
       @last_vote += 1
     }
@@ -372,7 +381,9 @@ fn Model.bears_out(self, report: Report, reason: Refusal) -> Bool {
     :quorum_present => @present.size >= @quorum
     :vote_in_progress => @is_voting
     :vote_not_open => not (@is_voting and report.vote == @last_vote)
-    :arrived_late => @is_voting and not @voters.has(member)
+    :arrived_late => @is_voting and not @voters.has(member) and not @is_left_out(member)
+    :standing_aside => verb is :cast | :cast_stray and @is_voting and @is_left_out(member)
+    :too_few_voters => verb is :open and @next() is :await_voters(_)
     :already_voted => @is_voting and @voters.has(member) and not @silent.has(member)
     :too_few_ballots => @ballots_needed() is some(needed) and needed > 0
     :out_of_turn => @speakers().first() != member
@@ -457,6 +468,7 @@ fn random_report(edit rng: random.Rng, model: Model) -> Report {
     :give_floor(_) => [:give_floor, :give_floor, :raise]
     :hear_speaker(_) => [:end_speech, :raise]
     :await_quorum(_) => [:arrive, :arrive, :arrive, :postpone]
+    :await_voters(_) => [:arrive, :second_call, :move_postponement]
     :open_vote(_) if model.items.last()?.has_adopted_closure == true => [
       :open,
       :withdraw,

@@ -216,3 +216,29 @@ next: call member 4
 > is-aside 2
 stands aside: no
 next: call member 4
+> floor 4 7
+speech 3
+next: hear member 4
+> done 3
+next: 1 more who may vote
+> open 7
+refused: without those who stand aside, there are fewer voters than the quorum
+next: 1 more who may vote
+> arrive 5
+next: vote on question 7
+> open 7
+vote 6
+next: ballots for vote 6
+> yes 4 6
+refused: that member stands aside from this motion and its amendments
+next: ballots for vote 6
+> yes 1 6
+next: ballots for vote 6
+> yes 2 6
+next: ballots for vote 6
+> no 5 6
+next: close vote 6
+> close 6
+adopted: tres
+yes 2, no 1, abstained 0, silent 0
+next: vote on question 6
