@@ -240,6 +240,23 @@ static void test_a_long_motion_comes_back_with_a_crowd_of_hands(void) {
   chair_drop_PostponedMotion(&listed.value);
 }
 
+static void test_a_whole_crowd_may_stand_aside_and_still_postpone(void) {
+  chair_Assembly assembly = crowded_house();
+  REFUSED(chair_Assembly_stand_aside(&assembly, INT64_MIN, 1), not_a_member);
+  for (int member = 0; member < crowd_size; member++)
+    ACCEPTED(chair_Assembly_stand_aside(&assembly, member, 1));
+  chair_Next next = chair_Assembly_next(&assembly);
+  CHECK(next.kind == chair_Next_await_voters && next.await_voters == 2);
+  REFUSED(chair_Assembly_open_vote(&assembly, 1), too_few_voters);
+
+  vote_to_postpone(&assembly, 1);
+  CHECK(!chair_Assembly_is_standing_aside(&assembly, 0));
+  ACCEPTED(chair_Assembly_resume(&assembly, 1));
+  for (int member = 0; member < crowd_size; member++)
+    CHECK(chair_Assembly_is_standing_aside(&assembly, member));
+  chair_drop_Assembly(&assembly);
+}
+
 enum { backlog_size = 5000 };
 
 static int64_t move_to_buy(chair_Assembly *assembly) {
@@ -299,6 +316,35 @@ static void test_members_who_vote_on_several_threads_count_once(void) {
   chair_drop_Assembly(&assembly);
 }
 
+static void *stand_odd_members_aside(void *assembly) {
+  for (int member = 1; member < crowd_size; member += 2) {
+    pthread_mutex_lock(&lock);
+    ACCEPTED(chair_Assembly_stand_aside(assembly, member, 1));
+    CHECK(chair_Assembly_next(assembly).kind == chair_Next_open_vote);
+    pthread_mutex_unlock(&lock);
+  }
+  return NULL;
+}
+
+static void test_half_a_crowd_that_stands_aside_on_several_threads_isnt_counted(void) {
+  chair_Assembly assembly = crowded_house();
+  pthread_t threads[connection_count];
+  for (int i = 0; i < connection_count; i++)
+    CHECK(pthread_create(&threads[i], NULL, stand_odd_members_aside, &assembly) == 0);
+  for (int i = 0; i < connection_count; i++) pthread_join(threads[i], NULL);
+
+  ACCEPTED(chair_Assembly_open_vote(&assembly, 1));
+  for (int member = 0; member < crowd_size; member += 2) {
+    ACCEPTED(chair_Assembly_cast(&assembly, member, 1, chair_Choice_yes));
+    REFUSED(chair_Assembly_cast(&assembly, member + 1, 1, chair_Choice_no), standing_aside);
+  }
+
+  chair_Decision decision = ACCEPTED(chair_Assembly_close_vote(&assembly, 1)).ok;
+  CHECK(decision.tally.yes == crowd_size / 2 && decision.tally.no == 0 && decision.tally.silent == 0);
+  chair_drop_Decision(&decision);
+  chair_drop_Assembly(&assembly);
+}
+
 static int postponements_accepted, resumptions_accepted;
 
 static void *postpone_and_resume(void *assembly) {
@@ -338,7 +384,9 @@ int main(void) {
   test_a_whole_crowd_speaks_before_anyone_speaks_again();
   test_a_crowd_that_leaves_blocks_neither_a_drop_nor_a_withdrawal();
   test_a_long_motion_comes_back_with_a_crowd_of_hands();
+  test_a_whole_crowd_may_stand_aside_and_still_postpone();
   test_a_long_backlog_comes_back_in_order();
   test_members_who_vote_on_several_threads_count_once();
+  test_half_a_crowd_that_stands_aside_on_several_threads_isnt_counted();
   test_a_motion_that_several_threads_postpone_and_resume_is_never_doubled();
 }
