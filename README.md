@@ -26,6 +26,7 @@ order. A report that's out of order comes back with a `chair_Refusal`. Each name
 | Attendance | `arrive`, `leave`, `begin_second_call` |
 | Questions | `move`, `mark_special`, `find_passage` and `amend`, `move_closure`, `second`, `withdraw`, `drop_question` |
 | Postponing | `move_postponement`, `postpone_without_quorum`, `resume`, `postponed_count`, `postponed_at` |
+| Standing aside | `stand_aside`, `is_standing_aside` |
 | Speakers | `raise_hand`, `lower_hand`, `give_floor`, `end_speech` |
 | Votes | `open_vote`, `cast`, `ballots_needed`, `close_vote`, `cancel_vote` |
 | The chair's screen | `next`, `speakers`, `pending`, `wording_if_adopted`, `depth`, `question_at`, `is_present`, `present_count`, `quorum` |
@@ -43,6 +44,10 @@ The server has to:
   `postpone_without_quorum` is accepted if it's in order again.
 - Decide whether a motion is ordinary or special. The library takes its word, and doesn't read the
   motion. If an amendment makes it special, call `mark_special` before the motion's vote opens.
+- Decide who stands aside, and call `stand_aside` before a vote opens. It can't be undone, and has to
+  be reported again if the motion is withdrawn and moved again. If it leaves fewer voters than the
+  quorum, `next` is `await_voters`, and the vote doesn't open. The chair can't postpone the motion
+  then, but members may vote to.
 - Give members time to vote. `close_vote` is accepted once a quorum of ballots is in, even if others
   have yet to vote. Cancel a vote that can't get that many.
 - Keep the number that `give_floor` returns, and pass it to `end_speech`. Any other number is
@@ -63,12 +68,14 @@ The server has to:
 For any bylaws that are accepted, and any order of reports:
 - **Amendments first.** An amendment lies directly above the question that it changes, no deeper
   than the bylaws allow. Only the top question can be voted on, withdrawn or dropped.
-- **Quorum.** A vote opens only with the quorum present, and exactly when `next` says that it should.
+- **Quorum.** A vote opens only with the quorum present and at least that many voters, and exactly
+  when `next` says that it should.
 - **Enough ballots.** No question is decided on fewer ballots than the quorum that its vote opened
   with. `ballots_needed` says how many are missing, and it's 0 whenever `next` says to close a vote.
 - **Counted once.** Only members on the roll are present, and arriving or seconding twice adds
-  nothing. Each member who was present when a vote opened can cast one ballot while they're present.
-  The tally counts just those, and no ballot is lost unless the vote is canceled.
+  nothing. Each member who was present when a vote opened, and doesn't stand aside from it, can cast
+  one ballot while they're present. The tally counts just those, and no ballot is lost unless the
+  vote is canceled.
 - **New voices first.** Nobody gets the floor again while a present member's hand is up for a first
   turn on that question. `speakers` lists each present member whose hand is up on the pending
   question once, by fewest turns and then earliest hand, and only the first can get the floor. A
@@ -106,6 +113,12 @@ For any bylaws that are accepted, and any order of reports:
 - **Coming back first.** With nothing pending and the quorum present, `next` names the earliest
   motion on the list that was postponed for want of a quorum, if there is one. No other can then be
   moved or resumed.
+- **Standing aside.** A member who stands aside has no ballot on that motion or its amendments, and
+  is in no part of their tallies. Only `stand_aside` makes them stand aside, and it lasts as long as
+  the motion does, even through a postponement.
+- **Still a member.** Standing aside ends no speech, and changes no hand or turn. Whether a member
+  may move, second or speak doesn't depend on it. They still vote on a closure, a postponement and
+  any other motion, and nobody stands aside from a new one.
 
 It's also proved that the library doesn't refuse what's in order:
 - Bylaws are accepted exactly when each setting is in the range that
@@ -113,7 +126,8 @@ It's also proved that the library doesn't refuse what's in order:
   reaches and a tie doesn't.
 - Each report is accepted exactly when it's in order. A `claim` at the top of its function in
   [chair.stet](chair.stet) says when that is.
-- `next` always names the step that's due, and the right number of missing seconds or members.
+- `next` always names the step that's due, and the right number of missing seconds, members or
+  voters.
 - No question gets an earlier question's id, and the same goes for speeches and votes.
 
 ## Where the proofs stop

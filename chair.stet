@@ -167,6 +167,18 @@ pub type Assembly {
       @depth() == (old self).depth() and @pending() == (old self).pending()
     }
   }
+  // **Standing aside.** The member is neither a voter nor the owner of a ballot.
+  claim if @floor is :voting(vote) and @pending()?.purpose is some(:motion(_) | :amendment(_)) {
+    every member in @stack[0].standing_aside {
+      not vote.voters.has(member) and not vote.ballots.has(member)
+    }
+  }
+  // **Standing aside.** Nothing else makes a member stand aside, and nothing undoes it.
+  claim every pub method except [stand_aside] {
+    every level in 0..min(@stack.size, old @stack.size) {
+      identical(@stack[level].standing_aside, (old @stack)[level].standing_aside)
+    }
+  }
   // **New voices first.** There's just one way to get the floor.
   claim every pub method except [give_floor] {
     if @floor is :speaking(_) { identical(@floor, old @floor) }
@@ -238,6 +250,7 @@ pub type Assembly {
     if @stack.size > old @stack.size and @stack.last() is some(moved) {
       moved.question.revision == 0
         and moved.seconders.is_empty()
+        and moved.standing_aside.is_empty()
         and moved.debate.hands.is_empty()
         and moved.debate.turns.is_empty()
         and moved.debate.is_closed == (moved.question.purpose is :closure(_) | :postponement(_))
@@ -473,6 +486,23 @@ export fn Assembly.mark_special(edit self, question: QuestionId) fails Refusal {
 // Reports that a member, who may be absent, won't vote on the motion or on any amendment to it.
 // There may be questions above it. Doing so again changes nothing, and there's no way back.
 export fn Assembly.stand_aside(edit self, member: Member, motion: QuestionId) fails Refusal {
+  claim succeeds
+    == (@attendance.roll.has(member)
+      and (old self).question_at(0)?.id == motion
+      and old @floor is not :voting(_))
+  claim if succeeds {
+    every other: Member {
+      @is_standing_aside(other) == (other == member or (old self).is_standing_aside(other))
+    }
+  }
+
+  // **Still a member.** No speech ends, and no hand, turn or other motion is touched.
+  claim identical(self, Assembly { ..old self, stack: @stack })
+  claim every level, business in @stack {
+    before = (old @stack)[level]
+    identical(Business { ..business, standing_aside: before.standing_aside }, before)
+  }
+
   if not @attendance.roll.has(member) { fail :not_a_member }
   if @stack.first()?.question.id != motion { fail :not_the_motion }
   @check_not_voting()
@@ -481,6 +511,8 @@ export fn Assembly.stand_aside(edit self, member: Member, motion: QuestionId) fa
 
 // Returns whether a member stands aside from the motion on the stack, if there is one.
 export fn Assembly.is_standing_aside(self, member: Member) -> Bool {
+  claim result == (@depth() > 0 and @stack[0].standing_aside.has(member))
+
   @stack.first() is some(motion) and motion.standing_aside.has(member)
 }
 
@@ -867,17 +899,24 @@ export fn Assembly.open_vote(edit self, question: QuestionId) -> VoteId fails Re
       and every member: Member { vote.voters.has(member) == (old self).may_vote(member) }
   }
 
+  // **Still a member.** A present member is left out only of what they themselves stand aside from.
+  claim if succeeds and @floor is :voting(vote) {
+    every member in @attendance.present {
+      if not @is_standing_aside(member)
+          or @pending()?.purpose is some(:closure(_) | :postponement(_)) {
+        vote.voters.has(member)
+      }
+    }
+  }
+
   _ = @level_ready_for_vote(question)
   if not @has_quorum() { fail :no_quorum }
 
-  var voters = copy @attendance.present
-  if @is_on_substance() { voters.remove_all(@stack[0].standing_aside) }
-
   // Such a vote could never get enough ballots to close.
-  if voters.size < @quorum() { fail :too_few_voters }
+  if @voter_count() < @quorum() { fail :too_few_voters }
 
   @votes_opened += 1
-  @floor = :voting(Vote(@votes_opened, voters, @quorum()))
+  @floor = :voting(Vote(@votes_opened, @voters(), @quorum()))
   @votes_opened
 }
 
@@ -1116,10 +1155,18 @@ fn Assembly.is_on_substance(self) -> Bool {
   @stack.last() is some(pending) and not pending.question.purpose.is_procedural()
 }
 
-// Returns how many voters the pending question would have, if its vote opened now.
+// Returns the voters that the pending question would have, if its vote opened now.
+fn Assembly.voters(self) -> Set<Member> {
+  claim every member: Member { result.has(member) == @may_vote(member) }
+  claim result.size == @voter_count()
+
+  if not @is_on_substance() { return @attendance.present }
+  @attendance.present_without(@stack[0].standing_aside)
+}
+
 fn Assembly.voter_count(self) -> Int {
   if not @is_on_substance() { return @present_count() }
-  @present_count() - @stack[0].standing_aside.count(member => @is_present(member))
+  @attendance.count_without(@stack[0].standing_aside)
 }
 
 fn Assembly.is_seconded(self, business: Business) -> Bool {
@@ -1360,7 +1407,11 @@ spec fn Assembly.may_vote(self, member: Member) -> Bool {
 }
 
 spec fn Assembly.voters_missing(self) -> Int {
-  @quorum() - @attendance.present.count(member => @may_vote(member))
+  if @pending()?.purpose is some(:motion(_) | :amendment(_)) {
+    @quorum() - @attendance.present.difference(@stack[0].standing_aside).size
+  } else {
+    @members_missing()
+  }
 }
 
 spec fn Assembly.is_between_speeches(self) -> Bool {

@@ -25,3 +25,23 @@ pub fn Attendance.leave(edit self, member: Member) fails Refusal {
   if not @roll.has(member) { fail :not_a_member }
   _ = @present.swap_remove(member)
 }
+
+// Returns who's present, apart from these members.
+pub fn Attendance.present_without(self, left_out: Set<Member>) -> Set<Member> {
+  claim every member: Member {
+    result.has(member) == (@present.has(member) and not left_out.has(member))
+  }
+
+  claim result.size == @count_without(left_out)
+
+  var rest = copy @present
+  for member in left_out { rest.swap_remove(member) }
+  rest
+}
+
+// Returns how many those are, in time that depends only on how many are left out.
+pub fn Attendance.count_without(self, left_out: Set<Member>) -> Int {
+  claim result == @present.difference(left_out).size
+
+  @present.size - left_out.count(member => @present.has(member))
+}

@@ -31,7 +31,7 @@ pub type Vote {
   // There are enough voters to close it.
   claim 0 <= @quorum <= @voters.size
 
-pub fn Vote.new(id: VoteId, voters: Set<Member>, quorum: Int) -> Vote {
+pub fn Vote.new(id: VoteId, take voters: Set<Member>, quorum: Int) -> Vote {
   proved require 0 <= quorum <= voters.size
 
   Vote { id, voters, quorum, ballots: Map() }
