@@ -65,31 +65,34 @@ The server has to:
 
 ## What's proved
 
+A *question* is a motion, an amendment, a closure (a motion to end debate) or a postponement. The
+*pending* one is on top of the stack. A vote's *voters* are the members who are present when it
+opens, apart from any who stand aside from it.
+
 For any bylaws that are accepted, and any order of reports:
 - **Amendments first.** An amendment lies directly above the question that it changes, no deeper
-  than the bylaws allow. Only the top question can be voted on, withdrawn or dropped.
-- **Quorum.** A vote opens only with the quorum present and at least that many voters, and exactly
-  when `next` says that it should.
+  than the bylaws allow. Only the pending question can be voted on, withdrawn or dropped.
+- **Quorum.** A vote opens only with the quorum present and at least that many voters. It can be
+  opened exactly when `next` says so.
 - **Enough ballots.** No question is decided on fewer ballots than the quorum that its vote opened
-  with. `ballots_needed` says how many are missing, and it's 0 whenever `next` says to close a vote.
+  with, counting abstentions. `ballots_needed` says how many are missing, and it's 0 whenever `next`
+  says to close a vote.
 - **Counted once.** Only members on the roll are present, and arriving or seconding twice adds
-  nothing. Each member who was present when a vote opened, and doesn't stand aside from it, can cast
-  one ballot while they're present. The tally counts just those, and no ballot is lost unless the
-  vote is canceled.
+  nothing. Each voter can cast one ballot, while they're present and the vote is open. The tally
+  counts just those, and no ballot is lost unless the vote is canceled.
 - **New voices first.** Nobody gets the floor again while a present member's hand is up for a first
-  turn on that question. `speakers` lists each present member whose hand is up on the pending
-  question once, by fewest turns and then earliest hand, and only the first can get the floor. A
-  hand keeps its place until it's lowered or called, or the question or its debate ends. No vote
-  opens on a question while a present member's hand is up on it.
+  turn on that question. `speakers` lists the present members whose hands are up on the pending
+  question, once each. The fewest turns go first, and then the earliest hand, and only the first on
+  the list can get the floor. A hand keeps its place until it's lowered or called, or the question
+  or its debate ends. No vote opens on a question while a present member's hand is up on it.
 - **Faithful wording.** A question has the words that it was moved with, until an adopted amendment
-  replaces exactly its passage, as `wording_if_adopted` showed. `find_passage` succeeds exactly when
-  the pending question has the words in one place, and gives that place in the current revision. A
-  passage of any other revision is refused. A motion is never blank, however the votes on its
-  amendments go.
+  replaces exactly its passage, as `wording_if_adopted` showed. `find_passage` finds a text exactly
+  when the pending question has those bytes in just one place, which may be inside a longer word. A
+  passage that was chosen before the wording last changed is refused. A motion is never blank,
+  however the votes on its amendments go.
 - **Majority.** A special motion needs the special majority, however it's amended, and a closure
   needs the closure majority. An ordinary motion, an amendment or a postponement needs the ordinary
-  one. A tally is compared with that share exactly, and nothing is adopted without more yeses than
-  noes.
+  one. Nothing is rounded, and nothing is adopted without more yeses than noes.
 - **Becoming special.** `mark_special` makes the motion special for good, and changes nothing else
   about any question. No question's majority changes during its vote.
 - **Harmless refusals.** A refused report changes nothing.
@@ -109,13 +112,14 @@ For any bylaws that are accepted, and any order of reports:
   hands and turns, and the rest of the list keeps its order. So its amendments are still settled
   first, and nobody gets a fresh turn. Any other report that names a postponed question is refused.
 - **Postponed by vote.** While the quorum is present, a motion is postponed only by an adopted
-  postponement, which shows that motion's id. A rejected one changes nothing under it.
+  postponement, which names that motion. A rejected one changes nothing under it.
 - **Coming back first.** With nothing pending and the quorum present, `next` names the earliest
   motion on the list that was postponed for want of a quorum, if there is one. No other can then be
   moved or resumed.
-- **Standing aside.** A member who stands aside has no ballot on that motion or its amendments, and
-  is in no part of their tallies. Only `stand_aside` makes them stand aside, and it lasts as long as
-  the motion does, even through a postponement.
+- **Standing aside.** From the time that a member stands aside, they have no ballot on that motion
+  or its amendments, and are in no part of those tallies. An amendment that was decided earlier
+  stands, even if their ballot decided it. Only `stand_aside` makes them stand aside, and it lasts
+  as long as the motion does, even through a postponement.
 - **Still a member.** Standing aside ends no speech, and changes no hand or turn. Whether a member
   may move, second or speak doesn't depend on it. They still vote on a closure, a postponement and
   any other motion, and nobody stands aside from a new one.
@@ -136,7 +140,9 @@ It's also proved that the library doesn't refuse what's in order:
 - They cover calls that return. The process aborts if memory runs out, or if the count of
   questions, speeches, votes or revisions outgrows 64 bits.
 - They tell questions apart by id. A motion that's withdrawn and moved again is a new question, on
-  which nobody has spoken and debate is open.
+  which nobody has spoken, nobody stands aside and debate is open.
+- They don't say that every motion can be decided. One that's left with too few voters holds up all
+  other motions until it gets enough, or is withdrawn or postponed.
 - They take the server's word for who's present and who sent a report. They don't cover the C code,
   the passing of values to and from it, or the server's lock.
 
@@ -144,6 +150,7 @@ It's also proved that the library doesn't refuse what's in order:
 
 - The reason that a refusal gives, by examples, and by checking in the random meetings below that
   each one is true. If several are, the library may give any of them.
+- That `postponed_count` gives the length of the list. What `postponed_at` gives is proved.
 - Calls from C. Those tests run with memory sanitizers, and include 3,000 members, a motion of
   1 MiB, 10,000 postponed motions and reports from several threads.
 - That a bad value from C aborts no call but `new`. A script checks the header's list of the calls
