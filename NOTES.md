@@ -1,12 +1,5 @@
 # Notes
 
-## Open questions
-- **What if so many stand aside that fewer voters than the quorum are left?** Any number may stand
-  aside, and the vote doesn't wait for them, but rule 8 asks for a quorum of ballots. Rule 8 is kept,
-  so that vote doesn't open until there are enough voters. If too few on the whole roll may vote, the
-  motion can never be decided, and can only be withdrawn or postponed. Should the bylaws let fewer
-  ballots decide it?
-
 ## Rules that must always hold
 1. **Amendments first.** An amendment is settled before the motion that it changes.
 2. **Quorum.** No vote opens without the required number of members present.
@@ -18,7 +11,7 @@
 6. **Majority.** Nothing is adopted without the majority that the bylaws ask for.
 7. **Harmless refusals.** A report that's out of order changes nothing.
 8. **Enough ballots.** No question is decided on fewer ballots than the quorum that its vote opened
-   with.
+   with. No bylaws let fewer decide it, even when members stand aside.
 9. **No escape by withdrawing.** A mover alone can't undo an adopted closure, or take a seconded
    question away from a present member who's waiting to speak on it.
 10. **Stray values.** A senseless ballot or motion never stops the server.
@@ -28,8 +21,8 @@
 13. **Postponed by vote.** While the quorum is present, only a vote postpones a motion.
 14. **No shortcut by postponing.** Postponing never gets a motion voted on before its amendments, or
     gives anyone a fresh turn on it.
-15. **Standing aside.** A member who stands aside never has a ballot counted on that motion or its
-    amendments.
+15. **Standing aside.** From the report on, a member who stands aside has no ballot counted on that
+    motion or its amendments. An amendment that was decided earlier stands.
 16. **Still a member.** Standing aside never costs a member a turn to speak, or their vote on another
     motion.
 

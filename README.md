@@ -39,9 +39,10 @@ The server has to:
 - Know who's sending each report, and let only the chair give the floor, drop a question, postpone
   without a quorum, resume a motion, or open, close or cancel a vote. The library doesn't know who
   the chair is.
+- Filter out repeats of all reports, since a late copy is accepted if it's in order again. A second
+  copy of `move`, for one, puts a motion that has been settled before the assembly again.
 - Keep the time that was agreed for a postponed motion, and call `resume` then. `next` only asks for
-  one that was postponed for want of a quorum. A motion keeps its id, so a repeated `resume` or
-  `postpone_without_quorum` is accepted if it's in order again.
+  one that was postponed for want of a quorum.
 - Decide whether a motion is ordinary or special. The library takes its word, and doesn't read the
   motion. If an amendment makes it special, call `mark_special` before the motion's vote opens.
 - Decide who stands aside, and call `stand_aside` before a vote opens. It can't be undone, and has to
@@ -51,7 +52,7 @@ The server has to:
 - Give members time to vote. `close_vote` is accepted once a quorum of ballots is in, even if others
   have yet to vote. Cancel a vote that can't get that many.
 - Keep the number that `give_floor` returns, and pass it to `end_speech`. Any other number is
-  refused, so a late or repeated report does no harm.
+  refused, so a late report never ends another speech.
 - Hold a lock around each call, if threads share an assembly.
 - Go by a wording's size, and escape it for the screen or the minutes. It's kept just as it was
   moved, with any zero bytes and control characters.
