@@ -1068,3 +1068,35 @@ test "those who stand aside count toward the quorum that brings their motion bac
   assembly.resume(1)
   expect assembly.next() == :await_voters(2)
 }
+
+test "a vote that's lost can't be canceled and taken again" {
+  var assembly = seconded_motion(accounts)
+  expect assembly.open_vote(1) == 1
+  assembly.cast_all([3, 4, 5], 1, no)
+  expect assembly.cancel_vote(1) fails _
+  assembly.cast_all([1, 2], 1, yes)
+  expect assembly.cancel_vote(1) fails _
+  decision = assembly.close_vote(1)
+  expect not decision.is_adopted
+  expect decision.tally == Tally { yes: 2, no: 3, abstained: 0, silent: 0 }
+}
+
+test "a vote can be canceled while it's short of ballots, or those who left could still turn it" {
+  var assembly = seconded_motion(accounts)
+  expect assembly.open_vote(1) == 1
+  assembly.cast_all([1, 2], 1, yes)
+  assembly.cast(3, 1, no)
+  for member in [4, 5] { assembly.leave(member) }
+  assembly.cancel_vote(1)
+
+  for member in [4, 5] { assembly.arrive(member) }
+  assembly.mark_special(1)
+  expect assembly.open_vote(1) == 2
+  assembly.cast_all([4, 5], 2, no)
+  assembly.cancel_vote(2)
+
+  expect assembly.open_vote(1) == 3
+  assembly.cast_all([4, 5], 3, no)
+  assembly.cast(1, 3, yes)
+  expect assembly.cancel_vote(3) fails _
+}
