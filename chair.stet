@@ -161,6 +161,11 @@ pub type Assembly {
   claim every pub method except [close_vote, cancel_vote] {
     if old @floor is :voting(_) { @floor is :voting(_) }
   }
+  // **Certain votes stand.** Only closing ends a vote that has enough ballots and a certain
+  // outcome.
+  claim every pub method except [close_vote] {
+    if (old self).is_vote_decided() { @floor is :voting(_) }
+  }
   // The question stays as it is while members vote on it.
   claim every pub method except [close_vote] {
     if old @floor is :voting(_) {
@@ -1412,6 +1417,14 @@ spec fn Assembly.voters_missing(self) -> Int {
   } else {
     @members_missing()
   }
+}
+
+// Whether a vote could be closed now, and no missing ballot could change its outcome.
+spec fn Assembly.is_vote_decided(self) -> Bool {
+  @floor is :voting(vote)
+    and vote.ballots.size >= vote.quorum
+    and @stack.last() is some(pending)
+    and @bylaws.majority_for(pending.question.purpose).is_certain(vote.tally())
 }
 
 spec fn Assembly.is_between_speeches(self) -> Bool {

@@ -3,6 +3,14 @@
 // Those who could have voted and didn't are `silent`.
 pub data Tally { yes: Size, no: Size, abstained: Size, silent: Size }
 
+// Whether a vote could go from this tally to another, as any of its silent members cast ballots.
+pub spec fn Tally.could_become(self, later: Tally) -> Bool {
+  later.yes >= @yes
+    and later.no >= @no
+    and later.abstained >= @abstained
+    and later.yes + later.no + later.abstained + later.silent == @yes + @no + @abstained + @silent
+}
+
 // What a majority is a share of.
 pub type Base =
   // Yes and no. An abstention has no effect.
@@ -25,6 +33,13 @@ pub spec fn Majority.is_met_by(self, part: Int, whole: Int) -> Bool {
 // Whether everyone together makes this share, and one in two doesn't.
 pub spec fn Majority.is_fair(self) -> Bool {
   @denominator > 0 and @is_met_by(1, 1) and not @is_met_by(1, 2)
+}
+
+// Whether a vote comes out the same way, whatever its silent members do.
+pub spec fn Majority.is_certain(self, tally: Tally) -> Bool {
+  every later: Tally {
+    if tally.could_become(later) { @is_reached(later) == @is_reached(tally) }
+  }
 }
 
 // Returns whether a unanimous vote would reach this share, and a tie wouldn't.
