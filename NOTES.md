@@ -25,6 +25,8 @@
     motion or its amendments. An amendment that was decided earlier stands.
 16. **Still a member.** Standing aside never costs a member a turn to speak, or their vote on another
     motion.
+17. **Certain votes stand.** A vote that can be closed, and whose outcome is certain, is never thrown
+    away.
 
 ## Other rules
 - The roll is fixed when the assembly begins.
@@ -38,6 +40,8 @@
 - A vote closes only with as many ballots as the quorum that applied when it opened, even if the
   second call has begun since. Abstentions count, and silence doesn't. Until then it stays open, for
   more ballots or to be canceled.
+- A vote can be canceled until it has enough ballots to close and the missing ones couldn't change
+  its outcome. A voter who has left might still return, so their ballot counts as missing.
 - A vote with enough ballots stands even if the quorum is lost while it's open. In working out its
   majority, silent members count as abstaining, though they're reported apart.
 - Nothing is adopted without at least one yes, and a tie rejects.

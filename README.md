@@ -50,7 +50,8 @@ The server has to:
   quorum, `next` is `await_voters`, and the vote doesn't open. The chair can't postpone the motion
   then, but members may vote to.
 - Give members time to vote. `close_vote` is accepted once a quorum of ballots is in, even if others
-  have yet to vote. Cancel a vote that can't get that many.
+  have yet to vote. Cancel a vote that can't get that many. `cancel_vote` is refused once a vote
+  has that many and the missing ballots couldn't change its outcome.
 - Keep the number that `give_floor` returns, and pass it to `end_speech`. Any other number is
   refused, so a late report never ends another speech.
 - Hold a lock around each call, if threads share an assembly.
@@ -81,6 +82,8 @@ For any bylaws that are accepted, and any order of reports:
 - **Counted once.** Only members on the roll are present, and arriving or seconding twice adds
   nothing. Each voter can cast one ballot, while they're present and the vote is open. The tally
   counts just those, and no ballot is lost unless the vote is canceled.
+- **Certain votes stand.** Only closing ends a vote that has enough ballots, and that would come out
+  the same however its other voters voted, even those who have left. Any other vote can be canceled.
 - **New voices first.** Nobody gets the floor again while a present member's hand is up for a first
   turn on that question. `speakers` lists the present members whose hands are up on the pending
   question, once each. The fewest turns go first, and then the earliest hand, and only the first on

@@ -1064,11 +1064,15 @@ export fn Assembly.close_vote(edit self, vote: VoteId) -> Decision fails Refusal
 }
 
 // Throws a vote's ballots away and leaves its question pending, as when the remote link has failed.
+// It's refused once the vote has enough ballots to close, and the rest couldn't change its outcome.
 export fn Assembly.cancel_vote(edit self, vote: VoteId) fails Refusal {
-  claim succeeds == (old @floor is :voting(open) and open.id == vote)
+  claim succeeds
+    == (old @floor is :voting(open) and open.id == vote and not (old self).is_vote_decided())
   claim if succeeds { @floor is :free }
 
-  _ = @current_vote(vote)
+  current = @current_vote(vote)
+  majority = @bylaws.majority_for(@stack[@stack.size - 1].question.purpose)
+  if current.ballots_needed() == 0 and current.is_certain(majority) { fail :outcome_certain }
   @floor = :free
 }
 

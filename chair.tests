@@ -266,7 +266,8 @@ test "a vote with enough ballots stands if the quorum is lost, but can't be take
   var assembly = full_house()
   motion = assembly.move(1, "Comprar")
   vote = assembly.open_vote(motion)
-  for member in 2..=4 { assembly.cast(member, vote, yes) }
+  for member in [2, 3] { assembly.cast(member, vote, yes) }
+  assembly.cast(4, vote, no)
   for member in 2..=5 { assembly.leave(member) }
   var canceled = copy assembly
   expect assembly.close_vote(vote).is_adopted
@@ -1073,9 +1074,9 @@ test "a vote that's lost can't be canceled and taken again" {
   var assembly = seconded_motion(accounts)
   expect assembly.open_vote(1) == 1
   assembly.cast_all([3, 4, 5], 1, no)
-  expect assembly.cancel_vote(1) fails _
+  expect assembly.cancel_vote(1) fails :outcome_certain
   assembly.cast_all([1, 2], 1, yes)
-  expect assembly.cancel_vote(1) fails _
+  expect assembly.cancel_vote(1) fails :outcome_certain
   decision = assembly.close_vote(1)
   expect not decision.is_adopted
   expect decision.tally == Tally { yes: 2, no: 3, abstained: 0, silent: 0 }
@@ -1098,5 +1099,14 @@ test "a vote can be canceled while it's short of ballots, or those who left coul
   expect assembly.open_vote(1) == 3
   assembly.cast_all([4, 5], 3, no)
   assembly.cast(1, 3, yes)
-  expect assembly.cancel_vote(3) fails _
+  expect assembly.cancel_vote(3) fails :outcome_certain
+}
+
+test "a vote that's won can't be canceled either, even once the quorum is lost" {
+  var assembly = full_house()
+  vote = assembly.open_vote(assembly.move(1, "Comprar"))
+  assembly.cast_all([2, 3, 4], vote, yes)
+  for member in 2..=5 { assembly.leave(member) }
+  expect assembly.cancel_vote(vote) fails :outcome_certain
+  expect assembly.close_vote(vote).is_adopted
 }

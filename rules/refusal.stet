@@ -39,6 +39,7 @@ pub table Refusal     | description: Str {
   resumption_due      | "a motion that was postponed for want of a quorum has to be resumed first"
   standing_aside      | "that member stands aside from this motion and its amendments"
   too_few_voters      | "without those who stand aside, there are fewer voters than the quorum"
+  outcome_certain     | "the vote has enough ballots, and no missing one could change its outcome"
 }
 
 // Returns the reason in English. The text is static, and has no zero byte after it. It takes a

@@ -1,7 +1,7 @@
 // The ballots of one vote.
 
 import ./attendance { Member }
-import ./majority { Tally }
+import ./majority { Majority, Tally }
 import ./refusal { Refusal }
 
 // Votes are numbered from 1. One that's canceled and taken again gets a new number.
@@ -69,4 +69,15 @@ pub fn Vote.tally(self) -> Tally {
   }
 
   tally
+}
+
+// Returns whether the outcome is the same however the missing ballots go. A voter who has left may
+// still return and cast one.
+pub fn Vote.is_certain(self, majority: Majority) -> Bool {
+  claim if majority.is_fair() { result == majority.is_certain(@tally()) }
+
+  tally = @tally()
+  best = Tally { ..tally, yes: tally.yes + tally.silent, silent: 0 }
+  worst = Tally { ..tally, no: tally.no + tally.silent, silent: 0 }
+  majority.is_reached(best) == majority.is_reached(worst)
 }

@@ -238,7 +238,8 @@ fn Model.apply(edit self, report: Report) {
       @ballots.push(report.choice)
     }
     :close | :cancel => {
-      only_if(is_on_open_vote and (report.verb is :cancel or @ballots_needed() == 0))
+      only_if(is_on_open_vote)
+      only_if(if report.verb is :cancel { not @is_decided() } else { @ballots_needed() == 0 })
       @is_voting = false
       if report.verb is :close { @settle() }
     }
@@ -323,8 +324,8 @@ fn Model.push(edit self, moved: Report) {
   @items.push(Item { id: @last_question, moved, wording: moved.words, is_closed })
 }
 
-fn Model.would_adopt(self) -> Bool {
-  Tally { yes, no, abstained, silent } = @tally()
+fn Model.would_adopt(self, tally: Tally) -> Bool {
+  Tally { yes, no, abstained, silent } = tally
   Majority { comparison, numerator, denominator, base } = match @items[@items.size - 1].moved.verb {
     :move_special => @bylaws.special_majority
     :move_closure => @bylaws.closure_majority
@@ -340,8 +341,24 @@ fn Model.would_adopt(self) -> Bool {
   yes >= max(fewest_yeses, 1)
 }
 
+// Whether the vote can be closed, and every way of casting the missing ballots has the same
+// outcome.
+fn Model.is_decided(self) -> Bool {
+  if @ballots_needed() != 0 { return false }
+  now = @tally()
+  for yeses in 0..=now.silent {
+    for noes in 0..=now.silent - yeses {
+      silent = now.silent - yeses - noes
+      later = Tally { ..now, yes: now.yes + yeses, no: now.no + noes, silent }
+      if @would_adopt(later) != @would_adopt(now) { return false }
+    }
+  }
+
+  true
+}
+
 fn Model.settle(edit self) {
-  is_adopted = @would_adopt()
+  is_adopted = @would_adopt(@tally())
   item = @items.remove(@items.size - 1)
   if not is_adopted { return }
   if item.moved.verb is :move_postponement {
@@ -386,6 +403,7 @@ fn Model.bears_out(self, report: Report, reason: Refusal) -> Bool {
     :too_few_voters => verb is :open and @next() is :await_voters(_)
     :already_voted => @is_voting and @voters.has(member) and not @silent.has(member)
     :too_few_ballots => @ballots_needed() is some(needed) and needed > 0
+    :outcome_certain => verb is :cancel and @is_decided()
     :out_of_turn => @speakers().first() != member
     :floor_taken => @speaker is not none
     :not_speaking => @speaker is none or report.speech != @last_speech
@@ -448,7 +466,8 @@ fn deliver(edit assembly: Assembly, report: Report, model: Model) {
     :cancel => assembly.cancel_vote(vote)
     :close => {
       decision = assembly.close_vote(vote)
-      expect decision.tally == model.tally() and decision.is_adopted == model.would_adopt()
+      expect decision.tally == model.tally()
+      expect decision.is_adopted == model.would_adopt(model.tally())
     }
   }
 }

@@ -238,6 +238,9 @@ next: ballots for vote 6
 next: ballots for vote 6
 > no 5 6
 next: close vote 6
+> cancel 6
+refused: the vote has enough ballots, and no missing one could change its outcome
+next: close vote 6
 > close 6
 adopted: tres
 yes 2, no 1, abstained 0, silent 0
