@@ -1110,3 +1110,44 @@ test "a vote that's won can't be canceled either, even once the quorum is lost" 
   expect assembly.cancel_vote(vote) fails :outcome_certain
   expect assembly.close_vote(vote).is_adopted
 }
+
+test "after two unseconded questions, a member can't keep the next speaker waiting with a third" {
+  var assembly = seconded_motion(accounts)
+  assembly.raise_hand(3, 1)
+  expect assembly.move_postponement(4, 1) == 2
+  assembly.drop_question(2)
+  expect assembly.move_closure(4, 1) == 3
+  assembly.withdraw(4, 3)
+  year = assembly.find_passage(1, "2026")
+  expect assembly.move_postponement(4, 1) fails _
+  expect assembly.move_closure(4, 1) fails _
+  expect assembly.amend(4, year, "2025") fails _
+  expect assembly.next() == :give_floor(3)
+
+  expect assembly.amend(5, year, "2025") == 4
+  assembly.second(4, 4)
+  expect assembly.move_closure(4, 4) == 5
+}
+
+test "only unseconded questions count against a member, and they last through leaving and postponing" {
+  var assembly = seconded_motion(accounts)
+  for closure in [2, 3] {
+    expect assembly.move_closure(4, 1) == closure
+    assembly.second(5, closure)
+    expect not assembly.divide(closure, [], [1, 2, 3]).is_adopted
+  }
+
+  for closure in [4, 5] {
+    expect assembly.move_closure(4, 1) == closure
+    assembly.drop_question(closure)
+  }
+
+  expect assembly.move_postponement(5, 1) == 6
+  assembly.second(4, 6)
+  expect assembly.divide(6, [3, 4, 5], []).is_adopted
+  assembly.leave(4)
+  assembly.arrive(4)
+  assembly.resume(1)
+  expect assembly.move_closure(4, 1) fails _
+  assembly.raise_hand(4, 1)
+}
