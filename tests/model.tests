@@ -656,3 +656,34 @@ test "a long random meeting adopts amendments at every depth that its bylaws all
   bylaws = Bylaws { ..usual, seconds_needed: 0, max_amendment_depth: depth }
   expect run_meeting(bylaws, 5, 1, 20_000).amended_levels.size == depth
 }
+
+// The member may send any kind of report, and so may the chair, who's just slow to give the floor.
+test "a member with no support takes the turn from the next speaker at most twice" (seed: u64) {
+  var rng = random.new(seed)
+  bylaws = Bylaws { ..usual, seconds_needed: 1 + rng.below(2) }
+  var assembly = Assembly(bylaws, [1, 2, 3, 4, 5])
+  for member in 1..=5 { assembly.arrive(member) }
+  var debated = assembly.move(1, "Comprar dos")
+  for member in [2, 5] { assembly.second(member, debated) }
+  if rng.below(2) == 0 {
+    debated = assembly.amend(1, assembly.find_passage(debated, "dos"), "tres")
+    for member in [2, 5] { assembly.second(member, debated) }
+  }
+
+  assembly.raise_hand(3, debated)
+  loner = pick(edit rng, [1, 2, 4])
+  model = Model { bylaws, roll_size: 5, quorum: bylaws.quorum }
+  var interruptions = 0
+  for _ in 0..500 {
+    drawn = random_report(edit rng, model)
+    if drawn.verb is :give_floor { continue }
+    passage = Passage { ..drawn.passage, question: assembly.pending()?.id else 0 }
+    was_due = assembly.next() == :give_floor(3)
+    deliver(edit assembly, Report { ..drawn, member: loner, passage }, model) catch _ {}
+    if was_due and assembly.next() != :give_floor(3) { interruptions += 1 }
+  }
+
+  expect interruptions <= 2
+  if assembly.next() is :await_seconds(_) { assembly.drop_question(assembly.pending()?.id else 0) }
+  expect assembly.next() == :give_floor(3)
+}
