@@ -27,6 +27,8 @@
     motion.
 17. **Certain votes stand.** A vote that can be closed, and whose outcome is certain, is never thrown
     away.
+18. **No stalling alone.** Once two of a member's amendments, closures and postponements on a question
+    have been dropped or withdrawn without their seconds, they move no more on that question.
 
 ## Other rules
 - The roll is fixed when the assembly begins.
@@ -57,6 +59,9 @@
 - A question is debated, amended and voted on only once it has its seconds.
 - A member may amend, move a closure or a postponement, or withdraw between speeches, or during
   their own, which ends it.
+- An amendment, a closure or a postponement that goes without all of its seconds counts against the
+  question that was pending when it was moved (rule 18). The count lasts through leaving, postponing
+  and changes of wording. The member may still speak, second and vote, and move on other questions.
 - A passage is found by its exact bytes, so "dos" is found inside "todos", and an "ñ" that's stored
   as an n and a tilde doesn't match the single character.
 - An amendment is refused if it, with the amendments under it, would leave the motion blank.

@@ -105,6 +105,10 @@ For any bylaws that are accepted, and any order of reports:
   carries over to another question.
 - **Movers.** A question is in the name of the member who moved it. Only they can withdraw it, and
   they can't second it.
+- **No stalling alone.** An amendment, a closure or a postponement that's dropped or withdrawn without
+  its seconds counts against its mover, on the question just under it. After two, they can move no
+  more on that question. Nothing else adds to the count or lowers it, and it doesn't affect whether
+  they may speak, second or vote.
 - **Dropping.** The chair can drop a seconded question only if it's a closure or a postponement, the
   quorum is missing and no vote is open. The hands and turns under it stay as they were.
 - **No escape by withdrawing.** Once a closure on a question is adopted, only its vote ends it, though

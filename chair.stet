@@ -57,6 +57,9 @@ pub data PostponedMotion { cause: Cause, questions: List<Question> }
 // What's happening on the pending question.
 type Floor = free | speaking(Member) | voting(Vote)
 
+// How many times a member may move on one question and go without seconds.
+const max_unseconded = 2
+
 // A question that hasn't been settled, and how far it has come.
 type Business {
   question: Question,
@@ -64,6 +67,9 @@ type Business {
   debate: Debate,
   // Only the motion has any, and they stand aside from its amendments too.
   standing_aside: Set<Member> = Set(),
+  // How many of each member's questions on this one were dropped or withdrawn without their
+  // seconds.
+  unseconded: Map<Member, Int> = Map(),
 }
 
 // The whole stack, as it was when its motion was postponed.
@@ -223,6 +229,12 @@ pub type Assembly {
       identical(@stack[level].seconders, (old @stack)[level].seconders)
     }
   }
+  // **No stalling alone.** Nothing wipes a member's count, and each exception claims what it adds.
+  claim every pub method except [drop_question, withdraw] {
+    every level in 0..min(@stack.size, old @stack.size) {
+      identical(@stack[level].unseconded, (old @stack)[level].unseconded)
+    }
+  }
   // Only a vote closes a debate.
   claim every pub method except [close_vote] {
     every level in 0..min(@stack.size, old @stack.size) {
@@ -256,6 +268,7 @@ pub type Assembly {
       moved.question.revision == 0
         and moved.seconders.is_empty()
         and moved.standing_aside.is_empty()
+        and moved.unseconded.is_empty()
         and moved.debate.hands.is_empty()
         and moved.debate.turns.is_empty()
         and moved.debate.is_closed == (moved.question.purpose is :closure(_) | :postponement(_))
@@ -618,6 +631,7 @@ export fn Assembly.move_postponement(edit self, mover: Member, question: Questio
       and (old self).pending()?.purpose is some(:motion(_) | :amendment(_))
       and (old self).seconds_missing() <= 0
       and (old self).may_step_in(mover)
+      and (old self).has_moves_left(mover)
       and @members_missing() <= 0)
 
   claim if succeeds {
@@ -736,11 +750,14 @@ export fn Assembly.drop_question(edit self, question: QuestionId) fails Refusal 
     (old self).pending()?.id == question and @depth() == (old self).depth() - 1
   }
 
+  // **No stalling alone.**
+  claim if succeeds { (old self).counts_only_if_unseconded(@stack) }
+
   top = @pending_level(question)
   @check_floor_is_free()
   is_stuck = @stack[top].question.purpose.is_procedural() and not @has_quorum()
   if @is_seconded(@stack[top]) and not is_stuck { fail :already_seconded }
-  @stack.truncate(top)
+  @discard_pending()
 }
 
 // Reports that the mover takes back the pending question.
@@ -760,6 +777,9 @@ export fn Assembly.withdraw(edit self, member: Member, question: QuestionId) fai
     (old self).pending()?.id == question and @depth() == (old self).depth() - 1
   }
 
+  // **No stalling alone.**
+  claim if succeeds { (old self).counts_only_if_unseconded(@stack) }
+
   @check_present(member)
   top = @pending_level(question)
   @check_no_interruption(member)
@@ -772,7 +792,7 @@ export fn Assembly.withdraw(edit self, member: Member, question: QuestionId) fai
   others_are_waiting = debate.hands.any(other => other != member and @is_present(other))
   if @is_seconded(@stack[top]) and others_are_waiting { fail :speakers_waiting }
   @floor = :free
-  @stack.truncate(top)
+  @discard_pending()
 }
 
 // Reports that a member wants to speak on a question, which may be anywhere in the stack. A hand
@@ -1094,6 +1114,17 @@ fn Assembly.push_question(edit self, mover: Member, purpose: Purpose, wording: S
   @questions_moved
 }
 
+// Takes the pending question off the stack without a vote. If it lacks its seconds, that counts
+// against its mover, on the question under it.
+fn Assembly.discard_pending(edit self) {
+  proved require @stack.size > 0 and @floor is :free
+
+  top = @stack.size - 1
+  mover = @stack[top].question.mover
+  if top > 0 and not @is_seconded(@stack[top]) { @stack[top - 1].unseconded.increment(mover) }
+  @stack.truncate(top)
+}
+
 fn Assembly.put_aside(edit self, cause: Cause) {
   proved require @stack.size > 0 and @floor is :free
 
@@ -1131,6 +1162,7 @@ fn Assembly.level_to_move_on(self, mover: Member, question: QuestionId) -> Size 
   top = @pending_level(question)
   @check_no_interruption(mover)
   if not @is_seconded(@stack[top]) { fail :needs_seconds }
+  if (@stack[top].unseconded.get(mover) else 0) >= max_unseconded { fail :too_many_unseconded }
   top
 }
 
@@ -1448,10 +1480,29 @@ spec fn Assembly.may_step_in(self, member: Member) -> Bool {
   }
 }
 
+// Whether fewer than two of a member's questions on this one have gone without their seconds.
+spec fn Assembly.has_moves_left(self, member: Member) -> Bool {
+  @stack.last() is some(pending) and (pending.unseconded.get(member) else 0) < 2
+}
+
+// Whether these questions, which were under the pending one, have the right counts once it's gone.
+// If it lacked its seconds, its mover has one more on the last of them, and no other count changes.
+spec fn Assembly.counts_only_if_unseconded(self, under: [Business]) -> Bool {
+  under.size == @stack.size - 1 and every level, business in under {
+    every member: Member {
+      before = @stack[level].unseconded.get(member) else 0
+      counts = level == under.size - 1 and @seconds_missing() > 0 and @pending()?.mover == member
+      (business.unseconded.get(member) else 0)
+        == if counts { min(before + 1, Int.max_value()) } else { before }
+    }
+  }
+}
+
 spec fn Assembly.may_move_on(self, mover: Member, question: QuestionId) -> Bool {
   @is_pending(question)
     and @seconds_missing() <= 0
     and @may_step_in(mover)
+    and @has_moves_left(mover)
     and not @stack[@stack.size - 1].debate.is_closed
 }
 

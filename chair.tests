@@ -1119,9 +1119,9 @@ test "after two unseconded questions, a member can't keep the next speaker waiti
   expect assembly.move_closure(4, 1) == 3
   assembly.withdraw(4, 3)
   year = assembly.find_passage(1, "2026")
-  expect assembly.move_postponement(4, 1) fails _
-  expect assembly.move_closure(4, 1) fails _
-  expect assembly.amend(4, year, "2025") fails _
+  expect assembly.move_postponement(4, 1) fails :too_many_unseconded
+  expect assembly.move_closure(4, 1) fails :too_many_unseconded
+  expect assembly.amend(4, year, "2025") fails :too_many_unseconded
   expect assembly.next() == :give_floor(3)
 
   expect assembly.amend(5, year, "2025") == 4
@@ -1148,6 +1148,34 @@ test "only unseconded questions count against a member, and they last through le
   assembly.leave(4)
   assembly.arrive(4)
   assembly.resume(1)
-  expect assembly.move_closure(4, 1) fails _
+  expect assembly.move_closure(4, 1) fails :too_many_unseconded
   assembly.raise_hand(4, 1)
+}
+
+test "too few seconds count against the question that was pending, even for a postponement" {
+  var assembly = full_house(Bylaws { ..usual, seconds_needed: 2 })
+  motion = assembly.move(1, accounts)
+  for member in [3, 5] { assembly.second(member, motion) }
+  amendment = assembly.propose(motion, "2026", "2025")
+  for member in [3, 5] { assembly.second(member, amendment) }
+  for _ in 0..2 {
+    postponement = assembly.move_postponement(4, amendment)
+    assembly.second(5, postponement)
+    assembly.drop_question(postponement)
+  }
+
+  expect assembly.move_postponement(4, amendment) fails :too_many_unseconded
+  expect assembly.decide(amendment, in_favor: 5).is_adopted
+  _ = assembly.move_postponement(4, motion)
+}
+
+test "a member's count outlasts a change of wording, and they still speak and vote" {
+  var assembly = seconded_motion(accounts)
+  for _ in 0..2 { assembly.withdraw(2, assembly.propose(1, "2026", "2024")) }
+  amendment = assembly.amend(5, assembly.find_passage(1, "2026"), "2025")
+  assembly.second(2, amendment)
+  expect assembly.decide(amendment, in_favor: 5).is_adopted
+  expect assembly.propose(1, "2025", "2024") fails :too_many_unseconded
+  assembly.speak(2, 1)
+  expect assembly.decide(1, in_favor: 5).tally.yes == 5
 }

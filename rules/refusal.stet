@@ -40,6 +40,7 @@ pub table Refusal     | description: Str {
   standing_aside      | "that member stands aside from this motion and its amendments"
   too_few_voters      | "without those who stand aside, there are fewer voters than the quorum"
   outcome_certain     | "the vote has enough ballots, and no missing one could change its outcome"
+  too_many_unseconded | "that member has already made two moves on this question that weren't seconded"
 }
 
 // Returns the reason in English. The text is static, and has no zero byte after it. It takes a

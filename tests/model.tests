@@ -99,6 +99,8 @@ data Model {
   postponed: List<Postponed> = [],
   // Each member who has ever stood aside, with the id of that motion.
   stood_aside: List<(Int, Int)> = [],
+  // The mover of each question that went without its seconds, with the id of the one under it.
+  went_unseconded: List<(Int, Int)> = [],
   speaker: Int? = none,
   is_voting: Bool = false,
   quorum_at_opening: Int = 0,
@@ -138,6 +140,10 @@ fn Model.stands_aside(self, member: Int) -> Bool {
 
 fn Model.is_left_out(self, member: Int) -> Bool {
   @stands_aside(member) and @items[@items.size - 1].is_motion_or_amendment()
+}
+
+fn Model.is_out_of_moves(self, member: Int, item: Item) -> Bool {
+  @went_unseconded.count(entry => entry == (member, item.id)) >= 2
 }
 
 fn Model.would_be_voters(self) -> List<Int> { @present.filter(member => not @is_left_out(member)) }
@@ -254,7 +260,8 @@ fn Model.apply_to_pending(edit self, report: Report) {
   top = copy @items[level]
   may_act = @present.has(member) and (@speaker is none or @speaker == member)
   is_seconded = @seconds_missing(top) <= 0
-  may_move = may_act and is_seconded and not top.is_closed
+  may_postpone = may_act and is_seconded and not @is_out_of_moves(member, top)
+  may_move = may_postpone and not top.is_closed
   match report.verb {
     :amend => {
       only_if(may_move and level < @bylaws.max_amendment_depth and passage.revision == top.revision)
@@ -267,7 +274,7 @@ fn Model.apply_to_pending(edit self, report: Report) {
       @push(Report { ..report, words: "" })
     }
     :move_postponement => {
-      only_if(may_act and is_seconded and top.is_motion_or_amendment() and @present.size >= @quorum)
+      only_if(may_postpone and top.is_motion_or_amendment() and @present.size >= @quorum)
       @push(Report { ..report, words: "" })
     }
     :postpone => {
@@ -286,6 +293,10 @@ fn Model.apply_to_pending(edit self, report: Report) {
       may_drop = not is_seconded or (not top.is_motion_or_amendment() and @present.size < @quorum)
       only_if(if report.verb is :drop { may_drop } else { may_withdraw })
       @items.truncate(level)
+      if not is_seconded and @items.last() is some(under) {
+        @went_unseconded.push((top.moved.member, under.id))
+      }
+
       @speaker = none
     }
     :give_floor => {
@@ -421,6 +432,8 @@ fn Model.is_true_of(self, item: Item, report: Report, reason: Refusal) -> Bool {
     :not_the_mover => member != item.moved.member
     :already_seconded => @seconds_missing(item) <= 0
     :needs_seconds => @seconds_missing(item) > 0
+    :too_many_unseconded =>
+      report.verb is :amend | :move_closure | :move_postponement and @is_out_of_moves(member, item)
     :no_turns_left => @bylaws.max_turns == item.speeches.count(other => other == member)
     :wording_changed => passage.revision != item.revision
     :no_such_passage => item.wording.slice(passage.start, passage.end) is none
