@@ -1179,3 +1179,37 @@ test "a member's count outlasts a change of wording, and they still speak and vo
   assembly.speak(2, 1)
   expect assembly.decide(1, in_favor: 5).tally.yes == 5
 }
+
+test "the chair drops a motion that the roll can't decide, even after an adopted closure" {
+  var assembly = seconded_motion(accounts)
+  for member in 1..=4 { assembly.stand_aside(member, 1) }
+  expect assembly.next() is not :await_voters(_)
+  expect assembly.move_closure(1, 1) == 2
+  assembly.second(2, 2)
+  expect assembly.divide(2, [1, 2, 3, 4], []).is_adopted
+  expect assembly.next() is not :await_voters(_)
+  expect assembly.withdraw(1, 1) fails :closure_adopted
+  expect assembly.postpone_without_quorum(1) fails :quorum_present
+  assembly.drop_question(1)
+  expect assembly.next() == :await_motion
+}
+
+test "such a motion is dropped after its amendment and its speakers, if no second call could save it" {
+  var assembly = seconded_motion(accounts)
+  assembly.second(1, assembly.propose(1, "2026", "2025"))
+  for member in 1..=3 { assembly.stand_aside(member, 1) }
+  expect assembly.next() == :await_voters(1)
+  expect assembly.drop_question(2) fails :already_seconded
+  assembly.stand_aside(4, 1)
+  expect assembly.next() is not :await_voters(_)
+
+  assembly.raise_hand(5, 1)
+  expect assembly.drop_question(1) fails :not_pending
+  assembly.drop_question(2)
+  expect assembly.next() == :give_floor(5)
+  expect assembly.drop_question(1) fails :already_seconded
+  speech = assembly.give_floor(5, 1)
+  expect assembly.drop_question(1) fails :floor_taken
+  assembly.end_speech(speech)
+  assembly.drop_question(1)
+}
