@@ -258,6 +258,15 @@ pub type Assembly {
       }
     }
   }
+  // **Dropped only if hopeless.** A seconded motion or amendment that the roll could decide leaves
+  // the stack only by a vote, by its mover's withdrawal or to be postponed.
+  claim every pub method except [close_vote, withdraw, postpone_without_quorum] {
+    if (old self).pending()?.purpose is some(:motion(_) | :amendment(_))
+        and (old self).seconds_missing() <= 0
+        and (old self).roll_could_decide() {
+      @stack.size >= old @stack.size
+    }
+  }
   // Nobody speaks once a debate is closed.
   claim if @floor is :speaking(_) and @stack.last() is some(pending) {
     not pending.debate.is_closed
@@ -394,6 +403,9 @@ export fn Assembly.next(self) -> Next {
   claim if result is :open_vote(_) {
     every member: Member { not @is_waiting(member) }
   }
+
+  // The chair is never told to wait for voters who can't exist.
+  claim if result is :await_voters(_) { @roll_could_decide() }
 
   // **Enough ballots.** The chair is never told to close a vote that can't be closed.
   claim if result is :close_vote(_) { @ballots_needed() == 0 }
@@ -1453,6 +1465,14 @@ spec fn Assembly.voters_missing(self) -> Int {
   } else {
     @members_missing()
   }
+}
+
+// Whether the motion and its amendments would have enough voters if the whole roll came, under
+// either of the bylaws' quorums.
+spec fn Assembly.roll_could_decide(self) -> Bool {
+  motion = @stack.first() else return false
+  voters = @attendance.roll.difference(motion.standing_aside).size
+  voters >= @bylaws.quorum or (@bylaws.second_call_quorum is some(lower) and voters >= lower)
 }
 
 // Whether a vote could be closed now, and no missing ballot could change its outcome.
