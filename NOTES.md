@@ -29,6 +29,8 @@
     away.
 18. **No stalling alone.** Once two of a member's amendments, closures and postponements on a question
     have been dropped or withdrawn without their seconds, they move no more on that question.
+19. **Dropped only if hopeless.** The chair never drops a seconded motion or amendment that the roll
+    could still decide.
 
 ## Other rules
 - The roll is fixed when the assembly begins.
@@ -72,9 +74,9 @@
   closure or a postponement can itself be withdrawn.
 - A motion to close debate needs a quorum to be moved, and can't be debated or amended. If adopted,
   it ends speeches and amendments on just the question under it. If rejected, it may be moved again.
-- The chair may drop the pending question if it lacks its seconds. A seconded one can be dropped
-  only if it's a closure or a postponement, the quorum is missing and no vote is open. Debate then
-  goes on with its hands and turns as they were.
+- The chair may drop the pending question if it lacks its seconds. A seconded closure or
+  postponement can be dropped only if the quorum is missing and no vote is open. Debate then goes on
+  with its hands and turns as they were.
 - A member may move a postponement on the pending motion or amendment whenever a closure would be in
   order, and also once that debate is closed. It doesn't count toward the depth of amendments.
 - A postponement is a question with no wording, and shows the motion that it would postpone. It needs
@@ -106,5 +108,9 @@
 - With the quorum present but fewer voters than the quorum, the vote doesn't open, and next is to wait
   for voters. An arrival or the second call may end the wait. Members may still speak, amend, withdraw
   or postpone by vote as usual, but the chair can't postpone (rule 13).
+- In place of that wait, next is to drop the pending question if the members on the roll who don't
+  stand aside are fewer than the lowest quorum in the bylaws. Exactly then, the chair may drop a
+  seconded motion or amendment, even after an adopted closure. Amendments go first, one at a time.
+  Members may still do all that they may while voters are awaited.
 - Asked whether a member stands aside, the library answers for the motion on the stack, whatever is
   above it. With nothing pending, the answer is no.

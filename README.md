@@ -48,7 +48,8 @@ The server has to:
 - Decide who stands aside, and call `stand_aside` before a vote opens. It can't be undone, and has to
   be reported again if the motion is withdrawn and moved again. If it leaves fewer voters than the
   quorum, `next` is `await_voters`, and the vote doesn't open. The chair can't postpone the motion
-  then, but members may vote to.
+  then, but members may vote to. If even the whole roll would be too few for the lowest quorum,
+  `next` is `drop_question` instead.
 - Give members time to vote. `close_vote` is accepted once a quorum of ballots is in, even if others
   have yet to vote. Cancel a vote that can't get that many. `cancel_vote` is refused once a vote
   has that many and the missing ballots couldn't change its outcome.
@@ -109,11 +110,14 @@ For any bylaws that are accepted, and any order of reports:
   its seconds counts against its mover, on the question just under it. After two, they can move no
   more on that question. Nothing else adds to the count or lowers it, and it doesn't affect whether
   they may speak, second or vote.
-- **Dropping.** The chair can drop a seconded question only if it's a closure or a postponement, the
-  quorum is missing and no vote is open. The hands and turns under it stay as they were.
-- **No escape by withdrawing.** Once a closure on a question is adopted, only its vote ends it, though
-  it may be postponed first. A seconded question can't be withdrawn or dropped while a present member
-  other than its mover has a hand up on it.
+- **Dropping.** The chair can drop a seconded closure or postponement only if the quorum is missing
+  and no vote is open. The hands and turns under a dropped question stay as they were.
+- **Dropped only if hopeless.** The chair can drop a seconded motion or amendment exactly when `next`
+  says to. That's when its debate is over and the quorum is present, but the members on the roll who
+  don't stand aside are too few for either quorum. `next` never says to wait for voters then.
+- **No escape by withdrawing.** Once a closure on a question is adopted, only its vote ends it, unless
+  the roll can't decide it and the chair drops it. It may be postponed first. A seconded question
+  can't be withdrawn or dropped while a present member other than its mover has a hand up on it.
 - **Kept whole.** A postponed motion goes to the end of the list with all of its unsettled
   amendments, and with the cause. It stays there unchanged until it's resumed, and no question is
   ever in two places. Resuming puts back just the stack that left, with the same wordings, seconds,
@@ -149,8 +153,8 @@ It's also proved that the library doesn't refuse what's in order:
   questions, speeches, votes or revisions outgrows 64 bits.
 - They tell questions apart by id. A motion that's withdrawn and moved again is a new question, on
   which nobody has spoken, nobody stands aside and debate is open.
-- They don't say that every motion can be decided. One that's left with too few voters holds up all
-  other motions until it gets enough, or is withdrawn or postponed.
+- They don't say that every motion gets decided. One whose voters are on the roll but stay away holds
+  up all other motions until it gets enough, or is withdrawn or postponed.
 - They take the server's word for who's present and who sent a report. They don't cover the C code,
   the passing of values to and from it, or the server's lock.
 

@@ -44,6 +44,9 @@ pub type Next =
   // The quorum is present, but the pending question's vote needs this many more members who don't
   // stand aside from it. The chair can't postpone it, but a member may move to.
   | await_voters(Int)
+  // Too few on the whole roll may vote on this motion or amendment, so the chair should drop it.
+  // Members may still do all that they may while voters are awaited.
+  | drop_question(QuestionId)
 
 // How a vote came out, for the minutes.
 pub data Decision { question: Question, tally: Tally, is_adopted: Bool }
@@ -184,6 +187,11 @@ pub type Assembly {
       not vote.voters.has(member) and not vote.ballots.has(member)
     }
   }
+  // Only members stand aside, so each one leaves the roll with one voter fewer.
+  claim every business in @stack { @attendance.roll.has_all(business.standing_aside) }
+  claim every kept in @postponed {
+    every business in kept.stack { @attendance.roll.has_all(business.standing_aside) }
+  }
   // **Standing aside.** Nothing else makes a member stand aside, and nothing undoes it.
   claim every pub method except [stand_aside] {
     every level in 0..min(@stack.size, old @stack.size) {
@@ -242,8 +250,13 @@ pub type Assembly {
     }
   }
   // **No escape by withdrawing.** Once a closure on a question is adopted, only its vote ends it.
-  // It may be postponed meanwhile.
-  claim every pub method except [close_vote, move_postponement, postpone_without_quorum] {
+  // It may be postponed meanwhile, or dropped if the roll can't decide it.
+  claim every pub method except [
+    close_vote,
+    move_postponement,
+    postpone_without_quorum,
+    drop_question,
+  ] {
     if (old @stack).last() is some(pending) and pending.has_adopted_closure() {
       @stack.size == old @stack.size
     }
@@ -382,6 +395,11 @@ export fn Assembly.next(self) -> Next {
     :await_quorum(missing) => @is_debate_over() and missing > 0 and missing == @members_missing()
     :await_voters(missing) =>
       @is_debate_over() and @members_missing() <= 0 and missing > 0 and missing == @voters_missing()
+    :drop_question(question) => @is_debate_over()
+      and @members_missing() <= 0
+      and @voters_missing() > 0
+      and not @roll_could_decide()
+      and @is_pending(question)
     :open_vote(question) => @is_debate_over()
       and @members_missing() <= 0
       and @voters_missing() <= 0
@@ -426,7 +444,8 @@ export fn Assembly.next(self) -> Next {
   if @next_speaker(pending) is some(member) { return :give_floor(member) }
   if not @has_quorum() { return :await_quorum(@quorum() - @present_count()) }
   missing = @quorum() - @voter_count()
-  if missing > 0 { :await_voters(missing) } else { :open_vote(pending.question.id) }
+  if missing <= 0 { return :open_vote(pending.question.id) }
+  if @is_hopeless() { :drop_question(pending.question.id) } else { :await_voters(missing) }
 }
 
 // Returns how many questions haven't been settled.
@@ -748,11 +767,12 @@ export fn Assembly.second(edit self, member: Member, question: QuestionId) fails
 }
 
 // Drops the pending question, once the chair has waited long enough for its seconds. A seconded
-// closure or postponement can be dropped too, while the quorum is missing and no vote is open.
+// closure or postponement can be dropped too, while the quorum is missing and no vote is open. A
+// seconded motion or amendment can be dropped only when `next` says to.
 export fn Assembly.drop_question(edit self, question: QuestionId) fails Refusal {
   claim succeeds
     == ((old self).is_pending(question)
-      and ((old self).next() is :await_seconds(_)
+      and ((old self).next() is :await_seconds(_) | :drop_question(_)
         or ((old self).pending()?.purpose is some(:closure(_) | :postponement(_))
           and @members_missing() > 0
           and old @floor is not :voting(_))))
@@ -767,7 +787,7 @@ export fn Assembly.drop_question(edit self, question: QuestionId) fails Refusal 
 
   top = @pending_level(question)
   @check_floor_is_free()
-  is_stuck = @stack[top].question.purpose.is_procedural() and not @has_quorum()
+  is_stuck = if @is_on_substance() { @next() is :drop_question(_) } else { not @has_quorum() }
   if @is_seconded(@stack[top]) and not is_stuck { fail :already_seconded }
   @discard_pending()
 }
@@ -1220,6 +1240,15 @@ fn Assembly.voters(self) -> Set<Member> {
 fn Assembly.voter_count(self) -> Int {
   if not @is_on_substance() { return @present_count() }
   @attendance.count_without(@stack[0].standing_aside)
+}
+
+// Returns whether so many stand aside that the motion and its amendments can never be voted on.
+fn Assembly.is_hopeless(self) -> Bool {
+  claim result == (@stack.size > 0 and not @roll_could_decide())
+
+  motion = @stack.first() else return false
+  lowest_quorum = @bylaws.second_call_quorum else @bylaws.quorum
+  @attendance.roll_size_without(motion.standing_aside) < lowest_quorum
 }
 
 fn Assembly.is_seconded(self, business: Business) -> Bool {

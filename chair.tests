@@ -1052,7 +1052,7 @@ test "a vote waits for a quorum of voters, until one arrives or the second call 
 test "a motion that nobody may vote on is postponed by vote, and not by the chair" {
   var assembly = seconded_motion(accounts)
   for member in five_members { assembly.stand_aside(member, 1) }
-  expect assembly.next() == :await_voters(3)
+  expect assembly.next() == :drop_question(1)
   expect assembly.postpone_without_quorum(1) fails :quorum_present
   assembly.vote_to_postpone(1)
   expect assembly.next() == :await_motion
@@ -1183,11 +1183,11 @@ test "a member's count outlasts a change of wording, and they still speak and vo
 test "the chair drops a motion that the roll can't decide, even after an adopted closure" {
   var assembly = seconded_motion(accounts)
   for member in 1..=4 { assembly.stand_aside(member, 1) }
-  expect assembly.next() is not :await_voters(_)
+  expect assembly.next() == :drop_question(1)
   expect assembly.move_closure(1, 1) == 2
   assembly.second(2, 2)
   expect assembly.divide(2, [1, 2, 3, 4], []).is_adopted
-  expect assembly.next() is not :await_voters(_)
+  expect assembly.next() == :drop_question(1)
   expect assembly.withdraw(1, 1) fails :closure_adopted
   expect assembly.postpone_without_quorum(1) fails :quorum_present
   assembly.drop_question(1)
@@ -1201,7 +1201,7 @@ test "such a motion is dropped after its amendment and its speakers, if no secon
   expect assembly.next() == :await_voters(1)
   expect assembly.drop_question(2) fails :already_seconded
   assembly.stand_aside(4, 1)
-  expect assembly.next() is not :await_voters(_)
+  expect assembly.next() == :drop_question(2)
 
   assembly.raise_hand(5, 1)
   expect assembly.drop_question(1) fails :not_pending
@@ -1212,4 +1212,24 @@ test "such a motion is dropped after its amendment and its speakers, if no secon
   expect assembly.drop_question(1) fails :floor_taken
   assembly.end_speech(speech)
   assembly.drop_question(1)
+}
+
+test "the chair may drop a seconded motion just if no attendance and no second call would allow a vote" {
+  quorum = each(1..=5)
+  lower = each(0..=quorum)
+  second_call_quorum: Int? = if lower == 0 { none } else { lower }
+  var assembly = full_house(Bylaws { ..usual, quorum, second_call_quorum })
+  motion = assembly.move(1, accounts)
+  for member in 1..=each(0..=5) { assembly.stand_aside(member, motion) }
+  var at_best = copy assembly
+  if lower > 0 { at_best.begin_second_call() }
+  is_decidable = at_best.next() == :open_vote(motion)
+
+  for member in five_members.filter(_ => each(false, true)) { assembly.leave(member) }
+  if is_decidable or assembly.present_count() < quorum {
+    expect assembly.drop_question(motion) fails :already_seconded
+  } else {
+    expect assembly.next() == :drop_question(motion)
+    assembly.drop_question(motion)
+  }
 }

@@ -45,3 +45,11 @@ pub fn Attendance.count_without(self, left_out: Set<Member>) -> Int {
 
   @present.size - left_out.count(member => @present.has(member))
 }
+
+// Returns how many are on the roll, apart from these members.
+pub fn Attendance.roll_size_without(self, left_out: Set<Member>) -> Int {
+  proved require @roll.has_all(left_out)
+  claim result == @roll.difference(left_out).size
+
+  @roll.size - left_out.size
+}

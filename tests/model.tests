@@ -164,7 +164,12 @@ fn Model.next(self) -> Next {
   if @speakers().first() is some(member) { return :give_floor(member) }
   if @present.size < @quorum { return :await_quorum(@quorum - @present.size) }
   voters = @would_be_voters()
-  if voters.size < @quorum { :await_voters(@quorum - voters.size) } else { :open_vote(top.id) }
+  if voters.size >= @quorum { return :open_vote(top.id) }
+  on_roll =
+    List.filled_by(@roll_size, index => index + 1).count(member => not @stands_aside(member))
+  quorums = [@bylaws.quorum, @bylaws.second_call_quorum else @bylaws.quorum]
+  if quorums.all(quorum => on_roll < quorum) { return :drop_question(top.id) }
+  :await_voters(@quorum - voters.size)
 }
 
 fn Model.tally(self) -> Tally {
@@ -290,7 +295,9 @@ fn Model.apply_to_pending(edit self, report: Report) {
       is_wanted = is_seconded and @speakers().any(other => other != member)
       is_kept = top.revision > 0 or top.has_adopted_closure or is_wanted
       may_withdraw = may_act and member == top.moved.member and not is_kept
-      may_drop = not is_seconded or (not top.is_motion_or_amendment() and @present.size < @quorum)
+      may_drop = not is_seconded
+        or (not top.is_motion_or_amendment() and @present.size < @quorum)
+        or @next() is :drop_question(_)
       only_if(if report.verb is :drop { may_drop } else { may_withdraw })
       @items.truncate(level)
       if not is_seconded and @items.last() is some(under) {
@@ -411,7 +418,7 @@ fn Model.bears_out(self, report: Report, reason: Refusal) -> Bool {
     :vote_not_open => not (@is_voting and report.vote == @last_vote)
     :arrived_late => @is_voting and not @voters.has(member) and not @is_left_out(member)
     :standing_aside => verb is :cast | :cast_stray and @is_voting and @is_left_out(member)
-    :too_few_voters => verb is :open and @next() is :await_voters(_)
+    :too_few_voters => verb is :open and @next() is :await_voters(_) | :drop_question(_)
     :already_voted => @is_voting and @voters.has(member) and not @silent.has(member)
     :too_few_ballots => @ballots_needed() is some(needed) and needed > 0
     :outcome_certain => verb is :cancel and @is_decided()
@@ -496,11 +503,12 @@ fn lagging(edit rng: random.Rng, current: Int) -> Int {
 fn random_report(edit rng: random.Rng, model: Model) -> Report {
   likely: List<Verb> = match model.next() {
     :await_motion => [:arrive, :move, :move_special, :resume]
-    :await_seconds(_) => [:second]
+    :await_seconds(_) => [:second, :second, :second, :drop]
     :give_floor(_) => [:give_floor, :give_floor, :raise]
     :hear_speaker(_) => [:end_speech, :raise]
     :await_quorum(_) => [:arrive, :arrive, :arrive, :postpone]
     :await_voters(_) => [:arrive, :second_call, :move_postponement]
+    :drop_question(_) => [:drop, :amend, :move_closure, :move_postponement]
     :open_vote(_) if model.items.last()?.has_adopted_closure == true => [
       :open,
       :withdraw,
@@ -518,6 +526,12 @@ fn random_report(edit rng: random.Rng, model: Model) -> Report {
   // Only a withdrawal by the mover gets as far as the limits on withdrawing.
   if verb is :withdraw and model.items.last() is some(top) and rng.below(2) == 0 {
     member = top.moved.member
+  }
+
+  // Only a member who keeps trying gets as far as the limit on unseconded questions.
+  is_move = verb is :amend | :move_closure | :move_postponement
+  if is_move and model.went_unseconded.last() is some((mover, _)) and rng.below(2) == 0 {
+    member = mover
   }
 
   var question = lagging(edit rng, model.items.last()?.id else 0)

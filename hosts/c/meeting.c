@@ -124,6 +124,7 @@ static void print_next(const chair_Assembly *assembly) {
   case chair_Next_close_vote: printf("close vote %" PRId64, next.close_vote); break;
   case chair_Next_resume: printf("resume question %" PRId64, next.resume); break;
   case chair_Next_await_voters: printf("%" PRId64 " more who may vote", next.await_voters); break;
+  case chair_Next_drop_question: printf("drop question %" PRId64, next.drop_question); break;
   }
   putchar('\n');
 }

@@ -245,3 +245,14 @@ next: close vote 6
 adopted: tres
 yes 2, no 1, abstained 0, silent 0
 next: vote on question 6
+> stand-aside 1 6
+next: 1 more who may vote
+> stand-aside 2 6
+next: 2 more who may vote
+> drop 6
+refused: the question has the seconds that it needs
+next: 2 more who may vote
+> stand-aside 3 6
+next: drop question 6
+> drop 6
+next: a motion

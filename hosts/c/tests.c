@@ -243,10 +243,19 @@ static void test_a_long_motion_comes_back_with_a_crowd_of_hands(void) {
 static void test_a_whole_crowd_may_stand_aside_and_still_postpone(void) {
   chair_Assembly assembly = crowded_house();
   REFUSED(chair_Assembly_stand_aside(&assembly, INT64_MIN, 1), not_a_member);
-  for (int member = 0; member < crowd_size; member++)
+  for (int member = 2; member < crowd_size; member++)
     ACCEPTED(chair_Assembly_stand_aside(&assembly, member, 1));
+  for (int member = 0; member < 2; member++) ACCEPTED(chair_Assembly_leave(&assembly, member));
   chair_Next next = chair_Assembly_next(&assembly);
   CHECK(next.kind == chair_Next_await_voters && next.await_voters == 2);
+  REFUSED(chair_Assembly_drop_question(&assembly, 1), already_seconded);
+
+  for (int member = 0; member < 2; member++) {
+    ACCEPTED(chair_Assembly_arrive(&assembly, member));
+    ACCEPTED(chair_Assembly_stand_aside(&assembly, member, 1));
+  }
+  next = chair_Assembly_next(&assembly);
+  CHECK(next.kind == chair_Next_drop_question && next.drop_question == 1);
   REFUSED(chair_Assembly_open_vote(&assembly, 1), too_few_voters);
 
   vote_to_postpone(&assembly, 1);
@@ -254,6 +263,7 @@ static void test_a_whole_crowd_may_stand_aside_and_still_postpone(void) {
   ACCEPTED(chair_Assembly_resume(&assembly, 1));
   for (int member = 0; member < crowd_size; member++)
     CHECK(chair_Assembly_is_standing_aside(&assembly, member));
+  ACCEPTED(chair_Assembly_drop_question(&assembly, 1));
   chair_drop_Assembly(&assembly);
 }
 
