@@ -1233,3 +1233,41 @@ test "the chair may drop a seconded motion just if no attendance and no second c
     assembly.drop_question(motion)
   }
 }
+
+// Returns an assembly under bylaws with these majorities.
+fn with_majorities(ordinary_majority: Majority, special_majority: Majority) -> Assembly {
+  Assembly(Bylaws { ..usual, ordinary_majority, special_majority }, five_members)
+}
+
+test "bylaws can't make a special motion easier to adopt than an ordinary one" {
+  two_thirds_cast = Majority { ..two_thirds, base: :votes_cast }
+  expect with_majorities(two_thirds, simple) fails :special_majority
+  expect with_majorities(
+    Majority { ..two_thirds_cast, comparison: :more_than },
+    Majority { ..two_thirds_cast, numerator: 4, denominator: 6 },
+  ) fails :special_majority
+  expect with_majorities(
+    Majority { ..simple, base: :members_present },
+    two_thirds_cast,
+  ) fails :special_majority
+}
+
+test "a special majority may be as high as the ordinary one, or higher" {
+  _ = with_majorities(simple, two_thirds)
+  _ = with_majorities(simple, Majority {
+    ..simple,
+    numerator: 2,
+    denominator: 4,
+    base: :members_present,
+  })
+
+  _ = with_majorities(two_thirds, two_thirds)
+}
+
+test "the two majorities are compared exactly, however large their numbers" {
+  most = Int.max_value()
+  lower = Majority { ..two_thirds, numerator: most - 2, denominator: most - 1 }
+  higher = Majority { ..two_thirds, numerator: most - 1, denominator: most }
+  _ = with_majorities(lower, higher)
+  expect with_majorities(higher, lower) fails :special_majority
+}
