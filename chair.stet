@@ -322,6 +322,13 @@ export fn Assembly.new(bylaws: Bylaws, roll: [Member]) -> Assembly fails BadByla
     every member: Member { result.attendance.roll.has(member) == roll.has(member) }
   }
 
+  // **Special is never easier.** A vote that adopts a special motion would adopt an ordinary one.
+  claim if succeeds {
+    every tally: Tally {
+      if bylaws.special_majority.is_reached(tally) { bylaws.ordinary_majority.is_reached(tally) }
+    }
+  }
+
   attendance = Attendance(roll)
   bylaws.check(attendance.roll.size)
   Assembly { bylaws, attendance }
