@@ -31,6 +31,7 @@
     have been dropped or withdrawn without their seconds, they move no more on that question.
 19. **Dropped only if hopeless.** The chair never drops a seconded motion or amendment that the roll
     could still decide.
+20. **Special is never easier.** Making a motion special never makes it easier to adopt.
 
 ## Other rules
 - The roll is fixed when the assembly begins.
@@ -52,6 +53,9 @@
 - The server may report that the motion is now special, even with questions above it, and there's no
   way back. The report is refused during the motion's own vote, even if it's already special.
 - Bylaws are refused if a question could pass without more yeses than noes, or if none could pass.
+- Bylaws are refused, naming the special majority, if its share is lower than the ordinary one's, or
+  if it's of the votes cast while the ordinary one is of those present. "At least" a fraction is lower
+  than "more than" that fraction.
 - Each question has its own hands and its own count of turns. The fewest turns go first, and then
   the earliest hand. The mover has no special place.
 - An absent member's hand keeps its place, but is skipped and holds up no vote. A speaker who leaves

@@ -100,6 +100,7 @@ For any bylaws that are accepted, and any order of reports:
   one. Nothing is rounded, and nothing is adopted without more yeses than noes.
 - **Becoming special.** `mark_special` makes the motion special for good, and changes nothing else
   about any question. No question's majority changes during its vote.
+- **Special is never easier.** Any tally that reaches the special majority reaches the ordinary one.
 - **Harmless refusals.** A refused report changes nothing.
 - **Speeches.** A speech ends when the server ends it by its own number, or its speaker leaves,
   amends, moves a closure or a postponement, or withdraws. Nothing else cuts it short, and it never
@@ -138,8 +139,8 @@ For any bylaws that are accepted, and any order of reports:
 
 It's also proved that the library doesn't refuse what's in order:
 - Bylaws are accepted exactly when each setting is in the range that
-  [rules/bylaws.stet](rules/bylaws.stet) gives, and each majority is one that a unanimous vote
-  reaches and a tie doesn't.
+  [rules/bylaws.stet](rules/bylaws.stet) gives, each majority is one that a unanimous vote reaches
+  and a tie doesn't, and the special one isn't found to be easier than the ordinary one.
 - Each report is accepted exactly when it's in order. A `claim` at the top of its function in
   [chair.stet](chair.stet) says when that is.
 - `next` always names the step that's due, and the right number of missing seconds, members or
@@ -162,6 +163,7 @@ It's also proved that the library doesn't refuse what's in order:
 
 - The reason that a refusal gives, by examples, and by checking in the random meetings below that
   each one is true. If several are, the library may give any of them.
+- That comparing the special majority with the ordinary one refuses no more bylaws than it should.
 - That `postponed_count` gives the length of the list. What `postponed_at` gives is proved.
 - Calls from C. Those tests run with memory sanitizers, and include 3,000 members, a motion of
   1 MiB, 10,000 postponed motions and reports from several threads.

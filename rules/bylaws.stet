@@ -17,7 +17,8 @@ pub data Bylaws {
   max_amendment_depth: Int,
   // What adopts an ordinary motion, and any amendment or postponement.
   ordinary_majority: Majority,
-  // What adopts a special motion, such as a merger.
+  // What adopts a special motion, such as a merger. Its share is no lower than the ordinary one's,
+  // and it's of those present if the ordinary one is.
   special_majority: Majority,
   // What closes debate while members are still waiting to speak.
   closure_majority: Majority,
@@ -42,6 +43,7 @@ pub spec fn Bylaws.is_workable(self, roll_size: Int) -> Bool {
     and @max_amendment_depth >= 0
     and @ordinary_majority.is_fair()
     and @special_majority.is_fair()
+    and not @special_majority.is_ever_easier_than(@ordinary_majority)
     and @closure_majority.is_fair()
 }
 
@@ -55,6 +57,7 @@ pub fn Bylaws.check(self, roll_size: Int) fails BadBylaws {
   if @max_amendment_depth < 0 { fail :max_amendment_depth }
   if not @ordinary_majority.is_valid() { fail :ordinary_majority }
   if not @special_majority.is_valid() { fail :special_majority }
+  if @special_majority.is_ever_easier_than(@ordinary_majority) { fail :special_majority }
   if not @closure_majority.is_valid() { fail :closure_majority }
 }
 

@@ -54,6 +54,16 @@ pub fn Majority.is_valid(self) -> Bool {
   }
 }
 
+// Returns whether this has a lower share than another majority, or overlooks the abstentions that
+// the other counts.
+pub fn Majority.is_ever_easier_than(self, other: Majority) -> Bool {
+  if @base is :votes_cast and other.base is :members_present { return true }
+  share = i128(@numerator) * other.denominator
+  other_share = i128(other.numerator) * @denominator
+  share < other_share
+    or (share == other_share and @comparison is :at_least and other.comparison is :more_than)
+}
+
 pub fn Majority.is_reached(self, tally: Tally) -> Bool {
   // **Majority.** The share is exact, with no rounding.
   spec whole = tally.yes

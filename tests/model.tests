@@ -586,6 +586,18 @@ fn random_bylaws(edit rng: random.Rng, roll_size: Int) -> Bylaws {
   }
 }
 
+// Whether the bylaws have to be refused for their special majority.
+fn is_special_too_easy(bylaws: Bylaws) -> Bool {
+  Bylaws { ordinary_majority: ordinary, special_majority: special, .. } = bylaws
+  height(special) < height(ordinary)
+    or (special.base is :votes_cast and ordinary.base is :members_present)
+}
+
+// Each share that's drawn is a whole number of sixtieths.
+fn height(majority: Majority) -> (Int, Bool) {
+  (60 * majority.numerator / majority.denominator, majority.comparison is :more_than)
+}
+
 // How far a meeting got.
 data Reach {
   accepted: Set<Verb> = Set(),
@@ -664,7 +676,13 @@ test "the library agrees with the model" (seed: u64) { _ = run_meeting(usual, 5,
 test "the library agrees with the model under other bylaws" (bylaws_seed: u64, seed: u64) {
   var rng = random.new(bylaws_seed)
   roll_size = 1 + rng.below(6)
-  _ = run_meeting(random_bylaws(edit rng, roll_size), roll_size, seed, 1000)
+  var bylaws = random_bylaws(edit rng, roll_size)
+  while is_special_too_easy(bylaws) {
+    expect Assembly(bylaws, List.filled_by(roll_size, index => index + 1)) fails :special_majority
+    bylaws = random_bylaws(edit rng, roll_size)
+  }
+
+  _ = run_meeting(bylaws, roll_size, seed, 1000)
 }
 
 test "a long random meeting reaches every kind of report, most refusals, and amends an amendment" {
