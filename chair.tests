@@ -1271,3 +1271,9 @@ test "the two majorities are compared exactly, however large their numbers" {
   _ = with_majorities(lower, higher)
   expect with_majorities(higher, lower) fails :special_majority
 }
+
+test "a passage and the words that replace it may have bars" {
+  var assembly = seconded_motion("Plan A|B")
+  _ = assembly.propose(1, "A|B", "C|D")
+  expect assembly.wording_if_adopted() == "Plan C|D"
+}

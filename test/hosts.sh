@@ -59,6 +59,21 @@ for code in $(seq 0 9) $(seq 11 255); do
   adopt "$words" | has_line "$expected" || fail "a motion with byte $code gives: $expected"
 done
 
+# Has member 1 move the first words and member 2 second them, and then sends the rest as reports. It
+# prints the caller's answers to just those.
+after_motion() {
+  motion=$1
+  shift
+  printf '%s\n' 'arrive 1' 'arrive 2' 'arrive 3' 'arrive 4' 'arrive 5' "move 1 $motion" 'second 2 1' "$@" |
+    dist/meeting | sed '1,/^> second 2 1$/d' | sed '1d; /^> /d'
+}
+
+[ "$(after_motion 'Plan A|B' 'amend 2 1 A|B|C' 'amend 2 1 Plan|Opción')" = "can't read that line
+next: vote on question 1
+question 2
+if adopted: Opción A|B
+next: 1 more to second" ] || fail "an amendment with two bars is refused, and a motion may have one"
+
 # /dev/full is a disk with no room, where the system has it.
 if [ -c /dev/full ]; then
   status=0
