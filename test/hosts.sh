@@ -68,6 +68,23 @@ after_motion() {
     dist/meeting | sed '1,/^> second 2 1$/d' | sed '1d; /^> /d'
 }
 
+# Whatever passage a member means to replace, and with whatever words, the amendment is just that one.
+# If a bar in either would let the line mean another, the member is told that it wasn't taken.
+motion='AB|C|D'
+for start in $(seq ${#motion}); do
+  for end in $(seq "$start" ${#motion}); do
+    passage=$(echo "$motion" | cut -c "$start-$end")
+    for words in x '' 'x y' '|' 'x|' '|x' 'x|y' '||'; do
+      case $passage$words in
+        *'|'*) expected="can't read that line" ;;
+        *) expected="if adopted: ${motion%%"$passage"*}$words${motion#*"$passage"}" ;;
+      esac
+      after_motion "$motion" "amend 2 1 $passage|$words" | has_line "$expected" ||
+        fail "replacing '$passage' with '$words' in $motion gives: $expected"
+    done
+  done
+done
+
 [ "$(after_motion 'Plan A|B' 'amend 2 1 A|B|C' 'amend 2 1 Plan|Opción')" = "can't read that line
 next: vote on question 1
 question 2
