@@ -14,6 +14,9 @@ That plays [a short meeting](hosts/c/sample.txt) through [the small caller](host
 which is the code to start from. Run `out/meeting` alone to type your own reports. Ship
 out/chair.licenses.txt with the server, since the library has some of Unicode's tables.
 
+The small caller's `amend M Q OLD WORDS|NEW WORDS` takes just one bar, so neither the old words nor
+the new can have one. A line with more gets "can't read that line". The library has no such limit.
+
 ## Calling it
 
 Make an assembly from the bylaws and the roll. Report each event, and then ask `next` what's in

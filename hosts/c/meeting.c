@@ -154,6 +154,12 @@ static bool is(Line *line, const char *verb, int count) {
   return begins(line, verb, count) && *line->words == '\0';
 }
 
+// With a second bar, there would be no telling where an amendment's old words end.
+static bool has_one_bar(const char *words) {
+  const char *bar = strchr(words, '|');
+  return bar && !strchr(bar + 1, '|');
+}
+
 static void report(chair_Assembly *assembly, char *text, size_t size) {
   Line line = {.text = text};
   const int64_t *n = line.numbers;
@@ -172,7 +178,7 @@ static void report(chair_Assembly *assembly, char *text, size_t size) {
   else if (is(&line, "stand-aside", 2)) show(chair_Assembly_stand_aside(assembly, n[0], n[1]));
   else if (is(&line, "is-aside", 1))
     printf("stands aside: %s\n", chair_Assembly_is_standing_aside(assembly, n[0]) ? "yes" : "no");
-  else if (begins(&line, "amend", 2) && strchr(line.words, '|'))
+  else if (begins(&line, "amend", 2) && has_one_bar(line.words))
     amend(assembly, n[0], n[1], line.words);
   else if (is(&line, "closure", 2))
     show_number("question", chair_Assembly_move_closure(assembly, n[0], n[1]));
