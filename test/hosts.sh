@@ -64,8 +64,10 @@ done
 after_motion() {
   motion=$1
   shift
-  printf '%s\n' 'arrive 1' 'arrive 2' 'arrive 3' 'arrive 4' 'arrive 5' "move 1 $motion" 'second 2 1' "$@" |
-    dist/meeting | sed '1,/^> second 2 1$/d' | sed '1d; /^> /d'
+  {
+    printf 'arrive %s\n' 1 2 3 4 5
+    printf '%s\n' "move 1 $motion" 'second 2 1' "$@"
+  } | dist/meeting | sed '1,/^> second 2 1$/d' | sed '1d; /^> /d'
 }
 
 # Whatever passage a member means to replace, and with whatever words, the amendment is just that one.

@@ -158,11 +158,11 @@ static void test_a_wide_number_isnt_taken_for_its_low_byte(void) {
 enum { crowd_size = 3000, connection_count = 4 };
 
 // Returns a large assembly with everyone present, at which question 1 is a motion of 1 MiB.
-static chair_Assembly crowded_house(void) {
+static chair_Assembly crowded_house_under(const chair_Bylaws *bylaws) {
   static int64_t crowd[crowd_size];
   for (int i = 0; i < crowd_size; i++) crowd[i] = i;
   chair_Assembly assembly =
-      ACCEPTED(chair_Assembly_new(&usual, (chair_IntSlice){crowd, crowd_size})).ok;
+      ACCEPTED(chair_Assembly_new(bylaws, (chair_IntSlice){crowd, crowd_size})).ok;
   for (int i = 0; i < crowd_size; i++) ACCEPTED(chair_Assembly_arrive(&assembly, i));
 
   static char wording[(1 << 20) + 1];
@@ -170,6 +170,8 @@ static chair_Assembly crowded_house(void) {
   ACCEPTED(chair_Assembly_move(&assembly, 0, bytes(wording), chair_Matter_ordinary));
   return assembly;
 }
+
+static chair_Assembly crowded_house(void) { return crowded_house_under(&usual); }
 
 static void test_a_whole_crowd_speaks_before_anyone_speaks_again(void) {
   chair_Assembly assembly = crowded_house();
@@ -382,6 +384,50 @@ static void test_a_motion_that_several_threads_postpone_and_resume_is_never_doub
   chair_drop_Assembly(&assembly);
 }
 
+static void test_a_crowds_vote_is_kept_from_the_ballot_that_makes_it_certain(void) {
+  chair_Assembly assembly = crowded_house();
+  for (int noes = crowd_size / 2 - 1; noes <= crowd_size / 2; noes++) {
+    int64_t vote = ACCEPTED(chair_Assembly_open_vote(&assembly, 1)).ok;
+    for (int member = 0; member < noes; member++)
+      ACCEPTED(chair_Assembly_cast(&assembly, member, vote, chair_Choice_no));
+    // With half against, the rest could only make a tie.
+    if (noes < crowd_size / 2) ACCEPTED(chair_Assembly_cancel_vote(&assembly, vote));
+    else REFUSED(chair_Assembly_cancel_vote(&assembly, vote), outcome_certain);
+  }
+  chair_drop_Assembly(&assembly);
+}
+
+static int closures_accepted;
+
+static void *move_closures_for_everyone(void *assembly) {
+  for (int member = 0; member < crowd_size; member++) {
+    pthread_mutex_lock(&lock);
+    chair_IntOrRefusal result = chair_Assembly_move_closure(assembly, member, 1);
+    if (result.kind == chair_IntOrRefusal_ok) {
+      closures_accepted++;
+      if (member % 2 == 0) ACCEPTED(chair_Assembly_drop_question(assembly, result.ok));
+      else ACCEPTED(chair_Assembly_withdraw(assembly, member, result.ok));
+    } else CHECK(result.failed == chair_Refusal_too_many_unseconded);
+    pthread_mutex_unlock(&lock);
+  }
+  return NULL;
+}
+
+static void test_members_who_stall_on_several_threads_get_two_tries_each(void) {
+  chair_Bylaws bylaws = usual;
+  bylaws.seconds_needed = 1;
+  chair_Assembly assembly = crowded_house_under(&bylaws);
+  ACCEPTED(chair_Assembly_second(&assembly, 1, 1));
+  pthread_t threads[connection_count];
+  for (int i = 0; i < connection_count; i++)
+    CHECK(pthread_create(&threads[i], NULL, move_closures_for_everyone, &assembly) == 0);
+  for (int i = 0; i < connection_count; i++) pthread_join(threads[i], NULL);
+
+  CHECK(closures_accepted == 2 * crowd_size);
+  CHECK(chair_Assembly_next(&assembly).kind == chair_Next_open_vote);
+  chair_drop_Assembly(&assembly);
+}
+
 int main(void) {
   test_bylaws_left_at_zero_are_refused();
   test_a_refusal_says_why();
@@ -399,4 +445,6 @@ int main(void) {
   test_members_who_vote_on_several_threads_count_once();
   test_half_a_crowd_that_stands_aside_on_several_threads_isnt_counted();
   test_a_motion_that_several_threads_postpone_and_resume_is_never_doubled();
+  test_a_crowds_vote_is_kept_from_the_ballot_that_makes_it_certain();
+  test_members_who_stall_on_several_threads_get_two_tries_each();
 }
