@@ -1,5 +1,14 @@
 # Notes
 
+## Open questions
+- **Should rule 18 reach further?** It counts only what goes without its seconds, on another question.
+  Under bylaws that need no seconds nothing counts, so one member can still move and withdraw closures
+  without end. With nothing pending, a member may also repeat an unseconded motion without limit.
+- **Should a mover's own standing aside let the chair drop their motion?** If the roll has just enough
+  voters, one more member who stands aside makes next say to drop it, even after an adopted closure.
+  That member may be its mover. It takes the server's report and the chair's drop, so it isn't taken
+  to be the mover's act alone (rule 9).
+
 ## Rules that must always hold
 1. **Amendments first.** An amendment is settled before the motion that it changes.
 2. **Quorum.** No vote opens without the required number of members present.

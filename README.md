@@ -159,6 +159,8 @@ It's also proved that the library doesn't refuse what's in order:
   which nobody has spoken, nobody stands aside and debate is open.
 - They don't say that every motion gets decided. One whose voters are on the roll but stay away holds
   up all other motions until it gets enough, or is withdrawn or postponed.
+- They don't say that nobody can stall. A question that gets its seconds never counts against its
+  mover, so there's no limit for members who second each other, or under bylaws that need no seconds.
 - They take the server's word for who's present and who sent a report. They don't cover the C code,
   the passing of values to and from it, or the server's lock.
 

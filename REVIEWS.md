@@ -1,5 +1,8 @@
 # Reviews
 
+The owner has settled every case that the two reviews below left to decide. NOTES.md and README.md
+have the rules as they now stand.
+
 ## 2027-01-07, at 28ac6a0
 
 **No bug found.**

@@ -392,7 +392,8 @@ export fn Assembly.quorum(self) -> Int {
 export fn Assembly.next(self) -> Next {
   claim (result is :await_motion | :resume(_)) == @stack.is_empty()
 
-  // No two of these hold at once, so a speech or a vote that's due is always announced.
+  // Given the claim on `await_voters` below, no two of these hold at once. So a speech, a vote or a
+  // drop that's due is always announced.
   claim match result {
     :await_motion => @stack.is_empty() and not @is_resumption_due()
     :resume(motion) => @stack.is_empty() and @is_resumption_due() and @comes_back_first(motion)
