@@ -1,14 +1,5 @@
 # Notes
 
-## Open questions
-- **Should rule 18 reach further?** It counts only what goes without its seconds, on another question.
-  Under bylaws that need no seconds nothing counts, so one member can still move and withdraw closures
-  without end. With nothing pending, a member may also repeat an unseconded motion without limit.
-- **Should a mover's own standing aside let the chair drop their motion?** If the roll has just enough
-  voters, one more member who stands aside makes next say to drop it, even after an adopted closure.
-  That member may be its mover. It takes the server's report and the chair's drop, so it isn't taken
-  to be the mover's act alone (rule 9).
-
 ## Rules that must always hold
 1. **Amendments first.** An amendment is settled before the motion that it changes.
 2. **Quorum.** No vote opens without the required number of members present.
@@ -22,7 +13,8 @@
 8. **Enough ballots.** No question is decided on fewer ballots than the quorum that its vote opened
    with. No bylaws let fewer decide it, even when members stand aside.
 9. **No escape by withdrawing.** A mover alone can't undo an adopted closure, or take a seconded
-   question away from a present member who's waiting to speak on it.
+   question away from a present member who's waiting to speak on it. A mover's standing aside counts
+   like anyone else's, even if the chair may then drop the motion.
 10. **Stray values.** A senseless ballot or motion never stops the server.
 11. **Speeches.** The end of one speech never ends another.
 12. **Kept whole.** A postponed motion is never lost, doubled or changed. It stays on the list until
@@ -37,7 +29,8 @@
 17. **Certain votes stand.** A vote that can be closed, and whose outcome is certain, is never thrown
     away.
 18. **No stalling alone.** Once two of a member's amendments, closures and postponements on a question
-    have been dropped or withdrawn without their seconds, they move no more on that question.
+    have been dropped or withdrawn without their seconds, they move no more on that question. The
+    limit doesn't cover main motions, or bylaws that need no seconds.
 19. **Dropped only if hopeless.** The chair never drops a seconded motion or amendment that the roll
     could still decide.
 20. **Special is never easier.** Making a motion special never makes it easier to adopt.

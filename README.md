@@ -58,6 +58,8 @@ The server has to:
   has that many and the missing ballots couldn't change its outcome.
 - Keep the number that `give_floor` returns, and pass it to `end_speech`. Any other number is
   refused, so a late report never ends another speech.
+- Set any further limit on stalling. The library's limit of two unseconded questions doesn't cover
+  main motions, or bylaws that need no seconds.
 - Hold a lock around each call, if threads share an assembly.
 - Go by a wording's size, and escape it for the screen or the minutes. It's kept just as it was
   moved, with any zero bytes and control characters.
