@@ -20,6 +20,15 @@ const usual = Bylaws {
   closure_majority: Majority { ..two_thirds, base: :votes_cast },
 }
 
+// The bylaws of hosts/c/meeting.c.
+const small_caller = Bylaws {
+  ..usual,
+  second_call_quorum: 2,
+  seconds_needed: 1,
+  max_turns: 2,
+  closure_majority: two_thirds,
+}
+
 const five_members = [1, 2, 3, 4, 5]
 
 // The numbers that C passes.
@@ -38,14 +47,7 @@ fn full_house(bylaws: Bylaws = usual) -> Assembly {
 // Returns an assembly under the small caller's bylaws, at which member 1 has moved question 1 and
 // member 2 has seconded it.
 fn seconded_motion(wording: Str = "Comprar dos notebooks") -> Assembly {
-  var assembly = full_house(Bylaws {
-    ..usual,
-    second_call_quorum: 2,
-    seconds_needed: 1,
-    max_turns: 2,
-    closure_majority: two_thirds,
-  })
-
+  var assembly = full_house(small_caller)
   assembly.second(2, assembly.move(1, wording))
   assembly
 }
@@ -1276,4 +1278,112 @@ test "a passage and the words that replace it may have bars" {
   var assembly = seconded_motion("Plan A|B")
   _ = assembly.propose(1, "A|B", "C|D")
   expect assembly.wording_if_adopted() == "Plan C|D"
+}
+
+test "a hand may go up on the motion during its amendment's vote" {
+  var assembly = seconded_motion(accounts)
+  expect assembly.propose(1, "2026", "2025") == 2
+  assembly.second(1, 2)
+  vote = assembly.open_vote(2)
+  expect assembly.raise_hand(4, 2) fails :vote_in_progress
+  for member in [4, 3] { assembly.raise_hand(member, 1) }
+  assembly.cast_all([1, 2, 3], vote, yes)
+  expect assembly.close_vote(vote).is_adopted
+  expect assembly.pending()?.wording == "Aprobar el balance de 2025"
+  expect assembly.speakers() == [4, 3]
+}
+
+test "a vote with only abstentions can be canceled until the last ballot is in" {
+  var assembly = seconded_motion(accounts)
+  expect assembly.open_vote(1) == 1
+  assembly.cast_all([1, 2, 3, 4], 1, abstain)
+  assembly.cancel_vote(1)
+
+  expect assembly.open_vote(1) == 2
+  assembly.cast_all(five_members, 2, abstain)
+  expect assembly.cancel_vote(2) fails :outcome_certain
+  decision = assembly.close_vote(2)
+  expect not decision.is_adopted
+  expect decision.tally == Tally { yes: 0, no: 0, abstained: 5, silent: 0 }
+}
+
+test "the same ballots may leave a postponement in doubt, and a closure certain to fail" {
+  var assembly = seconded_motion(accounts)
+  expect assembly.move_postponement(3, 1) == 2
+  assembly.second(2, 2)
+  expect assembly.open_vote(2) == 1
+  assembly.cast(3, 1, yes)
+  assembly.cast_all([4, 5], 1, no)
+  assembly.cancel_vote(1)
+  assembly.withdraw(3, 2)
+
+  expect assembly.move_closure(3, 1) == 3
+  assembly.second(2, 3)
+  expect assembly.open_vote(3) == 2
+  assembly.cast(3, 2, yes)
+  assembly.cast_all([4, 5], 2, no)
+  expect assembly.cancel_vote(2) fails :outcome_certain
+}
+
+test "a postponed amendment's debate stays closed, and its motion's stays open" {
+  var assembly = seconded_motion(accounts)
+  assembly.raise_hand(5, 1)
+  expect assembly.propose(1, "2026", "2025") == 2
+  assembly.second(1, 2)
+  expect assembly.move_closure(3, 2) == 3
+  assembly.second(2, 3)
+  expect assembly.divide(3, [1, 2, 3, 4], []).is_adopted
+  expect assembly.move_postponement(3, 2) == 4
+  assembly.second(2, 4)
+  expect assembly.divide(4, [1, 2, 3], []).is_adopted
+
+  assembly.resume(1)
+  expect assembly.next() == :open_vote(2)
+  expect assembly.raise_hand(4, 2) fails :debate_closed
+  assembly.raise_hand(4, 1)
+  expect not assembly.divide(2, [], [1, 2, 3]).is_adopted
+  expect assembly.speakers() == [5, 4]
+}
+
+test "a mover's standing aside counts like anyone else's, even after an adopted closure" {
+  var assembly = seconded_motion(accounts)
+  for member in 3..=5 { assembly.stand_aside(member, 1) }
+  expect assembly.move_closure(2, 1) == 2
+  assembly.second(3, 2)
+  expect assembly.divide(2, [1, 2, 3, 4], []).is_adopted
+  expect assembly.next() == :await_voters(1)
+  expect assembly.drop_question(1) fails :already_seconded
+  assembly.stand_aside(1, 1)
+  expect assembly.next() == :drop_question(1)
+  assembly.drop_question(1)
+}
+
+test "a main motion that goes without its seconds doesn't count against its mover" {
+  var assembly = full_house(small_caller)
+  for motion in [1, 2] {
+    expect assembly.move(4, "Pintar la oficina") == motion
+    assembly.drop_question(motion)
+  }
+
+  expect assembly.move(4, "Pintar la oficina") == 3
+  assembly.second(2, 3)
+  expect assembly.move_closure(4, 3) == 4
+}
+
+test "nothing counts against a mover under bylaws that need no seconds" {
+  var assembly = full_house(Bylaws { ..small_caller, seconds_needed: 0 })
+  assembly.second(2, assembly.move(1, accounts))
+  for closure in [2, 3] {
+    expect assembly.move_closure(4, 1) == closure
+    assembly.withdraw(4, closure)
+  }
+
+  expect assembly.move_closure(4, 1) == 4
+  expect assembly.next() == :open_vote(4)
+}
+
+test "a passage may be part of a longer word" {
+  var assembly = seconded_motion("Pagar a todos")
+  _ = assembly.propose(1, "dos", "tres")
+  expect assembly.wording_if_adopted() == "Pagar a totres"
 }
