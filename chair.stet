@@ -17,6 +17,9 @@ import ./rules/question {
 import ./rules/refusal { Refusal }
 import ./rules/vote { Choice, Vote, VoteId, read_choice }
 
+part assembly/amending
+part assembly/postponing
+
 // Speeches are numbered from 1 through the whole assembly, and no number is used twice.
 pub type SpeechId = Int
 
@@ -51,12 +54,6 @@ pub type Next =
 // How a vote came out, for the minutes.
 pub data Decision { question: Question, tally: Tally, is_adopted: Bool }
 
-// Why a motion was last postponed.
-pub type Cause = by_vote | for_want_of_quorum
-
-// The motion is the first question, and its unsettled amendments follow as they lay on the stack.
-pub data PostponedMotion { cause: Cause, questions: List<Question> }
-
 // What's happening on the pending question.
 type Floor = free | speaking(Member) | voting(Vote)
 
@@ -74,12 +71,6 @@ type Business {
   // seconds.
   unseconded: Map<Member, Int> = Map(),
 }
-
-// The whole stack, as it was when its motion was postponed.
-type PostponedStack { cause: Cause, stack: List<Business> }
-  claim @stack.size > 0
-
-fn PostponedStack.motion_id(self) -> QuestionId { @stack[0].question.id }
 
 // One meeting. Nothing else may use it while a call edits it.
 pub type Assembly {
@@ -573,71 +564,6 @@ export fn Assembly.is_standing_aside(self, member: Member) -> Bool {
   @stack.first() is some(motion) and motion.standing_aside.has(member)
 }
 
-// Returns where the pending question has these exact bytes, if that's in just one place.
-export fn Assembly.find_passage(self, question: QuestionId, words: [u8]) -> Passage fails Refusal {
-  claim succeeds
-    == (@pending() is some(pending)
-      and pending.id == question
-      and words.utf8() is not none
-      and pending.says_once(words))
-
-  // **Faithful wording.** The passage is just these words, in the question as it reads now.
-  claim if succeeds {
-    @pending() is some(pending)
-      and result.question == question
-      and result.revision == pending.revision
-      and pending.has_passage(result)
-      and pending.wording.bytes[result.start..result.end] == words
-  }
-
-  @stack[@pending_level(question)].question.find_passage(read_words(words))
-}
-
-// Reports an amendment, which would put `words` in place of a passage of the pending question. It
-// becomes the pending question itself.
-export fn Assembly.amend(edit self, mover: Member, passage: Passage, words: [u8]) -> QuestionId
-    fails Refusal {
-  claim succeeds == (old self).may_amend(mover, passage, words)
-
-  // **Faithful wording.**
-  claim if succeeds {
-    @depth() == (old self).depth() + 1
-      and @pending() is some(moved)
-      and moved.id == result
-      and moved.mover == mover
-      and moved.purpose == :amendment(passage)
-      and moved.wording.bytes == words
-  }
-
-  top = @level_to_move_on(mover, passage.question)
-  @stack[top].debate.check_open()
-  if top >= @bylaws.max_amendment_depth { fail :too_many_amendments }
-  if passage.revision != @stack[top].question.revision { fail :wording_changed }
-  if not @stack[top].question.has_passage(passage) { fail :no_such_passage }
-  wording = read_words(words)
-  if is_blank(@motion_if_all_adopted(@stack[top].question.reworded(passage, wording))) {
-    fail :blank_motion
-  }
-
-  @push_question(mover, :amendment(passage), wording)
-}
-
-// If an amendment is pending, returns how the question under it would read once it's adopted.
-export fn Assembly.wording_if_adopted(self) -> Text? {
-  // **Faithful wording.** Members are shown just what their vote would do.
-  claim if @pending() is some(moved) and moved.purpose is :amendment(passage) {
-    before = @stack[@stack.size - 2].question.wording.bytes
-    result is some(after)
-      and after.bytes == before[..passage.start] + moved.wording.bytes + before[passage.end..]
-  } else {
-    result is none
-  }
-
-  pending = (try @stack.last()).question
-  :amendment(passage) = pending.purpose else return none
-  @stack[@stack.size - 2].question.reworded(passage, pending.wording)
-}
-
 // Reports a motion to close debate on the pending question. It's voted on without being debated.
 export fn Assembly.move_closure(edit self, mover: Member, question: QuestionId) -> QuestionId
     fails Refusal {
@@ -659,93 +585,6 @@ export fn Assembly.move_closure(edit self, mover: Member, question: QuestionId) 
   // It couldn't be voted on, so it would silence the speakers without a majority.
   if not @has_quorum() { fail :no_quorum }
   @push_question(mover, :closure(question), "")
-}
-
-// Reports a motion to postpone the motion with its amendments. It names the pending question, and
-// is voted on without being debated.
-export fn Assembly.move_postponement(edit self, mover: Member, question: QuestionId) -> QuestionId
-    fails Refusal {
-  claim succeeds
-    == ((old self).is_pending(question)
-      and (old self).pending()?.purpose is some(:motion(_) | :amendment(_))
-      and (old self).seconds_missing() <= 0
-      and (old self).may_step_in(mover)
-      and (old self).has_moves_left(mover)
-      and @members_missing() <= 0)
-
-  claim if succeeds {
-    @depth() == (old self).depth() + 1
-      and @pending() is some(moved)
-      and moved.id == result
-      and moved.mover == mover
-      and moved.purpose == :postponement(@stack[0].question.id)
-      and moved.wording.is_empty()
-  }
-
-  top = @level_to_move_on(mover, question)
-  if @stack[top].question.purpose.is_procedural() { fail :not_postponable }
-  if not @has_quorum() { fail :no_quorum }
-  @push_question(mover, :postponement(@stack[0].question.id), "")
-}
-
-// Postpones the motion with its amendments, in place of waiting for a quorum. It names the pending
-// question.
-export fn Assembly.postpone_without_quorum(edit self, question: QuestionId) fails Refusal {
-  claim succeeds
-    == ((old self).is_pending(question)
-      and (old self).pending()?.purpose is some(:motion(_) | :amendment(_))
-      and (old self).next() is :await_quorum(_))
-
-  // **Kept whole.**
-  claim if succeeds {
-    @depth() == 0 and is_listed_last(old @postponed, @postponed, :for_want_of_quorum, old @stack)
-  }
-
-  top = @level_ready_for_vote(question)
-  if @stack[top].question.purpose.is_procedural() { fail :not_postponable }
-  if @has_quorum() { fail :quorum_present }
-  @put_aside(:for_want_of_quorum)
-}
-
-// Returns how many motions are postponed.
-export fn Assembly.postponed_count(self) -> Int { @postponed.size }
-
-// Returns a copy of a postponed motion. They're in the order of their latest postponement, from 0.
-export fn Assembly.postponed_at(self, position: Int) -> PostponedMotion? {
-  claim if @postponed.get(position) is some(kept) {
-    result is some(shown)
-      and shown.cause == kept.cause
-      and shown.questions == questions_in(kept.stack)
-  } else {
-    result is none
-  }
-
-  PostponedStack { cause, stack } = try @postponed.get(position)
-  PostponedMotion { cause, questions: stack.map(business => business.question) }
-}
-
-// Brings back a postponed motion with its amendments, when nothing is pending. It takes no vote and
-// no quorum.
-export fn Assembly.resume(edit self, motion: QuestionId) fails Refusal {
-  claim succeeds
-    == ((old self).depth() == 0
-      and (not (old self).is_resumption_due() or (old self).comes_back_first(motion))
-      and any kept in old @postponed { kept.motion_id() == motion })
-
-  // **Kept whole.** The stack is just as it left, and the rest of the list stays as it was.
-  claim if succeeds { @question_at(0)?.id == motion }
-  claim if succeeds {
-    any position, kept in old @postponed {
-      kept.motion_id() == motion
-        and identical(@stack, kept.stack)
-        and identical(@postponed, (old @postponed)[..position] + (old @postponed)[position + 1..])
-    }
-  }
-
-  if not @stack.is_empty() { fail :business_pending }
-  position = @postponed.find_where(kept => kept.motion_id() == motion) else fail :not_postponed
-  if @motion_due_back() is some(due) and due != motion { fail :resumption_due }
-  @stack = @postponed.remove(position).stack
 }
 
 // Reports that a member seconds the pending question. Doing so again changes nothing.
@@ -1165,30 +1004,6 @@ fn Assembly.discard_pending(edit self) {
   @stack.truncate(top)
 }
 
-fn Assembly.put_aside(edit self, cause: Cause) {
-  proved require @stack.size > 0 and @floor is :free
-
-  @postponed.push(PostponedStack { cause, stack: replace(edit @stack, []) })
-}
-
-// Returns how the motion would read if the pending question had this wording, and every amendment
-// in the stack were adopted.
-fn Assembly.motion_if_all_adopted(self, take pending_wording: Text) -> Text {
-  spec motion = motion_from(@stack, @stack.size - 1, (old pending_wording).bytes)
-  claim result.bytes == motion
-
-  var wording = pending_wording
-  for level, business in reverse @stack {
-    invariant motion_from(@stack, level - 1, wording.bytes) == motion
-
-    if business.question.purpose is :amendment(passage) {
-      wording = @stack[level - 1].question.reworded(passage, wording)
-    }
-  }
-
-  wording
-}
-
 // Returns where a question is in the stack, if it's the pending one.
 fn Assembly.pending_level(self, question: QuestionId) -> Size fails Refusal {
   pending = @stack.last() else fail :not_pending
@@ -1221,12 +1036,6 @@ fn Assembly.level_of(self, question: QuestionId) -> Size fails Refusal {
 
 fn Assembly.current_vote(self, id: VoteId) -> read Vote fails Refusal {
   if @floor is :voting(vote) and vote.id == id { vote } else { fail :vote_not_open }
-}
-
-// Returns the motion that has to be resumed now, if any.
-fn Assembly.motion_due_back(self) -> QuestionId? {
-  if not @stack.is_empty() or not @has_quorum() { return none }
-  (try @postponed.first_where(kept => kept.cause is :for_want_of_quorum)).motion_id()
 }
 
 fn Assembly.has_quorum(self) -> Bool { @present_count() >= @quorum() }
@@ -1316,34 +1125,6 @@ spec fn is_well_stacked(stack: [Business], bylaws: Bylaws) -> Bool {
   }
 }
 
-// Whether the motion says something, whichever of its amendments are adopted.
-spec fn is_never_blank(stack: [Business]) -> Bool {
-  (stack.is_empty() or says_something(stack[0].question.wording.bytes))
-    and every level, business in stack {
-      business.question.purpose is :closure(_) | :postponement(_)
-        or says_something(motion_from(stack, level, business.question.wording.bytes))
-    }
-}
-
-spec fn share_no_id(stack: [Business], other_stack: [Business]) -> Bool {
-  every business in stack {
-    every other in other_stack { business.question.id != other.question.id }
-  }
-}
-
-// Whether the list has gained this stack at its end, and is otherwise as it was.
-spec fn is_listed_last(
-  before: [PostponedStack],
-  after: [PostponedStack],
-  cause: Cause,
-  stack: [Business],
-) -> Bool {
-  after.last() is some(kept)
-    and kept.cause == cause
-    and identical(kept.stack, stack)
-    and identical(after[..after.size - 1], before)
-}
-
 spec fn may_lie_on(purpose: Purpose, under: Question, motion: Question) -> Bool {
   under.purpose is :motion(_) | :amendment(_) and match purpose {
     :motion(_) => false
@@ -1358,55 +1139,6 @@ spec fn Business.has_adopted_closure(self) -> Bool {
 }
 
 spec fn questions_in(stack: [Business]) -> [Question] { stack.map(business => business.question) }
-
-// The motion's wording, if a question with these words were adopted, and then each amendment under
-// it were too.
-spec fn motion_with(under: [Question], purpose: Purpose, words: [u8]) -> [u8] {
-  amended = under.last() else return words
-  before = amended.wording.bytes
-  if purpose is :amendment(passage) and 0 <= passage.start <= passage.end <= before.size {
-    motion_with(
-      under[..under.size - 1],
-      amended.purpose,
-      before[..passage.start] + words + before[passage.end..],
-    )
-  } else {
-    motion_with(under[..under.size - 1], amended.purpose, words)
-  }
-}
-
-// The same, if the question at this level of the stack had these words.
-spec fn motion_from(stack: [Business], level: Int, words: [u8]) -> [u8] {
-  business = stack.get(level) else return words
-  motion_with(questions_in(stack[..level]), business.question.purpose, words)
-}
-
-// Amendments give the same wording, whether the motion under them is ordinary or special.
-proof fn matter_changes_no_word(
-  before: [Question],
-  after: [Question],
-  purpose: Purpose,
-  words: [u8],
-) {
-  require before.size == after.size
-  require every level, question in before {
-    after[level].wording == question.wording
-      and (level == 0 or after[level].purpose == question.purpose)
-  }
-
-  claim motion_with(after, purpose, words) == motion_with(before, purpose, words)
-
-  if before.last() is some(amended) {
-    top = before.size - 1
-    wording = amended.wording.bytes
-    if purpose is :amendment(passage) and 0 <= passage.start <= passage.end <= wording.size {
-      reworded = wording[..passage.start] + words + wording[passage.end..]
-      matter_changes_no_word(before[..top], after[..top], amended.purpose, reworded)
-    } else {
-      matter_changes_no_word(before[..top], after[..top], amended.purpose, words)
-    }
-  }
-}
 
 spec fn Assembly.may_raise_hand(self, member: Member, question: QuestionId) -> Bool {
   @attendance.present.has(member)
@@ -1436,21 +1168,6 @@ spec fn only_hand_lowered(
       }
   }
 }
-
-spec fn Assembly.is_resumption_due(self) -> Bool {
-  @members_missing() <= 0 and any kept in @postponed { kept.cause is :for_want_of_quorum }
-}
-
-// Whether this is the earliest motion on the list that was postponed for want of a quorum.
-spec fn Assembly.comes_back_first(self, motion: QuestionId) -> Bool {
-  any position, kept in @postponed {
-    kept.motion_id() == motion
-      and kept.cause is :for_want_of_quorum
-      and every earlier in 0..position { @postponed[earlier].cause is :by_vote }
-  }
-}
-
-// The claims use these terms, which are all about the pending question.
 
 spec fn Assembly.is_waiting(self, member: Member) -> Bool {
   @attendance.present.has(member)
@@ -1561,14 +1278,4 @@ spec fn Assembly.may_move_on(self, mover: Member, question: QuestionId) -> Bool 
     and @may_step_in(mover)
     and @has_moves_left(mover)
     and not @stack[@stack.size - 1].debate.is_closed
-}
-
-spec fn Assembly.may_amend(self, mover: Member, passage: Passage, words: [u8]) -> Bool {
-  pending = @stack.last() else return false
-  amendments_stacked = @stack.size - 1
-  @may_move_on(mover, passage.question)
-    and amendments_stacked + 1 <= @bylaws.max_amendment_depth
-    and pending.question.has_passage(passage)
-    and is_utf8(words)
-    and says_something(motion_with(questions_in(@stack), :amendment(passage), words))
 }
