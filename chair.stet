@@ -19,6 +19,8 @@ import ./rules/vote { Choice, Vote, VoteId, read_choice }
 
 part assembly/amending
 part assembly/speaking
+part assembly/voting
+part assembly/standing_aside
 part assembly/postponing
 
 // What's in order next.
@@ -48,9 +50,6 @@ pub type Next =
   // Too few on the whole roll may vote on this motion or amendment, so the chair should drop it.
   // Members may still do all that they may while voters are awaited.
   | drop_question(QuestionId)
-
-// How a vote came out, for the minutes.
-pub data Decision { question: Question, tally: Tally, is_adopted: Bool }
 
 // What's happening on the pending question.
 type Floor = free | speaking(Member) | voting(Vote)
@@ -529,39 +528,6 @@ export fn Assembly.mark_special(edit self, question: QuestionId) fails Refusal {
   }
 }
 
-// Reports that a member, who may be absent, won't vote on the motion or on any amendment to it.
-// There may be questions above it. Doing so again changes nothing, and there's no way back.
-export fn Assembly.stand_aside(edit self, member: Member, motion: QuestionId) fails Refusal {
-  claim succeeds
-    == (@attendance.roll.has(member)
-      and (old self).question_at(0)?.id == motion
-      and old @floor is not :voting(_))
-  claim if succeeds {
-    every other: Member {
-      @is_standing_aside(other) == (other == member or (old self).is_standing_aside(other))
-    }
-  }
-
-  // **Still a member.** No speech ends, and no hand, turn or other motion is touched.
-  claim identical(self, Assembly { ..old self, stack: @stack })
-  claim every level, business in @stack {
-    before = (old @stack)[level]
-    identical(Business { ..business, standing_aside: before.standing_aside }, before)
-  }
-
-  if not @attendance.roll.has(member) { fail :not_a_member }
-  if @stack.first()?.question.id != motion { fail :not_the_motion }
-  @check_not_voting()
-  @stack[0].standing_aside.add(member)
-}
-
-// Returns whether a member stands aside from the motion on the stack, if there is one.
-export fn Assembly.is_standing_aside(self, member: Member) -> Bool {
-  claim result == (@depth() > 0 and @stack[0].standing_aside.has(member))
-
-  @stack.first() is some(motion) and motion.standing_aside.has(member)
-}
-
 // Reports that a member seconds the pending question. Doing so again changes nothing.
 export fn Assembly.second(edit self, member: Member, question: QuestionId) fails Refusal {
   claim succeeds
@@ -649,196 +615,6 @@ export fn Assembly.withdraw(edit self, member: Member, question: QuestionId) fai
   @discard_pending()
 }
 
-// Opens the vote on the pending question. The members who are present now are its voters, apart
-// from any who stand aside from it.
-export fn Assembly.open_vote(edit self, question: QuestionId) -> VoteId fails Refusal {
-  // **Amendments first.**
-  claim if succeeds { (old self).pending()?.id == question }
-
-  // **Quorum.**
-  claim if succeeds { @present_count() >= @quorum() }
-  claim succeeds == ((old self).next() == :open_vote(question))
-  claim if succeeds { result == old @votes_opened + 1 and @votes_opened == result }
-  claim if succeeds {
-    @floor is :voting(vote)
-      and vote.id == result
-      and vote.quorum == (old self).quorum()
-      and vote.ballots.is_empty()
-      and every member: Member { vote.voters.has(member) == (old self).may_vote(member) }
-  }
-
-  // **Still a member.** A present member is left out only of what they themselves stand aside from.
-  claim if succeeds and @floor is :voting(vote) {
-    every member in @attendance.present {
-      if not @is_standing_aside(member)
-          or @pending()?.purpose is some(:closure(_) | :postponement(_)) {
-        vote.voters.has(member)
-      }
-    }
-  }
-
-  _ = @level_ready_for_vote(question)
-  if not @has_quorum() { fail :no_quorum }
-
-  // Such a vote could never get enough ballots to close.
-  if @voter_count() < @quorum() { fail :too_few_voters }
-
-  @votes_opened += 1
-  @floor = :voting(Vote(@votes_opened, @voters(), @quorum()))
-  @votes_opened
-}
-
-// Reports a member's ballot, which is one of Choice's constants. Their first one stands, even if
-// they then leave.
-export fn Assembly.cast(edit self, member: Member, vote: VoteId, choice: Int) fails Refusal {
-  // **Counted once.** Each voter who's present gets one ballot, and it changes nobody else's.
-  claim succeeds
-    == (old @floor is :voting(before)
-      and before.id == vote
-      and @is_present(member)
-      and before.voters.has(member)
-      and not before.ballots.has(member)
-      and (choice == Int(Choice.yes) or choice == Int(Choice.no) or choice == Int(Choice.abstain)))
-  claim if succeeds and old @floor is :voting(before) {
-    @floor is :voting(after)
-      and after.id == vote
-      and after.voters == before.voters
-      and after.quorum == before.quorum
-      and after.ballots.get(member) is some(recorded)
-      and Int(recorded) == choice
-      and every other: Member {
-        other == member or after.ballots.get(other) == before.ballots.get(other)
-      }
-  }
-
-  @check_present(member)
-  stands_aside = @is_on_substance() and @is_standing_aside(member)
-  if edit @floor is :voting(open) and open.id == vote {
-    if stands_aside { fail :standing_aside }
-    open.cast(member, read_choice(choice))
-  } else {
-    fail :vote_not_open
-  }
-}
-
-// If a vote is open, returns how many more ballots it needs before it can be closed.
-export fn Assembly.ballots_needed(self) -> Int? {
-  claim if @floor is :voting(vote) {
-    result is some(needed)
-      and needed
-        == if vote.ballots.size < vote.quorum { vote.quorum - vote.ballots.size } else { 0 }
-  } else {
-    result is none
-  }
-
-  if @floor is :voting(vote) { vote.ballots_needed() } else { none }
-}
-
-// Closes a vote and settles its question, once it has as many ballots as the quorum that it opened
-// with. The other voters may stay silent.
-export fn Assembly.close_vote(edit self, vote: VoteId) -> Decision fails Refusal {
-  claim succeeds
-    == (old @floor is :voting(open) and open.id == vote and open.ballots.size >= open.quorum)
-  claim if succeeds { (old self).pending() == result.question and @floor is :free }
-
-  // **Kept whole.** An adopted postponement lists all that was under it, and no other vote does.
-  claim if succeeds {
-    if result.is_adopted and result.question.purpose is :postponement(motion) {
-      under = (old @stack)[..old @stack.size - 1]
-      @depth() == 0
-        and (old self).question_at(0)?.id == motion
-        and is_listed_last(old @postponed, @postponed, :by_vote, under)
-    } else {
-      @depth() == (old self).depth() - 1 and identical(@postponed, old @postponed)
-    }
-  }
-
-  // **Enough ballots.** The minutes never show a question that was decided by too few members.
-  claim if succeeds and old @floor is :voting(open) {
-    result.tally.yes + result.tally.no + result.tally.abstained >= open.quorum
-  }
-
-  // **Majority.**
-  claim if succeeds and old @floor is :voting(open) { result.tally == open.tally() }
-  claim if succeeds {
-    result.is_adopted == match result.question.purpose {
-      :motion(:ordinary) => @bylaws.ordinary_majority.is_reached(result.tally)
-      :motion(:special) => @bylaws.special_majority.is_reached(result.tally)
-      :amendment(_) => @bylaws.ordinary_majority.is_reached(result.tally)
-      :closure(_) => @bylaws.closure_majority.is_reached(result.tally)
-      :postponement(_) => @bylaws.ordinary_majority.is_reached(result.tally)
-    }
-  }
-
-  // Whatever the bylaws, nothing is adopted without more yeses than noes.
-  claim if succeeds and result.is_adopted { result.tally.yes > result.tally.no }
-
-  // **Faithful wording.** An adopted amendment replaces its passage, and no other word changes.
-  claim if succeeds {
-    every level, business in @stack {
-      before = (old @stack)[level].question
-      if level == @stack.size - 1
-          and result.is_adopted
-          and result.question.purpose is :amendment(passage) {
-        business.question.wording.bytes
-          == before.wording.bytes[..passage.start]
-            + result.question.wording.bytes
-            + before.wording.bytes[passage.end..]
-      } else {
-        business.question == before
-      }
-    }
-  }
-
-  // Each adopted amendment makes a new revision, so no older passage fits the new wording.
-  claim if succeeds and result.is_adopted and result.question.purpose is :amendment(passage) {
-    @pending() is some(amended) and amended.revision == passage.revision + 1
-  }
-
-  // An adopted closure ends the debate just under it, and no other vote silences anyone.
-  claim if succeeds {
-    every level, business in @stack {
-      if result.is_adopted and result.question.purpose == :closure(business.question.id) {
-        business.debate.is_closed
-      } else {
-        identical(business.debate, (old @stack)[level].debate)
-      }
-    }
-  }
-
-  current = @current_vote(vote)
-  if current.ballots_needed() > 0 { fail :too_few_ballots }
-  tally = current.tally()
-  new_wording = @wording_if_adopted()
-  @floor = :free
-  Business { question, .. } = @stack.remove(@stack.size - 1)
-  is_adopted = @bylaws.majority_for(question.purpose).is_reached(tally)
-  if is_adopted and new_wording is some(wording) {
-    edit amended = @stack[@stack.size - 1].question
-    amended.wording = wording
-    amended.revision += 1
-  }
-
-  // Without this step, the proof needs a long search.
-  prove is_never_blank(@stack)
-  if is_adopted and question.purpose is :closure(_) { @stack[@stack.size - 1].debate.close() }
-  if is_adopted and question.purpose is :postponement(_) { @put_aside(:by_vote) }
-  Decision { question, tally, is_adopted }
-}
-
-// Throws a vote's ballots away and leaves its question pending, as when the remote link has failed.
-// It's refused once the vote has enough ballots to close, and the rest couldn't change its outcome.
-export fn Assembly.cancel_vote(edit self, vote: VoteId) fails Refusal {
-  claim succeeds
-    == (old @floor is :voting(open) and open.id == vote and not (old self).is_vote_decided())
-  claim if succeeds { @floor is :free }
-
-  current = @current_vote(vote)
-  majority = @bylaws.majority_for(@stack[@stack.size - 1].question.purpose)
-  if current.ballots_needed() == 0 and current.is_certain(majority) { fail :outcome_certain }
-  @floor = :free
-}
-
 fn Assembly.push_question(edit self, mover: Member, purpose: Purpose, wording: Str) -> QuestionId {
   proved require if purpose is :amendment(_) { @stack.size <= @bylaws.max_amendment_depth }
   proved require if @stack.last() is some(pending) {
@@ -885,52 +661,11 @@ fn Assembly.level_to_move_on(self, mover: Member, question: QuestionId) -> Size 
   top
 }
 
-// Returns a question's level, if nothing but the quorum could hold up its vote.
-fn Assembly.level_ready_for_vote(self, question: QuestionId) -> Size fails Refusal {
-  top = @pending_level(question)
-  @check_floor_is_free()
-  if not @is_seconded(@stack[top]) { fail :needs_seconds }
-  if @next_speaker(@stack[top]) is not none { fail :speakers_waiting }
-  top
-}
-
 fn Assembly.level_of(self, question: QuestionId) -> Size fails Refusal {
   @stack.find_where(business => business.question.id == question) else fail :not_on_stack
 }
 
-fn Assembly.current_vote(self, id: VoteId) -> read Vote fails Refusal {
-  if @floor is :voting(vote) and vote.id == id { vote } else { fail :vote_not_open }
-}
-
 fn Assembly.has_quorum(self) -> Bool { @present_count() >= @quorum() }
-
-// Returns whether the pending question is the motion or an amendment, which standing aside covers.
-fn Assembly.is_on_substance(self) -> Bool {
-  @stack.last() is some(pending) and not pending.question.purpose.is_procedural()
-}
-
-// Returns the voters that the pending question would have, if its vote opened now.
-fn Assembly.voters(self) -> Set<Member> {
-  claim every member: Member { result.has(member) == @may_vote(member) }
-  claim result.size == @voter_count()
-
-  if not @is_on_substance() { return @attendance.present }
-  @attendance.present_without(@stack[0].standing_aside)
-}
-
-fn Assembly.voter_count(self) -> Int {
-  if not @is_on_substance() { return @present_count() }
-  @attendance.count_without(@stack[0].standing_aside)
-}
-
-// Returns whether so many stand aside that the motion and its amendments can never be voted on.
-fn Assembly.is_hopeless(self) -> Bool {
-  claim result == (@stack.size > 0 and not @roll_could_decide())
-
-  motion = @stack.first() else return false
-  lowest_quorum = @bylaws.second_call_quorum else @bylaws.quorum
-  @attendance.roll_size_without(motion.standing_aside) < lowest_quorum
-}
 
 fn Assembly.is_seconded(self, business: Business) -> Bool {
   business.seconders.size >= @bylaws.seconds_needed
@@ -939,10 +674,6 @@ fn Assembly.is_seconded(self, business: Business) -> Bool {
 fn Assembly.check_present(self, member: Member) fails Refusal {
   if not @attendance.roll.has(member) { fail :not_a_member }
   if not @is_present(member) { fail :not_present }
-}
-
-fn Assembly.check_not_voting(self) fails Refusal {
-  if @floor is :voting(_) { fail :vote_in_progress }
 }
 
 spec fn is_well_stacked(stack: [Business], bylaws: Bylaws) -> Bool {
@@ -991,35 +722,6 @@ spec fn Assembly.seconds_missing(self) -> Int {
 }
 
 spec fn Assembly.members_missing(self) -> Int { @quorum() - @attendance.present.size }
-
-spec fn Assembly.may_vote(self, member: Member) -> Bool {
-  @attendance.present.has(member)
-    and not (@pending()?.purpose is some(:motion(_) | :amendment(_)) and @is_standing_aside(member))
-}
-
-spec fn Assembly.voters_missing(self) -> Int {
-  if @pending()?.purpose is some(:motion(_) | :amendment(_)) {
-    @quorum() - @attendance.present.difference(@stack[0].standing_aside).size
-  } else {
-    @members_missing()
-  }
-}
-
-// Whether the motion and its amendments would have enough voters if the whole roll came, under
-// either of the bylaws' quorums.
-spec fn Assembly.roll_could_decide(self) -> Bool {
-  motion = @stack.first() else return false
-  voters = @attendance.roll.difference(motion.standing_aside).size
-  voters >= @bylaws.quorum or (@bylaws.second_call_quorum is some(lower) and voters >= lower)
-}
-
-// Whether a vote could be closed now, and no missing ballot could change its outcome.
-spec fn Assembly.is_vote_decided(self) -> Bool {
-  @floor is :voting(vote)
-    and vote.ballots.size >= vote.quorum
-    and @stack.last() is some(pending)
-    and @bylaws.majority_for(pending.question.purpose).is_certain(vote.tally())
-}
 
 // Whether fewer than two of a member's questions on this one have gone without their seconds.
 spec fn Assembly.has_moves_left(self, member: Member) -> Bool {
