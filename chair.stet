@@ -17,11 +17,14 @@ import ./rules/question {
 import ./rules/refusal { Refusal }
 import ./rules/vote { Choice, Vote, VoteId, read_choice }
 
+part assembly/presence
+part assembly/moving
 part assembly/amending
 part assembly/speaking
 part assembly/voting
 part assembly/standing_aside
 part assembly/postponing
+part assembly/discarding
 
 // What's in order next.
 pub type Next =
@@ -53,9 +56,6 @@ pub type Next =
 
 // What's happening on the pending question.
 type Floor = free | speaking(Member) | voting(Vote)
-
-// How many times a member may move on one question and go without seconds.
-const max_unseconded = 2
 
 // A question that hasn't been settled, and how far it has come.
 type Business {
@@ -322,60 +322,6 @@ export fn Assembly.new(bylaws: Bylaws, roll: [Member]) -> Assembly fails BadByla
   Assembly { bylaws, attendance }
 }
 
-// Reports that a member is here, in the room or remotely. A second connection changes nothing.
-export fn Assembly.arrive(edit self, member: Member) fails Refusal {
-  // **Counted once.**
-  claim succeeds == @attendance.roll.has(member)
-  claim if succeeds {
-    @is_present(member)
-      and @present_count()
-        == (old self).present_count() + (if (old self).is_present(member) { 0 } else { 1 })
-  }
-
-  claim every other: Member {
-    other == member or @is_present(other) == (old self).is_present(other)
-  }
-
-  @attendance.arrive(member)
-}
-
-// Reports that a member has gone. For a remote member, that's when their last connection closes.
-export fn Assembly.leave(edit self, member: Member) fails Refusal {
-  claim succeeds == @attendance.roll.has(member)
-  claim every other: Member {
-    @is_present(other) == (other != member and (old self).is_present(other))
-  }
-
-  claim if old @floor is :speaking(speaker) and speaker != member { identical(@floor, old @floor) }
-
-  was_speaking = @has_floor(member)
-  @attendance.leave(member)
-  if was_speaking { @floor = :free }
-}
-
-// Reports that the bylaws' waiting time has passed, so that their lower quorum applies from now on.
-export fn Assembly.begin_second_call(edit self) fails Refusal {
-  claim if @bylaws.second_call_quorum is some(lower) {
-    succeeds and @quorum() == lower
-  } else {
-    fails
-  }
-
-  if @bylaws.second_call_quorum is none { fail :no_second_call }
-  @is_second_call = true
-}
-
-// Returns whether a member has arrived, and hasn't left since.
-export fn Assembly.is_present(self, member: Member) -> Bool { @attendance.present.has(member) }
-
-// Returns how many members are present.
-export fn Assembly.present_count(self) -> Int { @attendance.present.size }
-
-// Returns how many members must be present for a vote to open now.
-export fn Assembly.quorum(self) -> Int {
-  if @is_second_call and @bylaws.second_call_quorum is some(lower) { lower } else { @bylaws.quorum }
-}
-
 // Returns what's in order next. Ask again after each report.
 export fn Assembly.next(self) -> Next {
   claim (result is :await_motion | :resume(_)) == @stack.is_empty()
@@ -462,159 +408,6 @@ export fn Assembly.pending(self) -> Question? {
   @question_at(@depth() - 1)
 }
 
-// Reports a motion, which is in order when nothing is pending or due to be resumed. `matter` is one
-// of Matter's constants.
-export fn Assembly.move(
-  edit self,
-  mover: Member,
-  words: [u8],
-  matter: Int = Int(Matter.ordinary),
-) -> QuestionId fails Refusal {
-  claim succeeds
-    == (@is_present(mover)
-      and (old self).depth() == 0
-      and not (old self).is_resumption_due()
-      and says_something(words)
-      and (matter == Int(Matter.ordinary) or matter == Int(Matter.special)))
-
-  // **Faithful wording.**
-  claim if succeeds {
-    @depth() == 1
-      and @pending() is some(moved)
-      and moved.id == result
-      and moved.mover == mover
-      and moved.purpose is :motion(recorded)
-      and Int(recorded) == matter
-      and moved.wording.bytes == words
-  }
-
-  @check_present(mover)
-  if not @stack.is_empty() { fail :business_pending }
-  if @motion_due_back() is not none { fail :resumption_due }
-  wording = read_words(words)
-  if is_blank(wording) { fail :blank_motion }
-  @push_question(mover, :motion(read_matter(matter)), wording)
-}
-
-// Reports that the motion now needs the special majority, as when it's amended into a merger. There
-// may be questions above it. Doing so again changes nothing.
-export fn Assembly.mark_special(edit self, question: QuestionId) fails Refusal {
-  claim succeeds
-    == ((old self).question_at(0)?.id == question
-      and not ((old self).is_pending(question) and old @floor is :voting(_)))
-
-  // **Majority.** The motion is special, and no question changes in any other way.
-  claim if succeeds {
-    every level, business in @stack {
-      before = (old @stack)[level].question
-      business.question
-        == if level == 0 { Question { ..before, purpose: :motion(:special) } } else { before }
-    }
-  }
-
-  if @stack.first()?.question.id != question { fail :not_the_motion }
-  if @stack.size == 1 { @check_not_voting() }
-  @stack[0].question.purpose = :motion(:special)
-  prove every level, business in @stack {
-    words = business.question.wording.bytes
-    motion_from(@stack, level, words) == motion_from(old @stack, level, words)
-  } by {
-    matter_changes_no_word(
-      questions_in((old @stack)[..level]),
-      questions_in(@stack[..level]),
-      business.question.purpose,
-      business.question.wording.bytes,
-    )
-  }
-}
-
-// Reports that a member seconds the pending question. Doing so again changes nothing.
-export fn Assembly.second(edit self, member: Member, question: QuestionId) fails Refusal {
-  claim succeeds
-    == (@is_present(member)
-      and @is_pending(question)
-      and @pending()?.mover != member
-      and @floor is not :voting(_))
-
-  // Each member's second counts once, and for just this question.
-  claim if succeeds {
-    every level, business in @stack {
-      every other: Member {
-        is_this_second = other == member and business.question.id == question
-        business.seconders.has(other)
-          == (is_this_second or (old @stack)[level].seconders.has(other))
-      }
-    }
-  }
-
-  @check_present(member)
-  top = @pending_level(question)
-  @check_not_voting()
-  if member == @stack[top].question.mover { fail :own_question }
-  @stack[top].seconders.add(member)
-}
-
-// Drops the pending question, once the chair has waited long enough for its seconds. A seconded
-// closure or postponement can be dropped too, while the quorum is missing and no vote is open. A
-// seconded motion or amendment can be dropped only when `next` says to.
-export fn Assembly.drop_question(edit self, question: QuestionId) fails Refusal {
-  claim succeeds
-    == ((old self).is_pending(question)
-      and ((old self).next() is :await_seconds(_) | :drop_question(_)
-        or ((old self).pending()?.purpose is some(:closure(_) | :postponement(_))
-          and @members_missing() > 0
-          and old @floor is not :voting(_))))
-
-  // **Amendments first.**
-  claim if succeeds {
-    (old self).pending()?.id == question and @depth() == (old self).depth() - 1
-  }
-
-  // **No stalling alone.**
-  claim if succeeds { (old self).counts_only_if_unseconded(@stack) }
-
-  top = @pending_level(question)
-  @check_floor_is_free()
-  is_stuck = if @is_on_substance() { @next() is :drop_question(_) } else { not @has_quorum() }
-  if @is_seconded(@stack[top]) and not is_stuck { fail :already_seconded }
-  @discard_pending()
-}
-
-// Reports that the mover takes back the pending question.
-export fn Assembly.withdraw(edit self, member: Member, question: QuestionId) fails Refusal {
-  claim succeeds
-    == ((old self).may_step_in(member)
-      and (old self).pending() is some(pending)
-      and pending.id == question
-      and pending.mover == member
-      and pending.revision <= 0
-      and not (old @stack)[old @stack.size - 1].has_adopted_closure()
-      and ((old self).seconds_missing() > 0
-        or every other: Member { other == member or not (old self).is_waiting(other) }))
-
-  // **Amendments first.**
-  claim if succeeds {
-    (old self).pending()?.id == question and @depth() == (old self).depth() - 1
-  }
-
-  // **No stalling alone.**
-  claim if succeeds { (old self).counts_only_if_unseconded(@stack) }
-
-  @check_present(member)
-  top = @pending_level(question)
-  @check_no_interruption(member)
-  Business { question: pending, debate, .. } = @stack[top]
-  if member != pending.mover { fail :not_the_mover }
-  if pending.revision > 0 { fail :already_amended }
-
-  // A procedural question's own debate is closed from the start, without a vote.
-  if debate.is_closed and not pending.purpose.is_procedural() { fail :closure_adopted }
-  others_are_waiting = debate.hands.any(other => other != member and @is_present(other))
-  if @is_seconded(@stack[top]) and others_are_waiting { fail :speakers_waiting }
-  @floor = :free
-  @discard_pending()
-}
-
 fn Assembly.push_question(edit self, mover: Member, purpose: Purpose, wording: Str) -> QuestionId {
   proved require if purpose is :amendment(_) { @stack.size <= @bylaws.max_amendment_depth }
   proved require if @stack.last() is some(pending) {
@@ -633,17 +426,6 @@ fn Assembly.push_question(edit self, mover: Member, purpose: Purpose, wording: S
   @questions_moved
 }
 
-// Takes the pending question off the stack without a vote. If it lacks its seconds, that counts
-// against its mover, on the question under it.
-fn Assembly.discard_pending(edit self) {
-  proved require @stack.size > 0 and @floor is :free
-
-  top = @stack.size - 1
-  mover = @stack[top].question.mover
-  if top > 0 and not @is_seconded(@stack[top]) { @stack[top - 1].unseconded.increment(mover) }
-  @stack.truncate(top)
-}
-
 // Returns where a question is in the stack, if it's the pending one.
 fn Assembly.pending_level(self, question: QuestionId) -> Size fails Refusal {
   pending = @stack.last() else fail :not_pending
@@ -651,29 +433,8 @@ fn Assembly.pending_level(self, question: QuestionId) -> Size fails Refusal {
   @stack.size - 1
 }
 
-// Returns a question's level, if this member may move another question on it.
-fn Assembly.level_to_move_on(self, mover: Member, question: QuestionId) -> Size fails Refusal {
-  @check_present(mover)
-  top = @pending_level(question)
-  @check_no_interruption(mover)
-  if not @is_seconded(@stack[top]) { fail :needs_seconds }
-  if (@stack[top].unseconded.get(mover) else 0) >= max_unseconded { fail :too_many_unseconded }
-  top
-}
-
 fn Assembly.level_of(self, question: QuestionId) -> Size fails Refusal {
   @stack.find_where(business => business.question.id == question) else fail :not_on_stack
-}
-
-fn Assembly.has_quorum(self) -> Bool { @present_count() >= @quorum() }
-
-fn Assembly.is_seconded(self, business: Business) -> Bool {
-  business.seconders.size >= @bylaws.seconds_needed
-}
-
-fn Assembly.check_present(self, member: Member) fails Refusal {
-  if not @attendance.roll.has(member) { fail :not_a_member }
-  if not @is_present(member) { fail :not_present }
 }
 
 spec fn is_well_stacked(stack: [Business], bylaws: Bylaws) -> Bool {
@@ -715,36 +476,4 @@ spec fn questions_in(stack: [Business]) -> [Question] { stack.map(business => bu
 
 spec fn Assembly.is_pending(self, question: QuestionId) -> Bool {
   @stack.last() is some(pending) and pending.question.id == question
-}
-
-spec fn Assembly.seconds_missing(self) -> Int {
-  if @stack.last() is some(pending) { @bylaws.seconds_needed - pending.seconders.size } else { 0 }
-}
-
-spec fn Assembly.members_missing(self) -> Int { @quorum() - @attendance.present.size }
-
-// Whether fewer than two of a member's questions on this one have gone without their seconds.
-spec fn Assembly.has_moves_left(self, member: Member) -> Bool {
-  @stack.last() is some(pending) and (pending.unseconded.get(member) else 0) < 2
-}
-
-// Whether these questions, which were under the pending one, have the right counts once it's gone.
-// If it lacked its seconds, its mover has one more on the last of them, and no other count changes.
-spec fn Assembly.counts_only_if_unseconded(self, under: [Business]) -> Bool {
-  under.size == @stack.size - 1 and every level, business in under {
-    every member: Member {
-      before = @stack[level].unseconded.get(member) else 0
-      counts = level == under.size - 1 and @seconds_missing() > 0 and @pending()?.mover == member
-      (business.unseconded.get(member) else 0)
-        == if counts { min(before + 1, Int.max_value()) } else { before }
-    }
-  }
-}
-
-spec fn Assembly.may_move_on(self, mover: Member, question: QuestionId) -> Bool {
-  @is_pending(question)
-    and @seconds_missing() <= 0
-    and @may_step_in(mover)
-    and @has_moves_left(mover)
-    and not @stack[@stack.size - 1].debate.is_closed
 }
