@@ -18,6 +18,7 @@ import ./rules/refusal { Refusal }
 import ./rules/vote { Choice, Vote, VoteId, read_choice }
 
 part assembly/presence
+part assembly/stack
 part assembly/moving
 part assembly/amending
 part assembly/speaking
@@ -25,49 +26,10 @@ part assembly/voting
 part assembly/standing_aside
 part assembly/postponing
 part assembly/discarding
-
-// What's in order next.
-pub type Next =
-  // Nothing is pending. A member may move, or the chair may resume any postponed motion.
-  | await_motion
-  // The pending question needs this many more seconds, or else the chair drops it.
-  | await_seconds(Int)
-  // This member speaks next.
-  | give_floor(Member)
-  // This member has the floor, until they finish or the server's clock says so.
-  | hear_speaker(Member)
-  // The pending question can't be voted on until this many more members are present. The chair may
-  // instead postpone a motion or an amendment, or drop a closure or a postponement.
-  | await_quorum(Int)
-  // This question must be voted on.
-  | open_vote(QuestionId)
-  // This vote is waiting for ballots, until it has enough and the server's clock says to close it.
-  | await_ballots(VoteId)
-  // Every ballot of this vote is in.
-  | close_vote(VoteId)
-  // This motion was postponed for want of a quorum, and must be resumed before any other business.
-  | resume(QuestionId)
-  // The quorum is present, but the pending question's vote needs this many more members who don't
-  // stand aside from it. The chair can't postpone it, but a member may move to.
-  | await_voters(Int)
-  // Too few on the whole roll may vote on this motion or amendment, so the chair should drop it.
-  // Members may still do all that they may while voters are awaited.
-  | drop_question(QuestionId)
+part assembly/next
 
 // What's happening on the pending question.
 type Floor = free | speaking(Member) | voting(Vote)
-
-// A question that hasn't been settled, and how far it has come.
-type Business {
-  question: Question,
-  seconders: Set<Member> = Set(),
-  debate: Debate,
-  // Only the motion has any, and they stand aside from its amendments too.
-  standing_aside: Set<Member> = Set(),
-  // How many of each member's questions on this one were dropped or withdrawn without their
-  // seconds.
-  unseconded: Map<Member, Int> = Map(),
-}
 
 // One meeting. Nothing else may use it while a call edits it.
 pub type Assembly {
@@ -320,160 +282,4 @@ export fn Assembly.new(bylaws: Bylaws, roll: [Member]) -> Assembly fails BadByla
   attendance = Attendance(roll)
   bylaws.check(attendance.roll.size)
   Assembly { bylaws, attendance }
-}
-
-// Returns what's in order next. Ask again after each report.
-export fn Assembly.next(self) -> Next {
-  claim (result is :await_motion | :resume(_)) == @stack.is_empty()
-
-  // Given the claim on `await_voters` below, no two of these hold at once. So a speech, a vote or a
-  // drop that's due is always announced.
-  claim match result {
-    :await_motion => @stack.is_empty() and not @is_resumption_due()
-    :resume(motion) => @stack.is_empty() and @is_resumption_due() and @comes_back_first(motion)
-    :await_seconds(missing) => @floor is :free and missing > 0 and missing == @seconds_missing()
-    :give_floor(speaker) => @is_between_speeches() and @is_first_in_line(speaker)
-    :hear_speaker(speaker) => @floor is :speaking(member) and member == speaker
-    :await_quorum(missing) => @is_debate_over() and missing > 0 and missing == @members_missing()
-    :await_voters(missing) =>
-      @is_debate_over() and @members_missing() <= 0 and missing > 0 and missing == @voters_missing()
-    :drop_question(question) => @is_debate_over()
-      and @members_missing() <= 0
-      and @voters_missing() > 0
-      and not @roll_could_decide()
-      and @is_pending(question)
-    :open_vote(question) => @is_debate_over()
-      and @members_missing() <= 0
-      and @voters_missing() <= 0
-      and @is_pending(question)
-    :await_ballots(id) =>
-      @floor is :voting(vote) and vote.id == id and vote.ballots.size < vote.voters.size
-    :close_vote(id) =>
-      @floor is :voting(vote) and vote.id == id and vote.ballots.size == vote.voters.size
-  }
-
-  // **New voices first.**
-  claim if result is :give_floor(speaker) {
-    @is_waiting(speaker) and every other: Member {
-      if @is_waiting(other) { @turns_taken(speaker) <= @turns_taken(other) }
-    }
-  }
-
-  // Nobody who's waiting to speak is passed over for a vote.
-  claim if result is :open_vote(_) {
-    every member: Member { not @is_waiting(member) }
-  }
-
-  // The chair is never told to wait for voters who can't exist.
-  claim if result is :await_voters(_) { @roll_could_decide() }
-
-  // **Enough ballots.** The chair is never told to close a vote that can't be closed.
-  claim if result is :close_vote(_) { @ballots_needed() == 0 }
-
-  if @motion_due_back() is some(motion) { return :resume(motion) }
-  pending = @stack.last() else return :await_motion
-  match @floor {
-    :speaking(member) => return :hear_speaker(member)
-    :voting(vote) if vote.silent_count() > 0 => return :await_ballots(vote.id)
-    :voting(vote) => return :close_vote(vote.id)
-    :free => {}
-  }
-
-  if not @is_seconded(pending) {
-    return :await_seconds(@bylaws.seconds_needed - pending.seconders.size)
-  }
-
-  if @next_speaker(pending) is some(member) { return :give_floor(member) }
-  if not @has_quorum() { return :await_quorum(@quorum() - @present_count()) }
-  missing = @quorum() - @voter_count()
-  if missing <= 0 { return :open_vote(pending.question.id) }
-  if @is_hopeless() { :drop_question(pending.question.id) } else { :await_voters(missing) }
-}
-
-// Returns how many questions haven't been settled.
-export fn Assembly.depth(self) -> Int { @stack.size }
-
-// Returns a copy of a question from the stack, where the motion is at level 0.
-export fn Assembly.question_at(self, level: Int) -> Question? {
-  claim if 0 <= level < @stack.size { result == @stack[level].question } else { result is none }
-
-  (try @stack.get(level)).question
-}
-
-// Returns a copy of the question that has to be settled first.
-export fn Assembly.pending(self) -> Question? {
-  // **Amendments first.**
-  claim result == @stack.last()?.question
-
-  @question_at(@depth() - 1)
-}
-
-fn Assembly.push_question(edit self, mover: Member, purpose: Purpose, wording: Str) -> QuestionId {
-  proved require if purpose is :amendment(_) { @stack.size <= @bylaws.max_amendment_depth }
-  proved require if @stack.last() is some(pending) {
-    may_lie_on(purpose, pending.question, @stack[0].question) and @seconds_missing() <= 0
-  } else {
-    purpose is :motion(_)
-  }
-
-  proved require purpose is :closure(_) | :postponement(_)
-    or says_something(motion_with(questions_in(@stack), purpose, wording.bytes))
-
-  @floor = :free
-  @questions_moved += 1
-  question = Question { id: @questions_moved, mover, purpose, wording }
-  @stack.push(Business { question, debate: Debate(is_closed: purpose.is_procedural()) })
-  @questions_moved
-}
-
-// Returns where a question is in the stack, if it's the pending one.
-fn Assembly.pending_level(self, question: QuestionId) -> Size fails Refusal {
-  pending = @stack.last() else fail :not_pending
-  if pending.question.id != question { fail :not_pending }
-  @stack.size - 1
-}
-
-fn Assembly.level_of(self, question: QuestionId) -> Size fails Refusal {
-  @stack.find_where(business => business.question.id == question) else fail :not_on_stack
-}
-
-spec fn is_well_stacked(stack: [Business], bylaws: Bylaws) -> Bool {
-  every level, business in stack {
-    Business { question, seconders, debate, .. } = business
-
-    // **Amendments first.** An amendment lies directly on the wording that it was written for.
-    is_in_place = if level == 0 {
-      question.purpose is :motion(_)
-    } else {
-      may_lie_on(question.purpose, stack[level - 1].question, stack[0].question)
-    }
-
-    is_in_place
-      // Amendments are never stacked deeper than the bylaws allow.
-      and (question.purpose is not :amendment(_) or level <= bylaws.max_amendment_depth)
-      // A mover never supplies their own second.
-      and not seconders.has(question.mover)
-      // Nothing is moved on a question that could still be dropped for lack of seconds.
-      and (seconders.size >= bylaws.seconds_needed
-        or (level == stack.size - 1 and not business.has_adopted_closure()))
-      // Nobody waits to speak on a closure or a postponement, so dropping one silences nobody.
-      and (question.purpose is :motion(_) | :amendment(_) or debate.is_closed)
-      // No id is there twice.
-      and every under in 0..level { stack[under].question.id < question.id }
-  }
-}
-
-spec fn may_lie_on(purpose: Purpose, under: Question, motion: Question) -> Bool {
-  under.purpose is :motion(_) | :amendment(_) and match purpose {
-    :motion(_) => false
-    :amendment(passage) => under.has_passage(passage)
-    :closure(question) => under.id == question
-    :postponement(question) => motion.id == question
-  }
-}
-
-spec fn questions_in(stack: [Business]) -> [Question] { stack.map(business => business.question) }
-
-spec fn Assembly.is_pending(self, question: QuestionId) -> Bool {
-  @stack.last() is some(pending) and pending.question.id == question
 }
