@@ -3,6 +3,10 @@
 //
 // A report names the question, the speech or the vote that it's about. So one that a slow
 // connection delivers late is never applied to another.
+//
+// This file has the Assembly, and the claims that hold whatever is reported. They're grouped under
+// the names of README.md's rules, and each group says where the rest of its rule is claimed. The
+// calls are in assembly/, by topic, and they're built on the small types in rules/.
 
 // A panic would abort the server in the middle of a meeting.
 must only panic explicitly
@@ -46,194 +50,11 @@ pub type Assembly {
   speeches_begun: Int = 0,
   votes_opened: Int = 0,
 }
-  claim @bylaws.is_workable(@attendance.roll.size)
-  claim @floor is :free or @stack.size > 0
-  // The same rules hold of a stack, whether it's before the assembly or postponed.
+  // **A sound stack.** The same holds of a stack whether it's before the assembly or postponed.
+  // The claims below rest on this, and `is_well_stacked` lists what it means.
   claim is_well_stacked(@stack, @bylaws)
   claim every kept in @postponed { is_well_stacked(kept.stack, @bylaws) }
-  claim is_never_blank(@stack)
-  claim every kept in @postponed { is_never_blank(kept.stack) }
-  // **Amendments first.** Nothing under the pending question is settled or withdrawn. It leaves the
-  // stack only to be postponed.
-  claim every pub method {
-    @stack.size >= old @stack.size - 1 or @postponed.size > old @postponed.size
-  }
-  claim every pub method except [close_vote, withdraw, drop_question, postpone_without_quorum] {
-    @stack.size >= old @stack.size
-  }
-  claim every pub method except [move, amend, move_closure, move_postponement, resume] {
-    @stack.size <= old @stack.size
-  }
-  // **Kept whole.** Nothing else touches the list, and each exception claims just what it moves.
-  claim every pub method except [close_vote, postpone_without_quorum, resume] {
-    identical(@postponed, old @postponed)
-  }
-  // **Kept whole.** No id is in two places, so no report on the stack reaches a postponed question.
-  claim every position, kept in @postponed {
-    share_no_id(kept.stack, @stack)
-      and every earlier in 0..position { share_no_id(@postponed[earlier].stack, kept.stack) }
-  }
-  // **Postponed by vote.**
-  claim every pub method except [close_vote] {
-    if (old self).members_missing() <= 0 { @postponed.size <= old @postponed.size }
-  }
-  // **Faithful wording.** Only a vote changes a question, apart from making the motion special.
-  claim every pub method except [close_vote, mark_special] {
-    every level in 0..min(@stack.size, old @stack.size) {
-      @stack[level].question == (old @stack)[level].question
-    }
-  }
-  // **Majority.** A question stays what it was moved as, so amending it never lowers its majority.
-  claim every pub method except [mark_special] {
-    every level in 0..min(@stack.size, old @stack.size) {
-      before = (old @stack)[level].question
-      after = @stack[level].question
-      after.id == before.id and after.mover == before.mover and after.purpose == before.purpose
-    }
-  }
-  // **Majority.** There's no way back from special.
-  claim every pub method {
-    if (old self).question_at(0)?.purpose == :motion(:special) and @stack.size > 0 {
-      @stack[0].question.purpose == :motion(:special)
-    }
-  }
-  // **Harmless refusals.**
-  claim every pub method {
-    if fails { identical(self, old self) }
-  }
-  // The bylaws and the roll are fixed, and only the second call changes the quorum.
-  claim every pub method {
-    @bylaws == old @bylaws and @attendance.roll == old @attendance.roll
-  }
-  claim every pub method except [begin_second_call] { @quorum() == (old self).quorum() }
-  // **Counted once.** Nobody comes or goes unless the server says so.
-  claim every pub method except [arrive, leave] { identical(@attendance, old @attendance) }
-  // **Quorum.** There's just one way to open a vote.
-  claim every pub method except [open_vote] {
-    if @floor is :voting(_) { old @floor is :voting(_) }
-  }
-  // **Counted once.** There's just one way to change its ballots.
-  claim every pub method except [open_vote, cast] {
-    if @floor is :voting(_) { identical(@floor, old @floor) }
-  }
-  // **Counted once.** No ballot is lost, unless the vote is canceled.
-  claim every pub method except [close_vote, cancel_vote] {
-    if old @floor is :voting(_) { @floor is :voting(_) }
-  }
-  // **Certain votes stand.** Only closing ends a vote that has enough ballots and a certain
-  // outcome.
-  claim every pub method except [close_vote] {
-    if (old self).is_vote_decided() { @floor is :voting(_) }
-  }
-  // The question stays as it is while members vote on it.
-  claim every pub method except [close_vote] {
-    if old @floor is :voting(_) {
-      @depth() == (old self).depth() and @pending() == (old self).pending()
-    }
-  }
-  // **Standing aside.** The member is neither a voter nor the owner of a ballot.
-  claim if @floor is :voting(vote) and @pending()?.purpose is some(:motion(_) | :amendment(_)) {
-    every member in @stack[0].standing_aside {
-      not vote.voters.has(member) and not vote.ballots.has(member)
-    }
-  }
-  // Only members stand aside, so each one leaves the roll with one voter fewer.
-  claim every business in @stack { @attendance.roll.has_all(business.standing_aside) }
-  claim every kept in @postponed {
-    every business in kept.stack { @attendance.roll.has_all(business.standing_aside) }
-  }
-  // **Standing aside.** Nothing else makes a member stand aside, and nothing undoes it.
-  claim every pub method except [stand_aside] {
-    every level in 0..min(@stack.size, old @stack.size) {
-      identical(@stack[level].standing_aside, (old @stack)[level].standing_aside)
-    }
-  }
-  // **New voices first.** There's just one way to get the floor.
-  claim every pub method except [give_floor] {
-    if @floor is :speaking(_) { identical(@floor, old @floor) }
-  }
-  // **New voices first.** A speech never carries over to another question.
-  claim every pub method {
-    if @stack.size != old @stack.size { @floor is :free }
-  }
-  // The assembly never waits on a speaker who has gone.
-  claim if @floor is :speaking(speaker) { @attendance.present.has(speaker) }
-  // Nobody is cut short. Each exception claims that it ends only its own member's speech.
-  claim every pub method except [
-    end_speech,
-    leave,
-    amend,
-    move_closure,
-    move_postponement,
-    withdraw,
-  ] {
-    if old @floor is :speaking(_) { identical(@floor, old @floor) }
-  }
-  // **New voices first.** Nothing makes the chair forget who has spoken on a question.
-  claim every pub method except [give_floor] {
-    every level in 0..min(@stack.size, old @stack.size) {
-      @stack[level].debate.turns == (old @stack)[level].debate.turns
-    }
-  }
-  // **New voices first.** Nobody loses their place by leaving, or by what others move.
-  claim every pub method except [raise_hand, lower_hand, give_floor, close_vote] {
-    every level in 0..min(@stack.size, old @stack.size) {
-      @stack[level].debate.hands == (old @stack)[level].debate.hands
-    }
-  }
-  // A second stands, even if its member leaves.
-  claim every pub method except [second] {
-    every level in 0..min(@stack.size, old @stack.size) {
-      identical(@stack[level].seconders, (old @stack)[level].seconders)
-    }
-  }
-  // **No stalling alone.** Nothing wipes a member's count, and each exception claims what it adds.
-  claim every pub method except [drop_question, withdraw] {
-    every level in 0..min(@stack.size, old @stack.size) {
-      identical(@stack[level].unseconded, (old @stack)[level].unseconded)
-    }
-  }
-  // Only a vote closes a debate.
-  claim every pub method except [close_vote] {
-    every level in 0..min(@stack.size, old @stack.size) {
-      @stack[level].debate.is_closed == (old @stack)[level].debate.is_closed
-    }
-  }
-  // **No escape by withdrawing.** Once a closure on a question is adopted, only its vote ends it.
-  // It may be postponed meanwhile, or dropped if the roll can't decide it.
-  claim every pub method except [
-    close_vote,
-    move_postponement,
-    postpone_without_quorum,
-    drop_question,
-  ] {
-    if (old @stack).last() is some(pending) and pending.has_adopted_closure() {
-      @stack.size == old @stack.size
-    }
-  }
-  // **No escape by withdrawing.** Nor is a seconded question taken from a member who's waiting.
-  claim every pub method except [close_vote] {
-    every member: Member {
-      if (old self).is_waiting(member)
-          and (old self).seconds_missing() <= 0
-          and (old self).pending()?.mover != member {
-        @stack.size >= old @stack.size
-      }
-    }
-  }
-  // **Dropped only if hopeless.** A seconded motion or amendment that the roll could decide leaves
-  // the stack only by a vote, by its mover's withdrawal or to be postponed.
-  claim every pub method except [close_vote, withdraw, postpone_without_quorum] {
-    if (old self).pending()?.purpose is some(:motion(_) | :amendment(_))
-        and (old self).seconds_missing() <= 0
-        and (old self).roll_could_decide() {
-      @stack.size >= old @stack.size
-    }
-  }
-  // Nobody speaks once a debate is closed.
-  claim if @floor is :speaking(_) and @stack.last() is some(pending) {
-    not pending.debate.is_closed
-  }
+  claim @floor is :free or @stack.size > 0
   // Each question starts afresh, and a motion or an amendment is open to debate.
   claim every pub method except [resume] {
     if @stack.size > old @stack.size and @stack.last() is some(moved) {
@@ -246,7 +67,8 @@ pub type Assembly {
         and moved.debate.is_closed == (moved.question.purpose is :closure(_) | :postponement(_))
     }
   }
-  // No id is used twice, so a late report never reaches another question, speech or vote.
+
+  // **Fresh ids.** No id is used twice. See also `give_floor` and `open_vote`.
   claim every business in @stack { business.question.id <= @questions_moved }
   claim every kept in @postponed {
     every business in kept.stack { business.question.id <= @questions_moved }
@@ -260,6 +82,216 @@ pub type Assembly {
   }
   claim every pub method except [give_floor] { @speeches_begun == old @speeches_begun }
   claim every pub method except [open_vote] { @votes_opened == old @votes_opened }
+
+  // **Amendments first.** Nothing under the pending question is settled or withdrawn. It leaves the
+  // stack only to be postponed. See also `is_well_stacked`, `pending`, `open_vote`, `drop_question`
+  // and `withdraw`.
+  claim every pub method {
+    @stack.size >= old @stack.size - 1 or @postponed.size > old @postponed.size
+  }
+  claim every pub method except [close_vote, withdraw, drop_question, postpone_without_quorum] {
+    @stack.size >= old @stack.size
+  }
+  claim every pub method except [move, amend, move_closure, move_postponement, resume] {
+    @stack.size <= old @stack.size
+  }
+
+  // **Quorum.** The bylaws and the roll are fixed, and only the second call changes the quorum. See
+  // also `begin_second_call`, `open_vote`, `ballots_needed`, `close_vote` and `next`.
+  claim @bylaws.is_workable(@attendance.roll.size)
+  claim every pub method {
+    @bylaws == old @bylaws and @attendance.roll == old @attendance.roll
+  }
+  claim every pub method except [begin_second_call] { @quorum() == (old self).quorum() }
+  // There's just one way to open a vote.
+  claim every pub method except [open_vote] {
+    if @floor is :voting(_) { old @floor is :voting(_) }
+  }
+
+  // **Counted once.** Nobody comes or goes unless the server says so. See also `arrive`, `leave`,
+  // `second`, `cast`, and the claims on Attendance and Vote.
+  claim every pub method except [arrive, leave] { identical(@attendance, old @attendance) }
+  // There's just one way to change a vote's ballots.
+  claim every pub method except [open_vote, cast] {
+    if @floor is :voting(_) { identical(@floor, old @floor) }
+  }
+  // No ballot is lost, unless the vote is canceled.
+  claim every pub method except [close_vote, cancel_vote] {
+    if old @floor is :voting(_) { @floor is :voting(_) }
+  }
+  // A second stands, even if its member leaves.
+  claim every pub method except [second] {
+    every level in 0..min(@stack.size, old @stack.size) {
+      identical(@stack[level].seconders, (old @stack)[level].seconders)
+    }
+  }
+
+  // **Majority.** A question stays what it was moved as, so amending it never lowers its majority.
+  // See also `new`, `mark_special`, `move_closure`, `close_vote` and `Majority.is_reached`.
+  claim every pub method except [mark_special] {
+    every level in 0..min(@stack.size, old @stack.size) {
+      before = (old @stack)[level].question
+      after = @stack[level].question
+      after.id == before.id and after.mover == before.mover and after.purpose == before.purpose
+    }
+  }
+  // There's no way back from special.
+  claim every pub method {
+    if (old self).question_at(0)?.purpose == :motion(:special) and @stack.size > 0 {
+      @stack[0].question.purpose == :motion(:special)
+    }
+  }
+  // The question stays as it is while members vote on it.
+  claim every pub method except [close_vote] {
+    if old @floor is :voting(_) {
+      @depth() == (old self).depth() and @pending() == (old self).pending()
+    }
+  }
+
+  // **Certain votes stand.** Only closing ends a vote that has enough ballots and a certain
+  // outcome. See also `cancel_vote` and `Vote.is_certain`.
+  claim every pub method except [close_vote] {
+    if (old self).is_vote_decided() { @floor is :voting(_) }
+  }
+
+  // **Faithful wording.** Only a vote changes a question, apart from making the motion special. See
+  // also `move`, `close_vote`, `Question.has_passage`, and all of assembly/amending.stet.
+  claim every pub method except [close_vote, mark_special] {
+    every level in 0..min(@stack.size, old @stack.size) {
+      @stack[level].question == (old @stack)[level].question
+    }
+  }
+  // A motion is never blank, however the votes on its amendments go.
+  claim is_never_blank(@stack)
+  claim every kept in @postponed { is_never_blank(kept.stack) }
+
+  // **New voices first.** There's just one way to get the floor. See also `raise_hand`,
+  // `lower_hand`, `speakers`, `give_floor`, `close_vote` and `next`.
+  claim every pub method except [give_floor] {
+    if @floor is :speaking(_) { identical(@floor, old @floor) }
+  }
+  // Nothing makes the chair forget who has spoken on a question.
+  claim every pub method except [give_floor] {
+    every level in 0..min(@stack.size, old @stack.size) {
+      @stack[level].debate.turns == (old @stack)[level].debate.turns
+    }
+  }
+  // Nobody loses their place by leaving, or by what others move.
+  claim every pub method except [raise_hand, lower_hand, give_floor, close_vote] {
+    every level in 0..min(@stack.size, old @stack.size) {
+      @stack[level].debate.hands == (old @stack)[level].debate.hands
+    }
+  }
+  // Only a vote closes a debate, and nobody speaks once it's closed.
+  claim every pub method except [close_vote] {
+    every level in 0..min(@stack.size, old @stack.size) {
+      @stack[level].debate.is_closed == (old @stack)[level].debate.is_closed
+    }
+  }
+  claim if @floor is :speaking(_) and @stack.last() is some(pending) {
+    not pending.debate.is_closed
+  }
+
+  // **Speeches.** Nobody is cut short. Each exception claims that it ends only the speech that it
+  // names, or its own member's.
+  claim every pub method except [
+    end_speech,
+    leave,
+    amend,
+    move_closure,
+    move_postponement,
+    withdraw,
+  ] {
+    if old @floor is :speaking(_) { identical(@floor, old @floor) }
+  }
+  // A speech never carries over to another question.
+  claim every pub method {
+    if @stack.size != old @stack.size { @floor is :free }
+  }
+  // The assembly never waits on a speaker who has gone.
+  claim if @floor is :speaking(speaker) { @attendance.present.has(speaker) }
+
+  // **Standing aside.** The member is neither a voter nor the owner of a ballot. See also
+  // `open_vote`, and all of assembly/standing_aside.stet.
+  claim if @floor is :voting(vote) and @pending()?.purpose is some(:motion(_) | :amendment(_)) {
+    every member in @stack[0].standing_aside {
+      not vote.voters.has(member) and not vote.ballots.has(member)
+    }
+  }
+  // Nothing else makes a member stand aside, and nothing undoes it.
+  claim every pub method except [stand_aside] {
+    every level in 0..min(@stack.size, old @stack.size) {
+      identical(@stack[level].standing_aside, (old @stack)[level].standing_aside)
+    }
+  }
+  // Only members stand aside, so each one leaves the roll with one voter fewer.
+  claim every business in @stack { @attendance.roll.has_all(business.standing_aside) }
+  claim every kept in @postponed {
+    every business in kept.stack { @attendance.roll.has_all(business.standing_aside) }
+  }
+
+  // **Kept whole.** Nothing else touches the list, and each exception claims just what it moves.
+  claim every pub method except [close_vote, postpone_without_quorum, resume] {
+    identical(@postponed, old @postponed)
+  }
+  // No id is in two places, so no report on the stack reaches a postponed question.
+  claim every position, kept in @postponed {
+    share_no_id(kept.stack, @stack)
+      and every earlier in 0..position { share_no_id(@postponed[earlier].stack, kept.stack) }
+  }
+
+  // **Postponed by vote.** With the quorum present, nothing but `close_vote` adds to the list. See
+  // also `postpone_without_quorum`.
+  claim every pub method except [close_vote] {
+    if (old self).members_missing() <= 0 { @postponed.size <= old @postponed.size }
+  }
+
+  // **No escape by withdrawing.** Once a closure on a question is adopted, only its vote ends it.
+  // It may be postponed meanwhile, or dropped if the roll can't decide it. See also `withdraw`.
+  claim every pub method except [
+    close_vote,
+    move_postponement,
+    postpone_without_quorum,
+    drop_question,
+  ] {
+    if (old @stack).last() is some(pending) and pending.has_adopted_closure() {
+      @stack.size == old @stack.size
+    }
+  }
+  // Nor is a seconded question taken from a member who's waiting.
+  claim every pub method except [close_vote] {
+    every member: Member {
+      if (old self).is_waiting(member)
+          and (old self).seconds_missing() <= 0
+          and (old self).pending()?.mover != member {
+        @stack.size >= old @stack.size
+      }
+    }
+  }
+
+  // **Dropped only if hopeless.** A seconded motion or amendment that the roll could decide leaves
+  // the stack only by a vote, by its mover's withdrawal or to be postponed. See also
+  // `drop_question` and `next`.
+  claim every pub method except [close_vote, withdraw, postpone_without_quorum] {
+    if (old self).pending()?.purpose is some(:motion(_) | :amendment(_))
+        and (old self).seconds_missing() <= 0
+        and (old self).roll_could_decide() {
+      @stack.size >= old @stack.size
+    }
+  }
+
+  // **No stalling alone.** Nothing wipes a member's count, and each exception claims what it adds.
+  // `has_moves_left` is the limit, for `amend`, `move_closure` and `move_postponement`.
+  claim every pub method except [drop_question, withdraw] {
+    every level in 0..min(@stack.size, old @stack.size) {
+      identical(@stack[level].unseconded, (old @stack)[level].unseconded)
+    }
+  }
+
+  // **Harmless refusals.** A refused report changes nothing.
+  claim every pub method {
+    if fails { identical(self, old self) }
+  }
 
 // Begins an assembly with nobody present. The roll lists everyone who may vote, and a member who's
 // on it twice counts once.

@@ -9,6 +9,7 @@ const max_unseconded = 2
 // closure or postponement can be dropped too, while the quorum is missing and no vote is open. A
 // seconded motion or amendment can be dropped only when `next` says to.
 export fn Assembly.drop_question(edit self, question: QuestionId) fails Refusal {
+  // **Dropped only if hopeless.**
   claim succeeds
     == ((old self).is_pending(question)
       and ((old self).next() is :await_seconds(_) | :drop_question(_)
@@ -33,6 +34,7 @@ export fn Assembly.drop_question(edit self, question: QuestionId) fails Refusal 
 
 // Reports that the mover takes back the pending question.
 export fn Assembly.withdraw(edit self, member: Member, question: QuestionId) fails Refusal {
+  // **No escape by withdrawing.**
   claim succeeds
     == ((old self).may_step_in(member)
       and (old self).pending() is some(pending)
@@ -79,7 +81,8 @@ fn Assembly.discard_pending(edit self) {
 
 // ---- Terms for the claims ----
 
-// Whether fewer than two of a member's questions on this one have gone without their seconds.
+// **No stalling alone.** Whether fewer than two of a member's questions on this one have gone
+// without their seconds.
 spec fn Assembly.has_moves_left(self, member: Member) -> Bool {
   @stack.last() is some(pending) and (pending.unseconded.get(member) else 0) < 2
 }

@@ -76,7 +76,7 @@ export fn Assembly.second(edit self, member: Member, question: QuestionId) fails
       and @pending()?.mover != member
       and @floor is not :voting(_))
 
-  // Each member's second counts once, and for just this question.
+  // **Counted once.** Each member's second counts once, and for just this question.
   claim if succeeds {
     every level, business in @stack {
       every other: Member {

@@ -72,7 +72,7 @@ export fn Assembly.next(self) -> Next {
     every member: Member { not @is_waiting(member) }
   }
 
-  // The chair is never told to wait for voters who can't exist.
+  // **Dropped only if hopeless.** The chair is never told to wait for voters who can't exist.
   claim if result is :await_voters(_) { @roll_could_decide() }
 
   // **Enough ballots.** The chair is never told to close a vote that can't be closed.

@@ -44,6 +44,7 @@ export fn Assembly.move_postponement(edit self, mover: Member, question: Questio
 // Postpones the motion with its amendments, in place of waiting for a quorum. It names the pending
 // question.
 export fn Assembly.postpone_without_quorum(edit self, question: QuestionId) fails Refusal {
+  // **Postponed by vote.**
   claim succeeds
     == ((old self).is_pending(question)
       and (old self).pending()?.purpose is some(:motion(_) | :amendment(_))

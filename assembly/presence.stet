@@ -21,11 +21,13 @@ export fn Assembly.arrive(edit self, member: Member) fails Refusal {
 
 // Reports that a member has gone. For a remote member, that's when their last connection closes.
 export fn Assembly.leave(edit self, member: Member) fails Refusal {
+  // **Counted once.**
   claim succeeds == @attendance.roll.has(member)
   claim every other: Member {
     @is_present(other) == (other != member and (old self).is_present(other))
   }
 
+  // **Speeches.**
   claim if old @floor is :speaking(speaker) and speaker != member { identical(@floor, old @floor) }
 
   was_speaking = @has_floor(member)
@@ -35,6 +37,7 @@ export fn Assembly.leave(edit self, member: Member) fails Refusal {
 
 // Reports that the bylaws' waiting time has passed, so that their lower quorum applies from now on.
 export fn Assembly.begin_second_call(edit self) fails Refusal {
+  // **Quorum.**
   claim if @bylaws.second_call_quorum is some(lower) {
     succeeds and @quorum() == lower
   } else {

@@ -15,7 +15,7 @@ export fn Assembly.raise_hand(edit self, member: Member, question: QuestionId) f
     }
   }
 
-  // A new hand goes behind the others, and no other hand moves.
+  // **New voices first.** A new hand goes behind the others, and no other hand moves.
   claim if succeeds {
     every level, business in @stack {
       before = (old @stack)[level].debate.hands
@@ -34,6 +34,8 @@ export fn Assembly.raise_hand(edit self, member: Member, question: QuestionId) f
 export fn Assembly.lower_hand(edit self, member: Member, question: QuestionId) fails Refusal {
   claim succeeds
     == (@is_present(member) and any business in old @stack { business.question.id == question })
+
+  // **New voices first.**
   claim if succeeds { only_hand_lowered(old @stack, @stack, member, question) }
 
   @check_present(member)
@@ -68,6 +70,8 @@ export fn Assembly.give_floor(edit self, member: Member, question: QuestionId) -
     fails Refusal {
   claim succeeds
     == ((old self).next() == :give_floor(member) and (old self).pending()?.id == question)
+
+  // **Fresh ids.**
   claim if succeeds {
     result == old @speeches_begun + 1 and @speeches_begun == result
   }
@@ -109,6 +113,7 @@ export fn Assembly.give_floor(edit self, member: Member, question: QuestionId) -
 
 // Reports that the speaker has finished, or has run out of time.
 export fn Assembly.end_speech(edit self, speech: SpeechId) fails Refusal {
+  // **Speeches.**
   claim succeeds == ((old self).next() is :hear_speaker(_) and speech == @speeches_begun)
   claim if succeeds { @floor is :free }
 

@@ -9,6 +9,8 @@ export fn Assembly.stand_aside(edit self, member: Member, motion: QuestionId) fa
     == (@attendance.roll.has(member)
       and (old self).question_at(0)?.id == motion
       and old @floor is not :voting(_))
+
+  // **Standing aside.**
   claim if succeeds {
     every other: Member {
       @is_standing_aside(other) == (other == member or (old self).is_standing_aside(other))

@@ -14,7 +14,11 @@ export fn Assembly.open_vote(edit self, question: QuestionId) -> VoteId fails Re
   // **Quorum.**
   claim if succeeds { @present_count() >= @quorum() }
   claim succeeds == ((old self).next() == :open_vote(question))
+
+  // **Fresh ids.**
   claim if succeeds { result == old @votes_opened + 1 and @votes_opened == result }
+
+  // **Standing aside.**
   claim if succeeds {
     @floor is :voting(vote)
       and vote.id == result
@@ -79,6 +83,7 @@ export fn Assembly.cast(edit self, member: Member, vote: VoteId, choice: Int) fa
 
 // If a vote is open, returns how many more ballots it needs before it can be closed.
 export fn Assembly.ballots_needed(self) -> Int? {
+  // **Enough ballots.**
   claim if @floor is :voting(vote) {
     result is some(needed)
       and needed
@@ -151,7 +156,8 @@ export fn Assembly.close_vote(edit self, vote: VoteId) -> Decision fails Refusal
     @pending() is some(amended) and amended.revision == passage.revision + 1
   }
 
-  // An adopted closure ends the debate just under it, and no other vote silences anyone.
+  // **New voices first.** An adopted closure ends the debate just under it, and no other vote
+  // silences anyone.
   claim if succeeds {
     every level, business in @stack {
       if result.is_adopted and result.question.purpose == :closure(business.question.id) {
@@ -185,6 +191,7 @@ export fn Assembly.close_vote(edit self, vote: VoteId) -> Decision fails Refusal
 // Throws a vote's ballots away and leaves its question pending, as when the remote link has failed.
 // It's refused once the vote has enough ballots to close, and the rest couldn't change its outcome.
 export fn Assembly.cancel_vote(edit self, vote: VoteId) fails Refusal {
+  // **Certain votes stand.**
   claim succeeds
     == (old @floor is :voting(open) and open.id == vote and not (old self).is_vote_decided())
   claim if succeeds { @floor is :free }

@@ -74,6 +74,7 @@ pub fn Vote.tally(self) -> Tally {
 // Returns whether the outcome is the same however the missing ballots go. A voter who has left may
 // still return and cast one.
 pub fn Vote.is_certain(self, majority: Majority) -> Bool {
+  // **Certain votes stand.**
   claim if majority.is_fair() { result == majority.is_certain(@tally()) }
 
   tally = @tally()
