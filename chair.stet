@@ -121,19 +121,16 @@ pub type Assembly {
   }
   // A second stands, even if its member leaves.
   claim every pub method except [second] {
-    every level in 0..min(@stack.size, old @stack.size) {
-      identical(@stack[level].seconders, (old @stack)[level].seconders)
-    }
+    stacks_agree_on(old @stack, @stack, business => business.seconders)
   }
 
   // **Majority.** A question stays what it was moved as, so amending it never lowers its majority.
   // See also `new`, `mark_special`, `move_closure`, `close_vote` and `Majority.is_reached`.
   claim every pub method except [mark_special] {
-    every level in 0..min(@stack.size, old @stack.size) {
-      before = (old @stack)[level].question
-      after = @stack[level].question
-      after.id == before.id and after.mover == before.mover and after.purpose == before.purpose
-    }
+    stacks_agree_on(old @stack, @stack, business => {
+      Question { id, mover, purpose, .. } = business.question
+      (id, mover, purpose)
+    })
   }
   // There's no way back from special.
   claim every pub method {
@@ -157,9 +154,7 @@ pub type Assembly {
   // **Faithful wording.** Only a vote changes a question, apart from making the motion special. See
   // also `move`, `close_vote`, `Question.has_passage`, and all of assembly/amending.stet.
   claim every pub method except [close_vote, mark_special] {
-    every level in 0..min(@stack.size, old @stack.size) {
-      @stack[level].question == (old @stack)[level].question
-    }
+    stacks_agree_on(old @stack, @stack, business => business.question)
   }
   // A motion is never blank, however the votes on its amendments go.
   claim is_never_blank(@stack)
@@ -172,21 +167,15 @@ pub type Assembly {
   }
   // Nothing makes the chair forget who has spoken on a question.
   claim every pub method except [give_floor] {
-    every level in 0..min(@stack.size, old @stack.size) {
-      @stack[level].debate.turns == (old @stack)[level].debate.turns
-    }
+    stacks_agree_on(old @stack, @stack, business => business.debate.turns)
   }
   // Nobody loses their place by leaving, or by what others move.
   claim every pub method except [raise_hand, lower_hand, give_floor, close_vote] {
-    every level in 0..min(@stack.size, old @stack.size) {
-      @stack[level].debate.hands == (old @stack)[level].debate.hands
-    }
+    stacks_agree_on(old @stack, @stack, business => business.debate.hands)
   }
   // Only a vote closes a debate, and nobody speaks once it's closed.
   claim every pub method except [close_vote] {
-    every level in 0..min(@stack.size, old @stack.size) {
-      @stack[level].debate.is_closed == (old @stack)[level].debate.is_closed
-    }
+    stacks_agree_on(old @stack, @stack, business => business.debate.is_closed)
   }
   claim if @floor is :speaking(_) and @stack.last() is some(pending) {
     not pending.debate.is_closed
@@ -220,9 +209,7 @@ pub type Assembly {
   }
   // Nothing else makes a member stand aside, and nothing undoes it.
   claim every pub method except [stand_aside] {
-    every level in 0..min(@stack.size, old @stack.size) {
-      identical(@stack[level].standing_aside, (old @stack)[level].standing_aside)
-    }
+    stacks_agree_on(old @stack, @stack, business => business.standing_aside)
   }
   // Only members stand aside, so each one leaves the roll with one voter fewer.
   claim every business in @stack { @attendance.roll.has_all(business.standing_aside) }
@@ -283,9 +270,7 @@ pub type Assembly {
   // **No stalling alone.** Nothing wipes a member's count, and each exception claims what it adds.
   // `has_moves_left` is the limit, for `amend`, `move_closure` and `move_postponement`.
   claim every pub method except [drop_question, withdraw] {
-    every level in 0..min(@stack.size, old @stack.size) {
-      identical(@stack[level].unseconded, (old @stack)[level].unseconded)
-    }
+    stacks_agree_on(old @stack, @stack, business => business.unseconded)
   }
 
   // **Harmless refusals.** A refused report changes nothing.

@@ -98,6 +98,17 @@ spec fn may_lie_on(purpose: Purpose, under: Question, motion: Question) -> Bool 
   }
 }
 
+// Whether two stacks are the same in one respect, at each level that they both have.
+spec fn stacks_agree_on<T: Exact>(
+  before: [Business],
+  after: [Business],
+  respect: fn(Business) -> T,
+) -> Bool {
+  every level in 0..min(before.size, after.size) {
+    identical(respect(after[level]), respect(before[level]))
+  }
+}
+
 spec fn Assembly.is_pending(self, question: QuestionId) -> Bool {
   @stack.last() is some(pending) and pending.question.id == question
 }

@@ -19,10 +19,10 @@ export fn Assembly.stand_aside(edit self, member: Member, motion: QuestionId) fa
 
   // **Still a member.** No speech ends, and no hand, turn or other motion is touched.
   claim identical(self, Assembly { ..old self, stack: @stack })
-  claim every level, business in @stack {
-    before = (old @stack)[level]
-    identical(Business { ..business, standing_aside: before.standing_aside }, before)
-  }
+  claim stacks_agree_on(old @stack, @stack, business => Business {
+    ..business,
+    standing_aside: Set(),
+  })
 
   if not @attendance.roll.has(member) { fail :not_a_member }
   if @stack.first()?.question.id != motion { fail :not_the_motion }
