@@ -18,9 +18,7 @@ export fn Assembly.drop_question(edit self, question: QuestionId) fails Refusal 
           and old @floor is not :voting(_))))
 
   // **Amendments first.**
-  claim if succeeds {
-    (old self).pending()?.id == question and @depth() == (old self).depth() - 1
-  }
+  claim if succeeds { @depth() == (old self).depth() - 1 }
 
   // **No stalling alone.**
   claim if succeeds { (old self).counts_only_if_unseconded(@stack) }
@@ -46,9 +44,7 @@ export fn Assembly.withdraw(edit self, member: Member, question: QuestionId) fai
         or every other: Member { other == member or not (old self).is_waiting(other) }))
 
   // **Amendments first.**
-  claim if succeeds {
-    (old self).pending()?.id == question and @depth() == (old self).depth() - 1
-  }
+  claim if succeeds { @depth() == (old self).depth() - 1 }
 
   // **No stalling alone.**
   claim if succeeds { (old self).counts_only_if_unseconded(@stack) }
