@@ -64,7 +64,7 @@ pub type Assembly {
         and moved.unseconded.is_empty()
         and moved.debate.hands.is_empty()
         and moved.debate.turns.is_empty()
-        and moved.debate.is_closed == (moved.question.purpose is :closure(_) | :postponement(_))
+        and moved.debate.is_closed != moved.question.purpose.is_motion_or_amendment()
     }
   }
 
@@ -202,7 +202,7 @@ pub type Assembly {
 
   // **Standing aside.** The member is neither a voter nor the owner of a ballot. See also
   // `open_vote`, and all of assembly/standing_aside.stet.
-  claim if @floor is :voting(vote) and @pending()?.purpose is some(:motion(_) | :amendment(_)) {
+  claim if @floor is :voting(vote) and @is_motion_or_amendment_pending() {
     every member in @stack[0].standing_aside {
       not vote.voters.has(member) and not vote.ballots.has(member)
     }
@@ -260,7 +260,7 @@ pub type Assembly {
   // the stack only by a vote, by its mover's withdrawal or to be postponed. See also
   // `drop_question` and `next`.
   claim every pub method except [close_vote, withdraw, postpone_without_quorum] {
-    if (old self).pending()?.purpose is some(:motion(_) | :amendment(_))
+    if (old self).is_motion_or_amendment_pending()
         and (old self).seconds_missing() <= 0
         and (old self).roll_could_decide() {
       @stack.size >= old @stack.size

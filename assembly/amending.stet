@@ -102,7 +102,7 @@ spec fn Assembly.may_amend(self, mover: Member, passage: Passage, words: [u8]) -
 spec fn is_never_blank(stack: [Business]) -> Bool {
   (stack.is_empty() or says_something(stack[0].question.wording.bytes))
     and every level, business in stack {
-      business.question.purpose is :closure(_) | :postponement(_)
+      not business.question.purpose.is_motion_or_amendment()
         or says_something(motion_from(stack, level, business.question.wording.bytes))
     }
 }

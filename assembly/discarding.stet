@@ -13,7 +13,7 @@ export fn Assembly.drop_question(edit self, question: QuestionId) fails Refusal 
   claim succeeds
     == ((old self).is_pending(question)
       and ((old self).next() is :await_seconds(_) | :drop_question(_)
-        or ((old self).pending()?.purpose is some(:closure(_) | :postponement(_))
+        or (not (old self).is_motion_or_amendment_pending()
           and @members_missing() > 0
           and old @floor is not :voting(_))))
 

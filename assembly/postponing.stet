@@ -20,7 +20,7 @@ export fn Assembly.move_postponement(edit self, mover: Member, question: Questio
     fails Refusal {
   claim succeeds
     == ((old self).is_pending(question)
-      and (old self).pending()?.purpose is some(:motion(_) | :amendment(_))
+      and (old self).is_motion_or_amendment_pending()
       and (old self).seconds_missing() <= 0
       and (old self).may_step_in(mover)
       and (old self).has_moves_left(mover)
@@ -47,7 +47,7 @@ export fn Assembly.postpone_without_quorum(edit self, question: QuestionId) fail
   // **Postponed by vote.**
   claim succeeds
     == ((old self).is_pending(question)
-      and (old self).pending()?.purpose is some(:motion(_) | :amendment(_))
+      and (old self).is_motion_or_amendment_pending()
       and (old self).next() is :await_quorum(_))
 
   // **Kept whole.**

@@ -240,5 +240,5 @@ spec fn Assembly.may_step_in(self, member: Member) -> Bool {
 }
 
 spec fn Business.has_adopted_closure(self) -> Bool {
-  @debate.is_closed and @question.purpose is :motion(_) | :amendment(_)
+  @debate.is_closed and @question.purpose.is_motion_or_amendment()
 }

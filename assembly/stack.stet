@@ -40,7 +40,7 @@ fn Assembly.push_question(edit self, mover: Member, purpose: Purpose, wording: S
     purpose is :motion(_)
   }
 
-  proved require purpose is :closure(_) | :postponement(_)
+  proved require not purpose.is_motion_or_amendment()
     or says_something(motion_with(questions_in(@stack), purpose, wording.bytes))
 
   @floor = :free
@@ -83,14 +83,14 @@ spec fn is_well_stacked(stack: [Business], bylaws: Bylaws) -> Bool {
       and (seconders.size >= bylaws.seconds_needed
         or (level == stack.size - 1 and not business.has_adopted_closure()))
       // Nobody waits to speak on a closure or a postponement, so dropping one silences nobody.
-      and (question.purpose is :motion(_) | :amendment(_) or debate.is_closed)
+      and (question.purpose.is_motion_or_amendment() or debate.is_closed)
       // No id is there twice.
       and every under in 0..level { stack[under].question.id < question.id }
   }
 }
 
 spec fn may_lie_on(purpose: Purpose, under: Question, motion: Question) -> Bool {
-  under.purpose is :motion(_) | :amendment(_) and match purpose {
+  under.purpose.is_motion_or_amendment() and match purpose {
     :motion(_) => false
     :amendment(passage) => under.has_passage(passage)
     :closure(question) => under.id == question
@@ -111,6 +111,10 @@ spec fn stacks_agree_on<T: Exact>(
 
 spec fn Assembly.is_pending(self, question: QuestionId) -> Bool {
   @stack.last() is some(pending) and pending.question.id == question
+}
+
+spec fn Assembly.is_motion_or_amendment_pending(self) -> Bool {
+  @stack.last() is some(pending) and pending.question.purpose.is_motion_or_amendment()
 }
 
 spec fn questions_in(stack: [Business]) -> [Question] { stack.map(business => business.question) }

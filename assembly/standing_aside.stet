@@ -69,11 +69,11 @@ fn Assembly.is_hopeless(self) -> Bool {
 
 spec fn Assembly.may_vote(self, member: Member) -> Bool {
   @attendance.present.has(member)
-    and not (@pending()?.purpose is some(:motion(_) | :amendment(_)) and @is_standing_aside(member))
+    and not (@is_motion_or_amendment_pending() and @is_standing_aside(member))
 }
 
 spec fn Assembly.voters_missing(self) -> Int {
-  if @pending()?.purpose is some(:motion(_) | :amendment(_)) {
+  if @is_motion_or_amendment_pending() {
     @quorum() - @attendance.present.difference(@stack[0].standing_aside).size
   } else {
     @members_missing()

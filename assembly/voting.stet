@@ -30,8 +30,7 @@ export fn Assembly.open_vote(edit self, question: QuestionId) -> VoteId fails Re
   // **Still a member.** A present member is left out only of what they themselves stand aside from.
   claim if succeeds and @floor is :voting(vote) {
     every member in @attendance.present {
-      if not @is_standing_aside(member)
-          or @pending()?.purpose is some(:closure(_) | :postponement(_)) {
+      if not @is_standing_aside(member) or not @is_motion_or_amendment_pending() {
         vote.voters.has(member)
       }
     }

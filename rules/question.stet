@@ -28,8 +28,14 @@ pub type Purpose =
   // To put this motion aside with its amendments. A postponement has no wording.
   | postponement(QuestionId)
 
+// The claims' term for a question that isn't procedural. It's kept apart from `is_procedural`,
+// which the code uses, so that one slip can't change both.
+pub spec fn Purpose.is_motion_or_amendment(self) -> Bool { self is :motion(_) | :amendment(_) }
+
 // Returns whether a question is about how to proceed, and so is voted on without being debated.
 pub fn Purpose.is_procedural(self) -> Bool {
+  claim result == not @is_motion_or_amendment()
+
   match self {
     :motion(_) | :amendment(_) => false
     :closure(_) | :postponement(_) => true
