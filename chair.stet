@@ -64,7 +64,7 @@ pub type Assembly {
         and moved.unseconded.is_empty()
         and moved.debate.hands.is_empty()
         and moved.debate.turns.is_empty()
-        and moved.debate.is_closed != moved.question.purpose.is_motion_or_amendment()
+        and (moved.debate.status is :open) == moved.question.purpose.is_motion_or_amendment()
     }
   }
 
@@ -175,10 +175,10 @@ pub type Assembly {
   }
   // Only a vote closes a debate, and nobody speaks once it's closed.
   claim every pub method except [close_vote] {
-    stacks_agree_on(old @stack, @stack, business => business.debate.is_closed)
+    stacks_agree_on(old @stack, @stack, business => business.debate.status)
   }
   claim if @floor is :speaking(_) and @stack.last() is some(pending) {
-    not pending.debate.is_closed
+    pending.debate.status is :open
   }
 
   // **Speeches.** Nobody is cut short. Each exception claims that it ends only the speech that it

@@ -55,9 +55,7 @@ export fn Assembly.withdraw(edit self, member: Member, question: QuestionId) fai
   Business { question: pending, debate, .. } = @stack[top]
   if member != pending.mover { fail :not_the_mover }
   if pending.revision > 0 { fail :already_amended }
-
-  // A procedural question's own debate is closed from the start, without a vote.
-  if debate.is_closed and not pending.purpose.is_procedural() { fail :closure_adopted }
+  if debate.status is :closed_by_vote { fail :closure_adopted }
   others_are_waiting = debate.hands.any(other => other != member and @is_present(other))
   if @is_seconded(@stack[top]) and others_are_waiting { fail :speakers_waiting }
   @floor = :free

@@ -119,5 +119,5 @@ spec fn Assembly.may_move_on(self, mover: Member, question: QuestionId) -> Bool 
     and @seconds_missing() <= 0
     and @may_step_in(mover)
     and @has_moves_left(mover)
-    and not @stack[@stack.size - 1].debate.is_closed
+    and @stack[@stack.size - 1].debate.status is :open
 }

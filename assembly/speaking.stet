@@ -170,7 +170,7 @@ spec fn Assembly.may_raise_hand(self, member: Member, question: QuestionId) -> B
     and any business in @stack {
       turns = business.debate.turns.get(member) else 0
       business.question.id == question
-        and not business.debate.is_closed
+        and business.debate.status is :open
         and if @bylaws.max_turns is some(limit) { turns + 1 <= limit } else { true }
     }
 }
@@ -239,6 +239,4 @@ spec fn Assembly.may_step_in(self, member: Member) -> Bool {
   }
 }
 
-spec fn Business.has_adopted_closure(self) -> Bool {
-  @debate.is_closed and @question.purpose.is_motion_or_amendment()
-}
+spec fn Business.has_adopted_closure(self) -> Bool { @debate.status is :closed_by_vote }

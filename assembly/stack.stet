@@ -46,7 +46,8 @@ fn Assembly.push_question(edit self, mover: Member, purpose: Purpose, wording: S
   @floor = :free
   @questions_moved += 1
   question = Question { id: @questions_moved, mover, purpose, wording }
-  @stack.push(Business { question, debate: Debate(is_closed: purpose.is_procedural()) })
+  debate = Debate(if purpose.is_procedural() { :undebatable } else { :open })
+  @stack.push(Business { question, debate })
   @questions_moved
 }
 
@@ -83,7 +84,7 @@ spec fn is_well_stacked(stack: [Business], bylaws: Bylaws) -> Bool {
       and (seconders.size >= bylaws.seconds_needed
         or (level == stack.size - 1 and not business.has_adopted_closure()))
       // Nobody waits to speak on a closure or a postponement, so dropping one silences nobody.
-      and (question.purpose.is_motion_or_amendment() or debate.is_closed)
+      and question.purpose.is_motion_or_amendment() == (debate.status is not :undebatable)
       // No id is there twice.
       and every under in 0..level { stack[under].question.id < question.id }
   }

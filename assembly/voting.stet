@@ -160,7 +160,7 @@ export fn Assembly.close_vote(edit self, vote: VoteId) -> Decision fails Refusal
   claim if succeeds {
     every level, business in @stack {
       if result.is_adopted and result.question.purpose == :closure(business.question.id) {
-        business.debate.is_closed
+        business.has_adopted_closure()
       } else {
         identical(business.debate, (old @stack)[level].debate)
       }
@@ -182,7 +182,10 @@ export fn Assembly.close_vote(edit self, vote: VoteId) -> Decision fails Refusal
 
   // Without this step, the proof needs a long search.
   prove is_never_blank(@stack)
-  if is_adopted and question.purpose is :closure(_) { @stack[@stack.size - 1].debate.close() }
+  if is_adopted and question.purpose is :closure(_) {
+    @stack[@stack.size - 1].debate.close_by_vote()
+  }
+
   if is_adopted and question.purpose is :postponement(_) { @put_aside(:by_vote) }
   Decision { question, tally, is_adopted }
 }

@@ -3,28 +3,35 @@
 import ./attendance { Member }
 import ./refusal { Refusal }
 
+pub type DebateStatus =
+  | open
+  // A closure on the question was adopted.
+  | closed_by_vote
+  // The question is a closure or a postponement, which is voted on without being debated.
+  | undebatable
+
 pub type Debate {
   // In the order they were raised. A hand stays up while its member is away, so that a dropped
   // connection doesn't cost them their place.
   pub readonly hands: List<Member>,
   pub readonly turns: Map<Member, Int>,
-  pub readonly is_closed: Bool,
+  pub readonly status: DebateStatus,
 }
   claim @hands.all_distinct(member => member)
   claim every _, count in @turns { count >= 1 }
-  claim if @is_closed { @hands.is_empty() }
+  claim if @status is not :open { @hands.is_empty() }
 
-pub fn Debate.new(is_closed: Bool) -> Debate { Debate { hands: [], turns: Map(), is_closed } }
+pub fn Debate.new(status: DebateStatus) -> Debate { Debate { hands: [], turns: Map(), status } }
 
-pub fn Debate.close(edit self) {
+pub fn Debate.close_by_vote(edit self) {
   @hands.clear()
-  @is_closed = true
+  @status = :closed_by_vote
 }
 
 pub fn Debate.turns_taken(self, member: Member) -> Int { @turns.get(member) else 0 }
 
 pub fn Debate.check_open(self) fails Refusal {
-  if @is_closed { fail :debate_closed }
+  if @status is not :open { fail :debate_closed }
 }
 
 pub fn Debate.raise_hand(edit self, member: Member, max_turns: Int?) fails Refusal {
