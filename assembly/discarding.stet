@@ -25,8 +25,10 @@ export fn Assembly.drop_question(edit self, question: QuestionId) fails Refusal 
 
   top = @pending_level(question)
   @check_floor_is_free()
-  is_stuck = if @is_on_substance() { @next() is :drop_question(_) } else { not @has_quorum() }
-  if @is_seconded(@stack[top]) and not is_stuck { fail :already_seconded }
+  if @is_seconded(@stack[top]) and not @may_drop_seconded(@stack[top].question.purpose) {
+    fail :already_seconded
+  }
+
   @discard_pending()
 }
 
@@ -60,6 +62,18 @@ export fn Assembly.withdraw(edit self, member: Member, question: QuestionId) fai
   if @is_seconded(@stack[top]) and others_are_waiting { fail :speakers_waiting }
   @floor = :free
   @discard_pending()
+}
+
+// Returns whether the chair may drop the pending question, which has this purpose, in spite of its
+// seconds.
+fn Assembly.may_drop_seconded(self, purpose: Purpose) -> Bool {
+  // Without a quorum, a closure or a postponement can't be voted on. Left pending, it would stop
+  // the debate under it with no majority.
+  if purpose.is_procedural() { return not @has_quorum() }
+
+  // A motion or an amendment can wait for more members, unless the whole roll has too few who may
+  // vote on it. Even then, `next` lets its speakers go first.
+  @next() is :drop_question(_)
 }
 
 // Takes the pending question off the stack without a vote. If it lacks its seconds, that counts
