@@ -1,8 +1,9 @@
 // Keeps the order of business in a cooperative's assembly. The meeting server reports what happens,
 // and keeps the connections, the clock and the minutes.
 //
-// A report names the question, the speech or the vote that it's about. So one that a slow
-// connection delivers late is never applied to another.
+// Most reports name the question, the speech or the vote that they're about, so one that comes late
+// never reaches another. But `move` and the reports on attendance name none, and any late copy is
+// accepted if it's in order again. So the server has to filter out repeats.
 //
 // This file has the Assembly, and the claims that hold whatever is reported. They're grouped under
 // the names of README.md's rules, and each group says where the rest of its rule is claimed. The

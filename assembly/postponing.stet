@@ -58,7 +58,7 @@ export fn Assembly.postpone_without_quorum(edit self, question: QuestionId) fail
   top = @level_ready_for_vote(question)
   if @stack[top].question.purpose.is_procedural() { fail :not_postponable }
   if @has_quorum() { fail :quorum_present }
-  @put_aside(:for_want_of_quorum)
+  @postpone_stack(:for_want_of_quorum)
 }
 
 // Returns how many motions are postponed.
@@ -102,7 +102,8 @@ export fn Assembly.resume(edit self, motion: QuestionId) fails Refusal {
   @stack = @postponed.remove(position).stack
 }
 
-fn Assembly.put_aside(edit self, cause: Cause) {
+// Moves the whole stack to the end of the list.
+fn Assembly.postpone_stack(edit self, cause: Cause) {
   proved require @stack.size > 0 and @floor is :free
 
   @postponed.push(PostponedStack { cause, stack: replace(edit @stack, []) })

@@ -53,7 +53,7 @@ fn Assembly.voters(self) -> Set<Member> {
 
 fn Assembly.voter_count(self) -> Int {
   if not @is_on_substance() { return @present_count() }
-  @attendance.count_without(@stack[0].standing_aside)
+  @attendance.present_count_without(@stack[0].standing_aside)
 }
 
 // Returns whether so many stand aside that the motion and its amendments can never be voted on.

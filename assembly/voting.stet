@@ -186,7 +186,7 @@ export fn Assembly.close_vote(edit self, vote: VoteId) -> Decision fails Refusal
     @stack[@stack.size - 1].debate.close_by_vote()
   }
 
-  if is_adopted and question.purpose is :postponement(_) { @put_aside(:by_vote) }
+  if is_adopted and question.purpose is :postponement(_) { @postpone_stack(:by_vote) }
   Decision { question, tally, is_adopted }
 }
 

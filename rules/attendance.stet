@@ -32,15 +32,16 @@ pub fn Attendance.present_without(self, left_out: Set<Member>) -> Set<Member> {
     result.has(member) == (@present.has(member) and not left_out.has(member))
   }
 
-  claim result.size == @count_without(left_out)
+  claim result.size == @present_count_without(left_out)
 
   var rest = copy @present
   for member in left_out { rest.swap_remove(member) }
   rest
 }
 
-// Returns how many those are, in time that depends only on how many are left out.
-pub fn Attendance.count_without(self, left_out: Set<Member>) -> Int {
+// Returns how many are present, apart from these members. Its time depends only on how many are
+// left out.
+pub fn Attendance.present_count_without(self, left_out: Set<Member>) -> Int {
   claim result == @present.difference(left_out).size
 
   @present.size - left_out.count(member => @present.has(member))

@@ -25,7 +25,7 @@ pub type Purpose =
   | amendment(Passage)
   // To close debate on this question, and go to its vote. A closure has no wording.
   | closure(QuestionId)
-  // To put this motion aside with its amendments. A postponement has no wording.
+  // To postpone this motion with its amendments. A postponement has no wording.
   | postponement(QuestionId)
 
 // The claims' term for a question that isn't procedural. It's kept apart from `is_procedural`,
