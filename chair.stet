@@ -61,7 +61,7 @@ pub type Assembly {
     if @stack.size > old @stack.size and @stack.last() is some(moved) {
       moved.question.revision == 0
         and moved.seconders.is_empty()
-        and moved.standing_aside.is_empty()
+        and moved.members_aside().is_empty()
         and moved.unseconded.is_empty()
         and moved.debate.hands.is_empty()
         and moved.debate.turns.is_empty()
@@ -204,18 +204,18 @@ pub type Assembly {
   // **Standing aside.** The member is neither a voter nor the owner of a ballot. See also
   // `open_vote`, and all of assembly/standing_aside.stet.
   claim if @floor is :voting(vote) and @is_motion_or_amendment_pending() {
-    every member in @stack[0].standing_aside {
+    every member in @stack[0].members_aside() {
       not vote.voters.has(member) and not vote.ballots.has(member)
     }
   }
   // Nothing else makes a member stand aside, and nothing undoes it.
   claim every pub method except [stand_aside] {
-    stacks_agree_on(old @stack, @stack, business => business.standing_aside)
+    stacks_agree_on(old @stack, @stack, business => business.role)
   }
   // Only members stand aside, so each one leaves the roll with one voter fewer.
-  claim every business in @stack { @attendance.roll.has_all(business.standing_aside) }
+  claim every business in @stack { @attendance.roll.has_all(business.members_aside()) }
   claim every kept in @postponed {
-    every business in kept.stack { @attendance.roll.has_all(business.standing_aside) }
+    every business in kept.stack { @attendance.roll.has_all(business.members_aside()) }
   }
 
   // **Kept whole.** Nothing else touches the list, and each exception claims just what it moves.

@@ -2,13 +2,20 @@
 
 part of chair
 
+// Only the motion has members who stand aside. They're kept in the stack, so they leave and come
+// back with it. A field of Assembly would also change the size of the C server's chair_Assembly.
+type Role =
+  // The motion, with the members who stand aside from it and its amendments.
+  | main(Set<Member>)
+  // An amendment, a closure or a postponement.
+  | subsidiary
+
 // A question that hasn't been settled, and how far it has come.
 type Business {
   question: Question,
+  role: Role,
   seconders: Set<Member> = Set(),
   debate: Debate,
-  // Only the motion has any, and they stand aside from its amendments too.
-  standing_aside: Set<Member> = Set(),
   // How many of each member's questions on this one were dropped or withdrawn without their
   // seconds.
   unseconded: Map<Member, Int> = Map(),
@@ -46,8 +53,9 @@ fn Assembly.push_question(edit self, mover: Member, purpose: Purpose, wording: S
   @floor = :free
   @questions_moved += 1
   question = Question { id: @questions_moved, mover, purpose, wording }
+  role: Role = if purpose is :motion(_) { :main(Set()) } else { :subsidiary }
   debate = Debate(if purpose.is_procedural() { :undebatable } else { :open })
-  @stack.push(Business { question, debate })
+  @stack.push(Business { question, role, debate })
   @questions_moved
 }
 
@@ -66,7 +74,7 @@ fn Assembly.level_of(self, question: QuestionId) -> Size fails Refusal {
 
 spec fn is_well_stacked(stack: [Business], bylaws: Bylaws) -> Bool {
   every level, business in stack {
-    Business { question, seconders, debate, .. } = business
+    Business { question, role, seconders, debate, .. } = business
 
     // **Amendments first.** An amendment lies directly on the wording that it was written for.
     is_in_place = if level == 0 {
@@ -76,6 +84,7 @@ spec fn is_well_stacked(stack: [Business], bylaws: Bylaws) -> Bool {
     }
 
     is_in_place
+      and (role is :main(_)) == (level == 0)
       // Amendments are never stacked deeper than the bylaws allow.
       and (question.purpose is not :amendment(_) or level <= bylaws.max_amendment_depth)
       // A mover never supplies their own second.

@@ -71,13 +71,9 @@ export fn Assembly.cast(edit self, member: Member, vote: VoteId, choice: Int) fa
   }
 
   @check_present(member)
-  stands_aside = @is_on_substance() and @is_standing_aside(member)
-  if edit @floor is :voting(open) and open.id == vote {
-    if stands_aside { fail :standing_aside }
-    open.cast(member, read_choice(choice))
-  } else {
-    fail :vote_not_open
-  }
+  edit open = @current_vote(vote)
+  if left_out_of_vote(@stack) is some(left_out) and left_out.has(member) { fail :standing_aside }
+  open.cast(member, read_choice(choice))
 }
 
 // If a vote is open, returns how many more ballots it needs before it can be closed.
@@ -213,8 +209,8 @@ fn Assembly.level_ready_for_vote(self, question: QuestionId) -> Size fails Refus
   top
 }
 
-fn Assembly.current_vote(self, id: VoteId) -> read Vote fails Refusal {
-  if @floor is :voting(vote) and vote.id == id { vote } else { fail :vote_not_open }
+fn Assembly.current_vote(self, id: VoteId) -> edit Vote fails Refusal {
+  if edit @floor is :voting(vote) and vote.id == id { vote } else { fail :vote_not_open }
 }
 
 fn Assembly.check_not_voting(self) fails Refusal {
