@@ -52,25 +52,39 @@ fn seconded_motion(wording: Str = "Comprar dos notebooks") -> Assembly {
   assembly
 }
 
-// Takes the vote on a question. The first `in_favor` members vote yes, and the others no.
-fn Assembly.decide(edit self, question: QuestionId, in_favor: Int) -> Decision {
-  vote = @open_vote(question)
-  for member in five_members {
-    @cast(member, vote, if member <= in_favor { yes } else { no })
-  }
+// Has each member cast this ballot.
+fn Assembly.cast_all(edit self, members: [Member], vote: VoteId, choice: Int) {
+  for member in members { @cast(member, vote, choice) }
+}
 
+// Takes the vote on a question. Any voter who's in neither list stays silent.
+fn Assembly.decide(
+  edit self,
+  question: QuestionId,
+  yeses: [Member] = [],
+  noes: [Member] = [],
+) -> Decision {
+  vote = @open_vote(question)
+  @cast_all(yeses, vote, yes)
+  @cast_all(noes, vote, no)
   @close_vote(vote)
+}
+
+// Has a member move to replace some words of a question.
+fn Assembly.propose(
+  edit self,
+  mover: Member,
+  question: QuestionId,
+  struck: Str,
+  inserted: Str,
+) -> QuestionId {
+  @amend(mover, @find_passage(question, struck), inserted)
 }
 
 // Has a member ask for the floor, get it and finish.
 fn Assembly.speak(edit self, member: Member, question: QuestionId) {
   @raise_hand(member, question)
   @end_speech(@give_floor(member, question))
-}
-
-// Has member 2 move to replace some words of a question.
-fn Assembly.propose(edit self, question: QuestionId, struck: Str, inserted: Str) -> QuestionId {
-  @amend(2, @find_passage(question, struck), inserted)
 }
 
 test "a member who connects twice is present once" {
@@ -205,7 +219,7 @@ test "a closure can be withdrawn, but not a question that one has been adopted o
   assembly.withdraw(2, withdrawn)
   closure = assembly.move_closure(2, 1)
   assembly.second(4, closure)
-  expect assembly.decide(closure, in_favor: 5).is_adopted
+  expect assembly.decide(closure, yeses: five_members).is_adopted
   expect assembly.withdraw(1, 1) fails :closure_adopted
   expect assembly.next() == :open_vote(1)
 }
@@ -213,11 +227,11 @@ test "a closure can be withdrawn, but not a question that one has been adopted o
 test "a closure that's rejected, or is on an amendment, doesn't stop the motion's withdrawal" {
   var assembly = full_house()
   motion = assembly.move(1, "Comprar dos")
-  _ = assembly.decide(assembly.move_closure(1, motion), in_favor: 0)
-  amendment = assembly.propose(motion, "dos", "tres")
-  _ = assembly.decide(assembly.move_closure(1, amendment), in_favor: 5)
+  _ = assembly.decide(assembly.move_closure(1, motion), noes: five_members)
+  amendment = assembly.propose(2, motion, "dos", "tres")
+  _ = assembly.decide(assembly.move_closure(1, amendment), yeses: five_members)
   expect assembly.withdraw(2, amendment) fails :closure_adopted
-  _ = assembly.decide(amendment, in_favor: 0)
+  _ = assembly.decide(amendment, noes: five_members)
   assembly.withdraw(1, motion)
 }
 
@@ -260,7 +274,7 @@ test "a vote doesn't wait for someone who arrives after it opened" {
   vote = assembly.open_vote(assembly.move(1, "Comprar"))
   assembly.arrive(5)
   expect assembly.cast(5, vote, yes) fails :arrived_late
-  for member in 1..=4 { assembly.cast(member, vote, yes) }
+  assembly.cast_all([1, 2, 3, 4], vote, yes)
   expect assembly.next() == :close_vote(vote)
 }
 
@@ -268,7 +282,7 @@ test "a vote with enough ballots stands if the quorum is lost, but can't be take
   var assembly = full_house()
   motion = assembly.move(1, "Comprar")
   vote = assembly.open_vote(motion)
-  for member in [2, 3] { assembly.cast(member, vote, yes) }
+  assembly.cast_all([2, 3], vote, yes)
   assembly.cast(4, vote, no)
   for member in 2..=5 { assembly.leave(member) }
   var canceled = copy assembly
@@ -312,27 +326,33 @@ test "a vote that opens after the second call needs only the lower quorum of bal
 
 test "a special motion needs the larger majority" {
   var assembly = full_house()
-  expect not assembly.decide(assembly.move(1, "Comprar"), in_favor: 2).is_adopted
-  expect assembly.decide(assembly.move(1, "Comprar"), in_favor: 3).is_adopted
-  expect not assembly.decide(assembly.move(1, "Fusionarnos", special), in_favor: 3).is_adopted
-  expect assembly.decide(assembly.move(1, "Fusionarnos", special), in_favor: 4).is_adopted
+  expect not assembly.decide(assembly.move(1, "Comprar"), yeses: [1, 2], noes: [3, 4, 5]).is_adopted
+  expect assembly.decide(assembly.move(1, "Comprar"), yeses: [1, 2, 3], noes: [4, 5]).is_adopted
+  expect not assembly.decide(assembly.move(1, "Fusionarnos", special), yeses: [1, 2, 3], noes: [
+    4, 5,
+  ]).is_adopted
+  expect assembly.decide(assembly.move(1, "Fusionarnos", special), yeses: [1, 2, 3, 4], noes: [
+    5,
+  ]).is_adopted
 }
 
 test "each kind of question needs its own majority, even after an amendment" {
   unanimous = Majority { ..two_thirds, numerator: 3 }
   var assembly = full_house(Bylaws { ..usual, special_majority: unanimous })
   in_favor = each(2..=5)
+  (yeses, noes) = (five_members[..in_favor], five_members[in_favor..])
   motion = assembly.move(1, "Fusionarnos hoy", special)
-  amendment = assembly.propose(motion, "hoy", "mañana")
-  expect assembly.decide(amendment, in_favor).is_adopted == (in_favor >= 3)
-  expect assembly.decide(assembly.move_closure(1, motion), in_favor).is_adopted == (in_favor >= 4)
-  expect assembly.decide(motion, in_favor).is_adopted == (in_favor == 5)
+  amendment = assembly.propose(2, motion, "hoy", "mañana")
+  expect assembly.decide(amendment, yeses, noes).is_adopted == (in_favor >= 3)
+  expect assembly.decide(assembly.move_closure(1, motion), yeses, noes).is_adopted
+    == (in_favor >= 4)
+  expect assembly.decide(motion, yeses, noes).is_adopted == (in_favor == 5)
 }
 
 // Returns an assembly at which question 2, which is seconded, would make question 1 a merger.
 fn merger_proposed() -> Assembly {
   var assembly = seconded_motion()
-  assembly.second(1, assembly.propose(1, "Comprar dos notebooks", "Fusionar la cooperativa"))
+  assembly.second(1, assembly.propose(2, 1, "Comprar dos notebooks", "Fusionar la cooperativa"))
   assembly
 }
 
@@ -341,20 +361,18 @@ test "a motion that's reported as special needs the special majority, and its am
   expect assembly.mark_special(each(0, 2, 3)) fails :not_the_motion
   for _ in 0..2 { assembly.mark_special(1) }
   expect assembly.question_at(0)?.purpose == :motion(:special)
-  expect assembly.decide(2, in_favor: 3).is_adopted
-  expect not assembly.decide(1, in_favor: 3).is_adopted
+  expect assembly.decide(2, yeses: [1, 2, 3], noes: [4, 5]).is_adopted
+  expect not assembly.decide(1, yeses: [1, 2, 3], noes: [4, 5]).is_adopted
   expect assembly.mark_special(1) fails :not_the_motion
 }
 
 test "a motion doesn't become special during its own vote" {
   var assembly = merger_proposed()
-  expect assembly.decide(2, in_favor: 3).is_adopted
+  expect assembly.decide(2, yeses: [1, 2, 3], noes: [4, 5]).is_adopted
   vote = assembly.open_vote(1)
   expect assembly.mark_special(1) fails :vote_in_progress
-  for member in five_members {
-    assembly.cast(member, vote, if member <= 3 { yes } else { no })
-  }
-
+  assembly.cast_all([1, 2, 3], vote, yes)
+  assembly.cast_all([4, 5], vote, no)
   expect assembly.close_vote(vote).is_adopted
 }
 
@@ -382,7 +400,7 @@ test "no ballot of a canceled vote reaches the next one" {
   vote = assembly.open_vote(motion)
   expect assembly.cast(2, canceled, yes) fails :vote_not_open
   expect assembly.close_vote(canceled) fails :vote_not_open
-  for member in 3..=5 { assembly.cast(member, vote, no) }
+  assembly.cast_all([3, 4, 5], vote, no)
   expect assembly.close_vote(vote).tally == Tally { yes: 0, no: 3, abstained: 0, silent: 2 }
 }
 
@@ -459,25 +477,26 @@ test "the limit on turns is for each question" {
 test "amendments are settled from the top down, and each rewords the question under it" {
   var assembly = full_house()
   motion = assembly.move(1, "Comprar dos servidores este año", special)
-  first = assembly.propose(motion, "dos servidores", "tres portátiles")
-  second = assembly.propose(first, "tres", "seis")
-  expect assembly.propose(second, "seis", "diez") fails :too_many_amendments
+  first = assembly.propose(2, motion, "dos servidores", "tres portátiles")
+  second = assembly.propose(2, first, "tres", "seis")
+  expect assembly.propose(2, second, "seis", "diez") fails :too_many_amendments
   expect assembly.open_vote(each(motion, first)) fails :not_pending
   expect assembly.withdraw(1, motion) fails :not_pending
-  expect assembly.decide(second, in_favor: 3).is_adopted
+  expect assembly.decide(second, yeses: [1, 2, 3], noes: [4, 5]).is_adopted
   expect assembly.wording_if_adopted() == "Comprar seis portátiles este año"
   expect assembly.question_at(0)?.wording == "Comprar dos servidores este año"
-  expect assembly.decide(first, in_favor: 3).is_adopted
+  expect assembly.decide(first, yeses: [1, 2, 3], noes: [4, 5]).is_adopted
   expect assembly.withdraw(1, motion) fails :already_amended
-  expect assembly.decide(motion, in_favor: 4).question.wording == "Comprar seis portátiles este año"
+  expect assembly.decide(motion, yeses: [1, 2, 3, 4], noes: [5]).question.wording
+    == "Comprar seis portátiles este año"
 }
 
 test "amendments stack as deep as the bylaws say, and a closure still fits on top" {
   depth = each(0, 1, 2, 3, 10)
   var assembly = full_house(Bylaws { ..usual, max_amendment_depth: depth })
   var pending = assembly.move(1, "Comprar dos")
-  for _ in 0..depth { pending = assembly.propose(pending, "dos", "dos más") }
-  expect assembly.propose(pending, "dos", "tres") fails :too_many_amendments
+  for _ in 0..depth { pending = assembly.propose(2, pending, "dos", "dos más") }
+  expect assembly.propose(2, pending, "dos", "tres") fails :too_many_amendments
   _ = assembly.move_closure(1, pending)
   expect assembly.depth() == depth + 2
 }
@@ -485,8 +504,8 @@ test "amendments stack as deep as the bylaws say, and a closure still fits on to
 test "an amendment that's rejected or withdrawn leaves the wording alone" {
   var assembly = full_house()
   motion = assembly.move(1, "Comprar dos")
-  _ = assembly.decide(assembly.propose(motion, "dos", "tres"), in_favor: 2)
-  assembly.withdraw(2, assembly.propose(motion, "dos", "seis"))
+  _ = assembly.decide(assembly.propose(2, motion, "dos", "tres"), yeses: [1, 2], noes: [3, 4, 5])
+  assembly.withdraw(2, assembly.propose(2, motion, "dos", "seis"))
   expect assembly.pending()?.wording == "Comprar dos" and assembly.wording_if_adopted() is none
 }
 
@@ -494,7 +513,7 @@ test "an amendment that was drafted against older wording is refused" {
   var assembly = full_house()
   motion = assembly.move(1, "Comprar dos")
   stale = assembly.find_passage(motion, "dos")
-  _ = assembly.decide(assembly.propose(motion, "Comprar", "Alquilar"), in_favor: 5)
+  _ = assembly.decide(assembly.propose(2, motion, "Comprar", "Alquilar"), yeses: five_members)
   expect assembly.amend(3, stale, "tres") fails :wording_changed
 }
 
@@ -505,7 +524,7 @@ test "a question can be amended by its words again and again" {
   for revision in 0..5 {
     passage = assembly.find_passage(motion, "{revision}")
     expect passage == Passage { question: motion, revision, start: 8, end: 9 }
-    _ = assembly.decide(assembly.amend(2, passage, "{revision + 1}"), in_favor: 5)
+    _ = assembly.decide(assembly.amend(2, passage, "{revision + 1}"), yeses: five_members)
   }
 
   expect assembly.pending()?.wording == "Comprar 5"
@@ -529,9 +548,9 @@ test "a passage has to be in one place, and made of whole characters" {
 test "no chain of amendments leaves a motion blank" {
   var assembly = full_house()
   motion = assembly.move(1, "Comprar")
-  expect assembly.propose(motion, "Comprar", " ") fails :blank_motion
-  substitute = assembly.propose(motion, "Comprar", "Vender")
-  expect assembly.propose(substitute, "Vender", "") fails :blank_motion
+  expect assembly.propose(2, motion, "Comprar", " ") fails :blank_motion
+  substitute = assembly.propose(2, motion, "Comprar", "Vender")
+  expect assembly.propose(2, substitute, "Vender", "") fails :blank_motion
 }
 
 test "a motion with nothing to see in it is blank" {
@@ -539,16 +558,16 @@ test "a motion with nothing to see in it is blank" {
   unseen = each("\u{feff}", "\u{200b}", "\u{ad}", "\u{0}")
   expect assembly.move(1, unseen) fails :blank_motion
   motion = assembly.move(1, "{unseen}Comprar")
-  expect assembly.propose(motion, "Comprar", "") fails :blank_motion
+  expect assembly.propose(2, motion, "Comprar", "") fails :blank_motion
   expect assembly.pending()?.wording == "{unseen}Comprar"
 }
 
 test "an amendment may just strike words, or just insert them" {
   var assembly = full_house()
   motion = assembly.move(1, "Comprar dos")
-  _ = assembly.decide(assembly.propose(motion, " dos", ""), in_favor: 5)
+  _ = assembly.decide(assembly.propose(2, motion, " dos", ""), yeses: five_members)
   at_the_end = Passage { question: motion, revision: 1, start: 7, end: 7 }
-  _ = assembly.decide(assembly.amend(2, at_the_end, " ya"), in_favor: 5)
+  _ = assembly.decide(assembly.amend(2, at_the_end, " ya"), yeses: five_members)
   expect assembly.pending()?.wording == "Comprar ya"
 }
 
@@ -557,8 +576,8 @@ test "an amendment has its own debate, and the motion's resumes afterward" {
   motion = assembly.move(1, "Comprar dos")
   for member in [2, 3] { assembly.raise_hand(member, motion) }
   _ = assembly.give_floor(2, motion)
-  expect assembly.amend(3, assembly.find_passage(motion, "dos"), "mil") fails :floor_taken
-  amendment = assembly.propose(motion, "dos", "tres")
+  expect assembly.propose(3, motion, "dos", "mil") fails :floor_taken
+  amendment = assembly.propose(2, motion, "dos", "tres")
   for question in [motion, amendment] {
     for member in [2, 4] { assembly.raise_hand(member, question) }
   }
@@ -577,12 +596,14 @@ test "debate closes only by its own majority, and then the question goes to its 
   closure = assembly.move_closure(1, motion)
   expect assembly.raise_hand(5, closure) fails :debate_closed
   expect assembly.move_closure(5, closure) fails :debate_closed
-  expect not assembly.decide(closure, in_favor: 3).is_adopted
+  expect not assembly.decide(closure, yeses: [1, 2, 3], noes: [4, 5]).is_adopted
   expect assembly.next() == :give_floor(5)
 
-  expect assembly.decide(assembly.move_closure(1, motion), in_favor: 4).is_adopted
+  expect assembly.decide(assembly.move_closure(1, motion), yeses: [1, 2, 3, 4], noes: [
+    5,
+  ]).is_adopted
   expect assembly.raise_hand(5, motion) fails :debate_closed
-  expect assembly.propose(motion, "dos", "tres") fails :debate_closed
+  expect assembly.propose(2, motion, "dos", "tres") fails :debate_closed
   expect assembly.next() == :open_vote(motion)
 }
 
@@ -590,9 +611,9 @@ test "closing an amendment's debate leaves the motion's open" {
   var assembly = full_house()
   motion = assembly.move(1, "Comprar dos")
   assembly.raise_hand(5, motion)
-  amendment = assembly.propose(motion, "dos", "tres")
-  _ = assembly.decide(assembly.move_closure(1, amendment), in_favor: 5)
-  _ = assembly.decide(amendment, in_favor: 5)
+  amendment = assembly.propose(2, motion, "dos", "tres")
+  _ = assembly.decide(assembly.move_closure(1, amendment), yeses: five_members)
+  _ = assembly.decide(amendment, yeses: five_members)
   expect assembly.next() == :give_floor(5)
 }
 
@@ -638,7 +659,7 @@ test "a dropped closure leaves the hands and turns as they were, unless the seco
 fn Assembly.vote_to_postpone(edit self, question: QuestionId) {
   postponement = @move_postponement(3, question)
   @second(2, postponement)
-  expect @decide(postponement, in_favor: 3).is_adopted
+  expect @decide(postponement, yeses: [1, 2, 3], noes: [4, 5]).is_adopted
 }
 
 // Returns the cause of each postponement on the list, and the ids of its questions.
@@ -660,7 +681,9 @@ test "a postponement isn't debated, and if it's rejected it may be moved again" 
   expect assembly.move_closure(4, 2) fails :debate_closed
   expect assembly.move_postponement(4, 2) fails :not_postponable
   vote = assembly.open_vote(2)
-  for index, choice in [yes, yes, no, no, abstain] { assembly.cast(index + 1, vote, choice) }
+  assembly.cast_all([1, 2], vote, yes)
+  assembly.cast_all([3, 4], vote, no)
+  assembly.cast(5, vote, abstain)
   expect not assembly.close_vote(vote).is_adopted
   expect assembly.next() == :give_floor(4) and assembly.postponed_count() == 0
 
@@ -672,7 +695,7 @@ test "a postponement isn't debated, and if it's rejected it may be moved again" 
 
 test "a postponement can't be moved on a closure, or on a question that lacks its seconds" {
   var assembly = seconded_motion()
-  amendment = assembly.propose(1, "dos", "tres")
+  amendment = assembly.propose(2, 1, "dos", "tres")
   expect assembly.move_postponement(3, amendment) fails :needs_seconds
   assembly.second(1, amendment)
   closure = assembly.move_closure(1, amendment)
@@ -682,7 +705,7 @@ test "a postponement can't be moved on a closure, or on a question that lacks it
 
 test "postponed motions are listed in order, and no report reaches them or their amendments" {
   var assembly = seconded_motion()
-  assembly.second(1, assembly.propose(1, "dos", "tres"))
+  assembly.second(1, assembly.propose(2, 1, "dos", "tres"))
   assembly.vote_to_postpone(2)
   assembly.second(2, assembly.move(1, "Pintar la oficina"))
   assembly.vote_to_postpone(4)
@@ -712,14 +735,14 @@ test "a postponed motion comes back with its hands and turns, once nothing else 
   expect assembly.move_postponement(5, 1) == 2 and assembly.next() == :await_seconds(1)
   assembly.second(2, 2)
   expect assembly.next() == :open_vote(2)
-  expect assembly.decide(2, in_favor: 3).is_adopted
+  expect assembly.decide(2, yeses: [1, 2, 3], noes: [4, 5]).is_adopted
   expect assembly.depth() == 0 and assembly.next() == :await_motion
   expect assembly.listed() == [(:by_vote, [1])]
 
   expect assembly.move(2, "Pintar la oficina") == 3
   expect assembly.resume(1) fails :business_pending
   assembly.second(1, 3)
-  expect assembly.decide(3, in_favor: 5).is_adopted
+  expect assembly.decide(3, yeses: five_members).is_adopted
   assembly.resume(1)
   expect assembly.speakers() == [4, 3] and assembly.postponed_count() == 0
   expect assembly.resume(1) fails :business_pending
@@ -727,13 +750,13 @@ test "a postponed motion comes back with its hands and turns, once nothing else 
 
 test "amendments are postponed with their motion, and are still settled first" {
   var assembly = seconded_motion()
-  assembly.second(1, assembly.propose(1, "dos", "tres"))
-  assembly.second(1, assembly.amend(3, assembly.find_passage(2, "tres"), "cuatro"))
+  assembly.second(1, assembly.propose(2, 1, "dos", "tres"))
+  assembly.second(1, assembly.propose(3, 2, "tres", "cuatro"))
   expect assembly.move_postponement(4, 1) fails :not_pending
   expect assembly.move_postponement(4, 3) == 4
   expect assembly.pending()?.purpose == :postponement(1) and assembly.pending()?.wording == ""
   assembly.second(1, 4)
-  expect assembly.decide(4, in_favor: 3).is_adopted
+  expect assembly.decide(4, yeses: [1, 2, 3], noes: [4, 5]).is_adopted
   expect assembly.listed() == [(:by_vote, [1, 2, 3])]
   wordings = assembly.postponed_at(0).map(kept => kept.questions.map(question => question.wording))
   expect wordings == ["Comprar dos notebooks", "tres", "cuatro"]
@@ -741,7 +764,10 @@ test "amendments are postponed with their motion, and are still settled first" {
   expect assembly.resume(each(0, 2, 3, 4, 5)) fails :not_postponed
   assembly.resume(1)
   expect assembly.depth() == 3 and assembly.next() == :open_vote(3)
-  for amendment in [3, 2] { expect assembly.decide(amendment, in_favor: 3).is_adopted }
+  for amendment in [3, 2] {
+    expect assembly.decide(amendment, yeses: [1, 2, 3], noes: [4, 5]).is_adopted
+  }
+
   expect assembly.pending()?.wording == "Comprar cuatro notebooks"
 }
 
@@ -749,7 +775,7 @@ test "a postponed motion stays special, and its debate stays closed" {
   var assembly = seconded_motion()
   assembly.mark_special(1)
   assembly.second(2, assembly.move_closure(3, 1))
-  expect assembly.decide(2, in_favor: 5).is_adopted
+  expect assembly.decide(2, yeses: five_members).is_adopted
   assembly.vote_to_postpone(1)
   expect assembly.second(3, 1) fails :not_pending
   expect assembly.lower_hand(3, 1) fails :not_on_stack
@@ -760,7 +786,7 @@ test "a postponed motion stays special, and its debate stays closed" {
   expect assembly.raise_hand(3, 1) fails :debate_closed
   expect assembly.withdraw(1, 1) fails :closure_adopted
   expect assembly.next() == :open_vote(1)
-  expect not assembly.decide(1, in_favor: 3).is_adopted
+  expect not assembly.decide(1, yeses: [1, 2, 3], noes: [4, 5]).is_adopted
 }
 
 test "a speaker may move to postpone, and an absent member's hand keeps its place" {
@@ -772,7 +798,7 @@ test "a speaker may move to postpone, and an absent member's hand keeps its plac
   expect assembly.move_postponement(3, 1) == 2
   expect assembly.end_speech(1) fails :not_speaking
   assembly.second(2, 2)
-  expect assembly.decide(2, in_favor: 3).is_adopted
+  expect assembly.decide(2, yeses: [1, 2, 3], noes: [4, 5]).is_adopted
 
   assembly.leave(4)
   assembly.resume(1)
@@ -784,9 +810,9 @@ test "a speaker may move to postpone, and an absent member's hand keeps its plac
 
 test "postponing again and again gives nobody another turn, and doesn't undo an amendment" {
   var assembly = seconded_motion()
-  amendment = assembly.propose(1, "dos", "tres")
+  amendment = assembly.propose(2, 1, "dos", "tres")
   assembly.second(1, amendment)
-  _ = assembly.decide(amendment, in_favor: 5)
+  _ = assembly.decide(amendment, yeses: five_members)
   for _ in 0..2 {
     assembly.speak(4, 1)
     assembly.vote_to_postpone(1)
@@ -795,7 +821,7 @@ test "postponing again and again gives nobody another turn, and doesn't undo an 
 
   expect assembly.raise_hand(4, 1) fails :no_turns_left
   expect assembly.withdraw(1, 1) fails :already_amended
-  expect assembly.decide(1, in_favor: 5).question.wording == "Comprar tres notebooks"
+  expect assembly.decide(1, yeses: five_members).question.wording == "Comprar tres notebooks"
   expect assembly.resume(1) fails :not_postponed
 }
 
@@ -819,7 +845,7 @@ test "the chair's postponing waits for an open vote, for seconds and for a speak
   for member in 3..=5 { assembly.leave(member) }
   expect assembly.postpone_without_quorum(1) fails :vote_in_progress
   assembly.cancel_vote(vote)
-  amendment = assembly.propose(1, "dos", "tres")
+  amendment = assembly.propose(2, 1, "dos", "tres")
   expect assembly.postpone_without_quorum(amendment) fails :needs_seconds
   assembly.second(1, amendment)
   for question in [1, amendment] { assembly.raise_hand(1, question) }
@@ -849,9 +875,7 @@ test "a motion that was postponed for want of a quorum comes back first, but int
   assembly.second(1, 2)
   assembly.arrive(3)
   expect assembly.next() == :open_vote(2)
-  vote = assembly.open_vote(2)
-  for member in 1..=3 { assembly.cast(member, vote, yes) }
-  expect assembly.close_vote(vote).is_adopted
+  expect assembly.decide(2, yeses: [1, 2, 3]).is_adopted
   expect assembly.next() == :resume(1)
   expect assembly.move(2, "Vender") fails :resumption_due
   assembly.resume(1)
@@ -900,7 +924,7 @@ fn Assembly.members_aside(self) -> List<Member> {
 
 test "a member stands aside from just the motion that's named, and keeps it through a postponement" {
   var assembly = seconded_motion(accounts)
-  assembly.second(1, assembly.propose(1, "2026", "2025"))
+  assembly.second(1, assembly.propose(2, 1, "2026", "2025"))
   expect assembly.stand_aside(5, each(0, 2, 3)) fails :not_the_motion
   assembly.stand_aside(5, 1)
   assembly.vote_to_postpone(2)
@@ -923,19 +947,6 @@ test "nobody stands aside during any vote, even as a repeat" {
   expect assembly.members_aside() == [5]
 }
 
-// Has each member cast this ballot.
-fn Assembly.cast_all(edit self, members: [Member], vote: VoteId, choice: Int) {
-  for member in members { @cast(member, vote, choice) }
-}
-
-// Takes the vote on a question, with these yeses and noes.
-fn Assembly.divide(edit self, question: QuestionId, yeses: [Member], noes: [Member]) -> Decision {
-  vote = @open_vote(question)
-  @cast_all(yeses, vote, yes)
-  @cast_all(noes, vote, no)
-  @close_vote(vote)
-}
-
 test "a member who stands aside has no ballot, and the vote doesn't wait for them" {
   var assembly = seconded_motion(accounts)
   for _ in 0..2 { assembly.stand_aside(5, 1) }
@@ -955,13 +966,13 @@ test "standing aside doesn't count against a special motion, as silence does" {
   assembly.mark_special(1)
   var silent = copy assembly
   for member in [4, 5] { assembly.stand_aside(member, 1) }
-  expect assembly.divide(1, [1, 2], [3]).is_adopted
-  expect not silent.divide(1, [1, 2], [3]).is_adopted
+  expect assembly.decide(1, yeses: [1, 2], noes: [3]).is_adopted
+  expect not silent.decide(1, yeses: [1, 2], noes: [3]).is_adopted
 }
 
 test "standing aside covers each amendment, on which the member may still second and speak" {
   var assembly = seconded_motion(accounts)
-  assembly.second(1, assembly.propose(1, "2026", "2025"))
+  assembly.second(1, assembly.propose(2, 1, "2026", "2025"))
   expect assembly.stand_aside(5, 2) fails :not_the_motion
   assembly.stand_aside(5, 1)
   vote = assembly.open_vote(2)
@@ -970,7 +981,7 @@ test "standing aside covers each amendment, on which the member may still second
   assembly.cast_all([3, 4], vote, no)
   expect not assembly.close_vote(vote).is_adopted
 
-  expect assembly.amend(3, assembly.find_passage(1, "Aprobar"), "Revisar") == 3
+  expect assembly.propose(3, 1, "Aprobar", "Revisar") == 3
   assembly.second(5, 3)
   assembly.speak(5, 3)
   expect assembly.cast(5, assembly.open_vote(3), yes) fails :standing_aside
@@ -982,17 +993,17 @@ test "a member who stands aside votes on a closure, a postponement and another m
   expect assembly.move_closure(5, 1) == 2
   assembly.second(2, 2)
   expect assembly.is_standing_aside(5)
-  closure = assembly.divide(2, [1, 2, 5], [3, 4])
+  closure = assembly.decide(2, yeses: [1, 2, 5], noes: [3, 4])
   expect not closure.is_adopted
   expect closure.tally == Tally { yes: 3, no: 2, abstained: 0, silent: 0 }
   expect assembly.move_postponement(5, 1) == 3
   assembly.second(2, 3)
-  expect assembly.divide(3, [1, 2, 5], [3, 4]).is_adopted
+  expect assembly.decide(3, yeses: [1, 2, 5], noes: [3, 4]).is_adopted
   expect assembly.stand_aside(4, 1) fails :not_the_motion
 
   expect assembly.move(2, "Pintar la oficina") == 4
   assembly.second(1, 4)
-  painting = assembly.decide(4, in_favor: 5)
+  painting = assembly.decide(4, yeses: five_members)
   expect painting.is_adopted and painting.tally.yes == 5
   assembly.resume(1)
   vote = assembly.open_vote(1)
@@ -1120,13 +1131,12 @@ test "after two unseconded questions, a member can't keep the next speaker waiti
   assembly.drop_question(2)
   expect assembly.move_closure(4, 1) == 3
   assembly.withdraw(4, 3)
-  year = assembly.find_passage(1, "2026")
   expect assembly.move_postponement(4, 1) fails :too_many_unseconded
   expect assembly.move_closure(4, 1) fails :too_many_unseconded
-  expect assembly.amend(4, year, "2025") fails :too_many_unseconded
+  expect assembly.propose(4, 1, "2026", "2025") fails :too_many_unseconded
   expect assembly.next() == :give_floor(3)
 
-  expect assembly.amend(5, year, "2025") == 4
+  expect assembly.propose(5, 1, "2026", "2025") == 4
   assembly.second(4, 4)
   expect assembly.move_closure(4, 4) == 5
 }
@@ -1136,7 +1146,7 @@ test "only unseconded questions count against a member, and they last through le
   for closure in [2, 3] {
     expect assembly.move_closure(4, 1) == closure
     assembly.second(5, closure)
-    expect not assembly.divide(closure, [], [1, 2, 3]).is_adopted
+    expect not assembly.decide(closure, noes: [1, 2, 3]).is_adopted
   }
 
   for closure in [4, 5] {
@@ -1146,7 +1156,7 @@ test "only unseconded questions count against a member, and they last through le
 
   expect assembly.move_postponement(5, 1) == 6
   assembly.second(4, 6)
-  expect assembly.divide(6, [3, 4, 5], []).is_adopted
+  expect assembly.decide(6, yeses: [3, 4, 5]).is_adopted
   assembly.leave(4)
   assembly.arrive(4)
   assembly.resume(1)
@@ -1158,7 +1168,7 @@ test "too few seconds count against the question that was pending, even for a po
   var assembly = full_house(Bylaws { ..usual, seconds_needed: 2 })
   motion = assembly.move(1, accounts)
   for member in [3, 5] { assembly.second(member, motion) }
-  amendment = assembly.propose(motion, "2026", "2025")
+  amendment = assembly.propose(2, motion, "2026", "2025")
   for member in [3, 5] { assembly.second(member, amendment) }
   for _ in 0..2 {
     postponement = assembly.move_postponement(4, amendment)
@@ -1167,19 +1177,19 @@ test "too few seconds count against the question that was pending, even for a po
   }
 
   expect assembly.move_postponement(4, amendment) fails :too_many_unseconded
-  expect assembly.decide(amendment, in_favor: 5).is_adopted
+  expect assembly.decide(amendment, yeses: five_members).is_adopted
   _ = assembly.move_postponement(4, motion)
 }
 
 test "a member's count outlasts a change of wording, and they still speak and vote" {
   var assembly = seconded_motion(accounts)
-  for _ in 0..2 { assembly.withdraw(2, assembly.propose(1, "2026", "2024")) }
-  amendment = assembly.amend(5, assembly.find_passage(1, "2026"), "2025")
+  for _ in 0..2 { assembly.withdraw(2, assembly.propose(2, 1, "2026", "2024")) }
+  amendment = assembly.propose(5, 1, "2026", "2025")
   assembly.second(2, amendment)
-  expect assembly.decide(amendment, in_favor: 5).is_adopted
-  expect assembly.propose(1, "2025", "2024") fails :too_many_unseconded
+  expect assembly.decide(amendment, yeses: five_members).is_adopted
+  expect assembly.propose(2, 1, "2025", "2024") fails :too_many_unseconded
   assembly.speak(2, 1)
-  expect assembly.decide(1, in_favor: 5).tally.yes == 5
+  expect assembly.decide(1, yeses: five_members).tally.yes == 5
 }
 
 test "the chair drops a motion that the roll can't decide, even after an adopted closure" {
@@ -1188,7 +1198,7 @@ test "the chair drops a motion that the roll can't decide, even after an adopted
   expect assembly.next() == :drop_question(1)
   expect assembly.move_closure(1, 1) == 2
   assembly.second(2, 2)
-  expect assembly.divide(2, [1, 2, 3, 4], []).is_adopted
+  expect assembly.decide(2, yeses: [1, 2, 3, 4]).is_adopted
   expect assembly.next() == :drop_question(1)
   expect assembly.withdraw(1, 1) fails :closure_adopted
   expect assembly.postpone_without_quorum(1) fails :quorum_present
@@ -1198,7 +1208,7 @@ test "the chair drops a motion that the roll can't decide, even after an adopted
 
 test "such a motion is dropped after its amendment and its speakers, if no second call could save it" {
   var assembly = seconded_motion(accounts)
-  assembly.second(1, assembly.propose(1, "2026", "2025"))
+  assembly.second(1, assembly.propose(2, 1, "2026", "2025"))
   for member in 1..=3 { assembly.stand_aside(member, 1) }
   expect assembly.next() == :await_voters(1)
   expect assembly.drop_question(2) fails :already_seconded
@@ -1276,13 +1286,13 @@ test "the two majorities are compared exactly, however large their numbers" {
 
 test "a passage and the words that replace it may have bars" {
   var assembly = seconded_motion("Plan A|B")
-  _ = assembly.propose(1, "A|B", "C|D")
+  _ = assembly.propose(2, 1, "A|B", "C|D")
   expect assembly.wording_if_adopted() == "Plan C|D"
 }
 
 test "a hand may go up on the motion during its amendment's vote" {
   var assembly = seconded_motion(accounts)
-  expect assembly.propose(1, "2026", "2025") == 2
+  expect assembly.propose(2, 1, "2026", "2025") == 2
   assembly.second(1, 2)
   vote = assembly.open_vote(2)
   expect assembly.raise_hand(4, 2) fails :vote_in_progress
@@ -1328,20 +1338,20 @@ test "the same ballots may leave a postponement in doubt, and a closure certain 
 test "a postponed amendment's debate stays closed, and its motion's stays open" {
   var assembly = seconded_motion(accounts)
   assembly.raise_hand(5, 1)
-  expect assembly.propose(1, "2026", "2025") == 2
+  expect assembly.propose(2, 1, "2026", "2025") == 2
   assembly.second(1, 2)
   expect assembly.move_closure(3, 2) == 3
   assembly.second(2, 3)
-  expect assembly.divide(3, [1, 2, 3, 4], []).is_adopted
+  expect assembly.decide(3, yeses: [1, 2, 3, 4]).is_adopted
   expect assembly.move_postponement(3, 2) == 4
   assembly.second(2, 4)
-  expect assembly.divide(4, [1, 2, 3], []).is_adopted
+  expect assembly.decide(4, yeses: [1, 2, 3]).is_adopted
 
   assembly.resume(1)
   expect assembly.next() == :open_vote(2)
   expect assembly.raise_hand(4, 2) fails :debate_closed
   assembly.raise_hand(4, 1)
-  expect not assembly.divide(2, [], [1, 2, 3]).is_adopted
+  expect not assembly.decide(2, noes: [1, 2, 3]).is_adopted
   expect assembly.speakers() == [5, 4]
 }
 
@@ -1350,7 +1360,7 @@ test "a mover's standing aside counts like anyone else's, even after an adopted 
   for member in 3..=5 { assembly.stand_aside(member, 1) }
   expect assembly.move_closure(2, 1) == 2
   assembly.second(3, 2)
-  expect assembly.divide(2, [1, 2, 3, 4], []).is_adopted
+  expect assembly.decide(2, yeses: [1, 2, 3, 4]).is_adopted
   expect assembly.next() == :await_voters(1)
   expect assembly.drop_question(1) fails :already_seconded
   assembly.stand_aside(1, 1)
@@ -1384,6 +1394,6 @@ test "nothing counts against a mover under bylaws that need no seconds" {
 
 test "a passage may be part of a longer word" {
   var assembly = seconded_motion("Pagar a todos")
-  _ = assembly.propose(1, "dos", "tres")
+  _ = assembly.propose(2, 1, "dos", "tres")
   expect assembly.wording_if_adopted() == "Pagar a totres"
 }
