@@ -2,12 +2,14 @@ import ./rules/majority { Majority }
 
 const simple = Majority { comparison: :more_than, numerator: 1, denominator: 2, base: :votes_cast }
 
-const two_thirds = Majority {
+const two_thirds_present = Majority {
   comparison: :at_least,
   numerator: 2,
   denominator: 3,
   base: :members_present,
 }
+
+const two_thirds_cast = Majority { ..two_thirds_present, base: :votes_cast }
 
 const usual = Bylaws {
   quorum: 3,
@@ -16,8 +18,8 @@ const usual = Bylaws {
   max_turns: none,
   max_amendment_depth: 2,
   ordinary_majority: simple,
-  special_majority: two_thirds,
-  closure_majority: Majority { ..two_thirds, base: :votes_cast },
+  special_majority: two_thirds_present,
+  closure_majority: two_thirds_cast,
 }
 
 // The bylaws of hosts/c/meeting.c.
@@ -26,7 +28,7 @@ const small_caller = Bylaws {
   second_call_quorum: 2,
   seconds_needed: 1,
   max_turns: 2,
-  closure_majority: two_thirds,
+  closure_majority: two_thirds_present,
 }
 
 const five_members = [1, 2, 3, 4, 5]
@@ -324,7 +326,7 @@ test "a vote that opens after the second call needs only the lower quorum of bal
   expect assembly.ballots_needed() is none
 }
 
-test "a special motion needs the larger majority" {
+test "a special motion needs a larger majority than an ordinary one" {
   var assembly = full_house()
   expect not assembly.decide(assembly.move(1, "Comprar"), yeses: [1, 2], noes: [3, 4, 5]).is_adopted
   expect assembly.decide(assembly.move(1, "Comprar"), yeses: [1, 2, 3], noes: [4, 5]).is_adopted
@@ -337,7 +339,7 @@ test "a special motion needs the larger majority" {
 }
 
 test "each kind of question needs its own majority, even after an amendment" {
-  unanimous = Majority { ..two_thirds, numerator: 3 }
+  unanimous = Majority { ..two_thirds_present, numerator: 3 }
   var assembly = full_house(Bylaws { ..usual, special_majority: unanimous })
   in_favor = each(2..=5)
   (yeses, noes) = (five_members[..in_favor], five_members[in_favor..])
@@ -414,7 +416,7 @@ test "bylaws can't let a minority decide" {
   expect Assembly(Bylaws { ..usual, special_majority: third }, five_members) fails :special_majority
 }
 
-test "fewer turns go first, and then earlier hands" {
+test "speakers with fewer turns go first, and then those with earlier hands" {
   var assembly = full_house()
   motion = assembly.move(1, "Comprar")
   for member in [1, 1, 2] { assembly.speak(member, motion) }
@@ -882,7 +884,7 @@ test "a motion that was postponed for want of a quorum comes back first, but int
   expect assembly.next() == :open_vote(1)
 }
 
-test "the earliest such motion comes back first, and only while the quorum is present" {
+test "of motions postponed for want of a quorum, the earliest comes back first, if there's a quorum" {
   var assembly = seconded_motion()
   assembly.vote_to_postpone(1)
   for member in 3..=5 { assembly.leave(member) }
@@ -905,7 +907,7 @@ test "the earliest such motion comes back first, and only while the quorum is pr
   expect assembly.listed() == [(lacking, [3]), (lacking, [4]), (lacking, [1])]
 }
 
-test "a motion that comes back first can then be postponed by vote, and no longer does" {
+test "a motion that was postponed for want of a quorum, and then by vote, no longer comes back first" {
   var assembly = seconded_motion()
   for member in 3..=5 { assembly.leave(member) }
   assembly.postpone_without_quorum(1)
@@ -1115,7 +1117,7 @@ test "a vote can be canceled while it's short of ballots, or those who left coul
   expect assembly.cancel_vote(3) fails :outcome_certain
 }
 
-test "a vote that's won can't be canceled either, even once the quorum is lost" {
+test "a vote that's won can't be canceled, even once the quorum is lost" {
   var assembly = full_house()
   vote = assembly.open_vote(assembly.move(1, "Comprar"))
   assembly.cast_all([2, 3, 4], vote, yes)
@@ -1141,7 +1143,7 @@ test "after two unseconded questions, a member can't keep the next speaker waiti
   expect assembly.move_closure(4, 4) == 5
 }
 
-test "only unseconded questions count against a member, and they last through leaving and postponing" {
+test "only unseconded questions count against a mover, and they last through leaving and postponing" {
   var assembly = seconded_motion(accounts)
   for closure in [2, 3] {
     expect assembly.move_closure(4, 1) == closure
@@ -1164,7 +1166,7 @@ test "only unseconded questions count against a member, and they last through le
   assembly.raise_hand(4, 1)
 }
 
-test "too few seconds count against the question that was pending, even for a postponement" {
+test "a postponement with too few seconds counts against its mover on the pending amendment alone" {
   var assembly = full_house(Bylaws { ..usual, seconds_needed: 2 })
   motion = assembly.move(1, accounts)
   for member in [3, 5] { assembly.second(member, motion) }
@@ -1181,7 +1183,7 @@ test "too few seconds count against the question that was pending, even for a po
   _ = assembly.move_postponement(4, motion)
 }
 
-test "a member's count outlasts a change of wording, and they still speak and vote" {
+test "a count of unseconded questions outlasts a change of wording, and costs no turn or vote" {
   var assembly = seconded_motion(accounts)
   for _ in 0..2 { assembly.withdraw(2, assembly.propose(2, 1, "2026", "2024")) }
   amendment = assembly.propose(5, 1, "2026", "2025")
@@ -1206,7 +1208,7 @@ test "the chair drops a motion that the roll can't decide, even after an adopted
   expect assembly.next() == :await_motion
 }
 
-test "such a motion is dropped after its amendment and its speakers, if no second call could save it" {
+test "a motion that no second call could save is dropped after its amendment and its speakers" {
   var assembly = seconded_motion(accounts)
   assembly.second(1, assembly.propose(2, 1, "2026", "2025"))
   for member in 1..=3 { assembly.stand_aside(member, 1) }
@@ -1252,8 +1254,7 @@ fn with_majorities(ordinary_majority: Majority, special_majority: Majority) -> A
 }
 
 test "bylaws can't make a special motion easier to adopt than an ordinary one" {
-  two_thirds_cast = Majority { ..two_thirds, base: :votes_cast }
-  expect with_majorities(two_thirds, simple) fails :special_majority
+  expect with_majorities(two_thirds_present, simple) fails :special_majority
   expect with_majorities(
     Majority { ..two_thirds_cast, comparison: :more_than },
     Majority { ..two_thirds_cast, numerator: 4, denominator: 6 },
@@ -1265,7 +1266,7 @@ test "bylaws can't make a special motion easier to adopt than an ordinary one" {
 }
 
 test "a special majority may be as high as the ordinary one, or higher" {
-  _ = with_majorities(simple, two_thirds)
+  _ = with_majorities(simple, two_thirds_present)
   _ = with_majorities(simple, Majority {
     ..simple,
     numerator: 2,
@@ -1273,13 +1274,13 @@ test "a special majority may be as high as the ordinary one, or higher" {
     base: :members_present,
   })
 
-  _ = with_majorities(two_thirds, two_thirds)
+  _ = with_majorities(two_thirds_present, two_thirds_present)
 }
 
-test "the two majorities are compared exactly, however large their numbers" {
+test "the ordinary and special majorities are compared exactly, however large their numbers" {
   most = Int.max_value()
-  lower = Majority { ..two_thirds, numerator: most - 2, denominator: most - 1 }
-  higher = Majority { ..two_thirds, numerator: most - 1, denominator: most }
+  lower = Majority { ..two_thirds_present, numerator: most - 2, denominator: most - 1 }
+  higher = Majority { ..two_thirds_present, numerator: most - 1, denominator: most }
   _ = with_majorities(lower, higher)
   expect with_majorities(higher, lower) fails :special_majority
 }
