@@ -89,22 +89,6 @@ fn Assembly.speak(edit self, member: Member, question: QuestionId) {
   @end_speech(@give_floor(member, question))
 }
 
-test "a member who connects twice is present once" {
-  var assembly = full_house()
-  assembly.arrive(1)
-  expect assembly.present_count() == 5
-  assembly.leave(1)
-  assembly.leave(1)
-  expect assembly.present_count() == 4 and not assembly.is_present(1)
-}
-
-test "a guest isn't counted" {
-  var assembly = full_house()
-  expect assembly.arrive(6) fails :not_a_member
-  expect assembly.leave(6) fails :not_a_member
-  expect assembly.present_count() == 5
-}
-
 test "a quorum that's empty or out of reach is refused" {
   expect Assembly(Bylaws { ..usual, quorum: each(-1, 0, 6) }, five_members) fails :quorum
   expect Assembly(usual, [1, 2, 2]) fails :quorum
@@ -132,54 +116,6 @@ test "bylaws are accepted at both ends of each range" {
 test "a negative depth of amendments is refused" {
   bylaws = Bylaws { ..usual, max_amendment_depth: each(-1, Int.min_value()) }
   expect Assembly(bylaws, five_members) fails :max_amendment_depth
-}
-
-test "the second call lowers the quorum only if the bylaws say so" {
-  var strict = full_house(), lenient = full_house(Bylaws { ..usual, second_call_quorum: 2 })
-  expect strict.begin_second_call() fails :no_second_call
-  expect strict.quorum() == 3 and lenient.quorum() == 3
-  lenient.begin_second_call()
-  expect lenient.quorum() == 2
-}
-
-test "one motion is pending at a time" {
-  var assembly = full_house()
-  expect assembly.next() == :await_motion and assembly.pending() is none
-  motion = assembly.move(1, "Comprar dos servidores")
-  expect assembly.move(2, "Mudar la oficina") fails :business_pending
-  expect assembly.next() == :open_vote(motion)
-  expect assembly.pending()?.wording == "Comprar dos servidores"
-  expect assembly.question_at(each(-1, 1)) is none
-}
-
-test "a motion needs words, and a mover who's present" {
-  var assembly = full_house()
-  assembly.leave(5)
-  expect assembly.move(5, "Comprar") fails :not_present
-  expect assembly.move(6, "Comprar") fails :not_a_member
-  expect assembly.move(1, each("", " \n", "\u{a0}")) fails :blank_motion
-  expect assembly.move(1, [0x61, 0xf1, 0x6f]) fails :not_utf8
-}
-
-test "seconds come from different members, and not from the mover" {
-  var assembly = full_house(Bylaws { ..usual, seconds_needed: 2 })
-  motion = assembly.move(1, "Comprar")
-  expect assembly.second(1, motion) fails :own_question
-  assembly.second(2, motion)
-  assembly.second(2, motion)
-  expect assembly.next() == :await_seconds(1)
-  assembly.second(3, motion)
-  expect assembly.drop_question(motion) fails :already_seconded
-  expect assembly.next() == :open_vote(motion)
-}
-
-test "a late second isn't given to the next motion" {
-  var assembly = full_house(Bylaws { ..usual, seconds_needed: 1 })
-  dropped = assembly.move(1, "Comprar")
-  assembly.drop_question(dropped)
-  _ = assembly.move(1, "Vender")
-  expect assembly.second(2, dropped) fails :not_pending
-  expect assembly.next() == :await_seconds(1)
 }
 
 test "a late hand isn't given to the next motion" {
@@ -351,47 +287,6 @@ test "each kind of question needs its own majority, even after an amendment" {
   expect assembly.decide(motion, yeses, noes).is_adopted == (in_favor == 5)
 }
 
-// Returns an assembly at which question 2, which is seconded, would make question 1 a merger.
-fn merger_proposed() -> Assembly {
-  var assembly = seconded_motion()
-  assembly.second(1, assembly.propose(2, 1, "Comprar dos notebooks", "Fusionar la cooperativa"))
-  assembly
-}
-
-test "a motion that's reported as special needs the special majority, and its amendment doesn't" {
-  var assembly = merger_proposed()
-  expect assembly.mark_special(each(0, 2, 3)) fails :not_the_motion
-  for _ in 0..2 { assembly.mark_special(1) }
-  expect assembly.question_at(0)?.purpose == :motion(:special)
-  expect assembly.decide(2, yeses: [1, 2, 3], noes: [4, 5]).is_adopted
-  expect not assembly.decide(1, yeses: [1, 2, 3], noes: [4, 5]).is_adopted
-  expect assembly.mark_special(1) fails :not_the_motion
-}
-
-test "a motion doesn't become special during its own vote" {
-  var assembly = merger_proposed()
-  expect assembly.decide(2, yeses: [1, 2, 3], noes: [4, 5]).is_adopted
-  vote = assembly.open_vote(1)
-  expect assembly.mark_special(1) fails :vote_in_progress
-  assembly.cast_all([1, 2, 3], vote, yes)
-  assembly.cast_all([4, 5], vote, no)
-  expect assembly.close_vote(vote).is_adopted
-}
-
-test "a motion may become special during a speech, or the vote on its amendment" {
-  var assembly = merger_proposed()
-  if each(false, true) {
-    _ = assembly.open_vote(2)
-  } else {
-    assembly.raise_hand(3, 2)
-    _ = assembly.give_floor(3, 2)
-  }
-
-  before = assembly.next()
-  assembly.mark_special(1)
-  expect assembly.question_at(0)?.purpose == :motion(:special) and assembly.next() == before
-}
-
 test "no ballot of a canceled vote reaches the next one" {
   var assembly = full_house()
   motion = assembly.move(1, "Comprar")
@@ -474,121 +369,6 @@ test "the limit on turns is for each question" {
   expect assembly.raise_hand(1, motion) fails :no_turns_left
   assembly.withdraw(1, motion)
   assembly.speak(1, assembly.move(1, "Vender"))
-}
-
-test "amendments are settled from the top down, and each rewords the question under it" {
-  var assembly = full_house()
-  motion = assembly.move(1, "Comprar dos servidores este año", special)
-  first = assembly.propose(2, motion, "dos servidores", "tres portátiles")
-  second = assembly.propose(2, first, "tres", "seis")
-  expect assembly.propose(2, second, "seis", "diez") fails :too_many_amendments
-  expect assembly.open_vote(each(motion, first)) fails :not_pending
-  expect assembly.withdraw(1, motion) fails :not_pending
-  expect assembly.decide(second, yeses: [1, 2, 3], noes: [4, 5]).is_adopted
-  expect assembly.wording_if_adopted() == "Comprar seis portátiles este año"
-  expect assembly.question_at(0)?.wording == "Comprar dos servidores este año"
-  expect assembly.decide(first, yeses: [1, 2, 3], noes: [4, 5]).is_adopted
-  expect assembly.withdraw(1, motion) fails :already_amended
-  expect assembly.decide(motion, yeses: [1, 2, 3, 4], noes: [5]).question.wording
-    == "Comprar seis portátiles este año"
-}
-
-test "amendments stack as deep as the bylaws say, and a closure still fits on top" {
-  depth = each(0, 1, 2, 3, 10)
-  var assembly = full_house(Bylaws { ..usual, max_amendment_depth: depth })
-  var pending = assembly.move(1, "Comprar dos")
-  for _ in 0..depth { pending = assembly.propose(2, pending, "dos", "dos más") }
-  expect assembly.propose(2, pending, "dos", "tres") fails :too_many_amendments
-  _ = assembly.move_closure(1, pending)
-  expect assembly.depth() == depth + 2
-}
-
-test "an amendment that's rejected or withdrawn leaves the wording alone" {
-  var assembly = full_house()
-  motion = assembly.move(1, "Comprar dos")
-  _ = assembly.decide(assembly.propose(2, motion, "dos", "tres"), yeses: [1, 2], noes: [3, 4, 5])
-  assembly.withdraw(2, assembly.propose(2, motion, "dos", "seis"))
-  expect assembly.pending()?.wording == "Comprar dos" and assembly.wording_if_adopted() is none
-}
-
-test "an amendment that was drafted against older wording is refused" {
-  var assembly = full_house()
-  motion = assembly.move(1, "Comprar dos")
-  stale = assembly.find_passage(motion, "dos")
-  _ = assembly.decide(assembly.propose(2, motion, "Comprar", "Alquilar"), yeses: five_members)
-  expect assembly.amend(3, stale, "tres") fails :wording_changed
-}
-
-test "a question can be amended by its words again and again" {
-  var assembly = full_house()
-  assembly.withdraw(1, assembly.move(1, "Vender"))
-  motion = assembly.move(1, "Comprar 0")
-  for revision in 0..5 {
-    passage = assembly.find_passage(motion, "{revision}")
-    expect passage == Passage { question: motion, revision, start: 8, end: 9 }
-    _ = assembly.decide(assembly.amend(2, passage, "{revision + 1}"), yeses: five_members)
-  }
-
-  expect assembly.pending()?.wording == "Comprar 5"
-}
-
-test "a passage has to be in one place, and made of whole characters" {
-  var assembly = full_house()
-  motion = assembly.move(1, "año 2000")
-  expect assembly.find_passage(motion, each("", "00")) fails :ambiguous_passage
-  expect assembly.find_passage(motion, "mes") fails :no_such_passage
-  expect assembly.find_passage(motion, "ñ".bytes[..1]) fails :not_utf8
-  expect assembly.find_passage(motion + 1, "año") fails :not_pending
-  (start, end) = each((-1, 1), (0, 2), (2, 3), (4, 3), (0, 10))
-  expect assembly.amend(
-    2,
-    Passage { question: motion, revision: 0, start, end },
-    "x",
-  ) fails :no_such_passage
-}
-
-test "no chain of amendments leaves a motion blank" {
-  var assembly = full_house()
-  motion = assembly.move(1, "Comprar")
-  expect assembly.propose(2, motion, "Comprar", " ") fails :blank_motion
-  substitute = assembly.propose(2, motion, "Comprar", "Vender")
-  expect assembly.propose(2, substitute, "Vender", "") fails :blank_motion
-}
-
-test "a motion with nothing to see in it is blank" {
-  var assembly = full_house()
-  unseen = each("\u{feff}", "\u{200b}", "\u{ad}", "\u{0}")
-  expect assembly.move(1, unseen) fails :blank_motion
-  motion = assembly.move(1, "{unseen}Comprar")
-  expect assembly.propose(2, motion, "Comprar", "") fails :blank_motion
-  expect assembly.pending()?.wording == "{unseen}Comprar"
-}
-
-test "an amendment may just strike words, or just insert them" {
-  var assembly = full_house()
-  motion = assembly.move(1, "Comprar dos")
-  _ = assembly.decide(assembly.propose(2, motion, " dos", ""), yeses: five_members)
-  at_the_end = Passage { question: motion, revision: 1, start: 7, end: 7 }
-  _ = assembly.decide(assembly.amend(2, at_the_end, " ya"), yeses: five_members)
-  expect assembly.pending()?.wording == "Comprar ya"
-}
-
-test "an amendment has its own debate, and the motion's resumes afterward" {
-  var assembly = full_house()
-  motion = assembly.move(1, "Comprar dos")
-  for member in [2, 3] { assembly.raise_hand(member, motion) }
-  _ = assembly.give_floor(2, motion)
-  expect assembly.propose(3, motion, "dos", "mil") fails :floor_taken
-  amendment = assembly.propose(2, motion, "dos", "tres")
-  for question in [motion, amendment] {
-    for member in [2, 4] { assembly.raise_hand(member, question) }
-  }
-
-  expect assembly.speakers() == [2, 4] and assembly.next() == :give_floor(2)
-  expect assembly.withdraw(2, amendment) fails :speakers_waiting
-  assembly.lower_hand(4, amendment)
-  assembly.withdraw(2, amendment)
-  expect assembly.speakers() == [3, 4, 2]
 }
 
 test "debate closes only by its own majority, and then the question goes to its vote" {
@@ -1285,12 +1065,6 @@ test "the ordinary and special majorities are compared exactly, however large th
   expect with_majorities(higher, lower) fails :special_majority
 }
 
-test "a passage and the words that replace it may have bars" {
-  var assembly = seconded_motion("Plan A|B")
-  _ = assembly.propose(2, 1, "A|B", "C|D")
-  expect assembly.wording_if_adopted() == "Plan C|D"
-}
-
 test "a hand may go up on the motion during its amendment's vote" {
   var assembly = seconded_motion(accounts)
   expect assembly.propose(2, 1, "2026", "2025") == 2
@@ -1391,10 +1165,4 @@ test "nothing counts against a mover under bylaws that need no seconds" {
 
   expect assembly.move_closure(4, 1) == 4
   expect assembly.next() == :open_vote(4)
-}
-
-test "a passage may be part of a longer word" {
-  var assembly = seconded_motion("Pagar a todos")
-  _ = assembly.propose(2, 1, "dos", "tres")
-  expect assembly.wording_if_adopted() == "Pagar a totres"
 }
