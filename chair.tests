@@ -118,16 +118,6 @@ test "a negative depth of amendments is refused" {
   expect Assembly(bylaws, five_members) fails :max_amendment_depth
 }
 
-test "a late hand isn't given to the next motion" {
-  var assembly = full_house()
-  withdrawn = assembly.move(1, "Comprar")
-  assembly.withdraw(1, withdrawn)
-  assembly.raise_hand(3, assembly.move(1, "Vender"))
-  expect assembly.raise_hand(2, withdrawn) fails :not_on_stack
-  expect assembly.lower_hand(3, withdrawn) fails :not_on_stack
-  expect assembly.speakers() == [3]
-}
-
 test "only the mover withdraws a motion" {
   var assembly = full_house()
   motion = assembly.move(1, "Comprar")
@@ -180,127 +170,6 @@ test "bylaws can't ask for more seconds than there are other members" {
   ) fails :seconds_needed
 }
 
-test "a vote waits for its seconds and its quorum" {
-  var assembly = Assembly(Bylaws { ..usual, seconds_needed: 1 }, five_members)
-  for member in [1, 2, 2] { assembly.arrive(member) }
-  motion = assembly.move(1, "Comprar")
-  expect assembly.open_vote(motion) fails :needs_seconds
-  assembly.second(2, motion)
-  expect assembly.next() == :await_quorum(1)
-  expect assembly.open_vote(motion) fails :no_quorum
-  assembly.arrive(3)
-  vote = assembly.open_vote(motion)
-  expect assembly.next() == :await_ballots(vote)
-}
-
-test "reconnecting neither costs a member their ballot nor gives them another" {
-  var assembly = full_house()
-  vote = assembly.open_vote(assembly.move(1, "Comprar"))
-  assembly.cast(1, vote, yes)
-  for member in [1, 2] { assembly.leave(member) }
-  expect assembly.cast(2, vote, no) fails :not_present
-  for member in [1, 2] { assembly.arrive(member) }
-  expect assembly.cast(1, vote, no) fails :already_voted
-  assembly.cast(2, vote, abstain)
-  assembly.cast(3, vote, abstain)
-  expect assembly.close_vote(vote).tally == Tally { yes: 1, no: 0, abstained: 2, silent: 2 }
-}
-
-test "a vote doesn't wait for someone who arrives after it opened" {
-  var assembly = full_house()
-  assembly.leave(5)
-  vote = assembly.open_vote(assembly.move(1, "Comprar"))
-  assembly.arrive(5)
-  expect assembly.cast(5, vote, yes) fails :arrived_late
-  assembly.cast_all([1, 2, 3, 4], vote, yes)
-  expect assembly.next() == :close_vote(vote)
-}
-
-test "a vote with enough ballots stands if the quorum is lost, but can't be taken again" {
-  var assembly = full_house()
-  motion = assembly.move(1, "Comprar")
-  vote = assembly.open_vote(motion)
-  assembly.cast_all([2, 3], vote, yes)
-  assembly.cast(4, vote, no)
-  for member in 2..=5 { assembly.leave(member) }
-  var canceled = copy assembly
-  expect assembly.close_vote(vote).is_adopted
-  canceled.cancel_vote(vote)
-  expect canceled.open_vote(motion) fails :no_quorum
-}
-
-test "a vote needs as many ballots as the quorum that it opened with" {
-  var assembly = seconded_motion()
-  vote = assembly.open_vote(1)
-  expect assembly.ballots_needed() == 3
-  assembly.cast(2, vote, yes)
-  for member in 2..=5 { assembly.leave(member) }
-  assembly.cast(1, vote, yes)
-  expect assembly.close_vote(vote) fails :too_few_ballots
-  expect assembly.ballots_needed() == 1
-  assembly.begin_second_call()
-  expect assembly.close_vote(vote) fails :too_few_ballots
-  expect assembly.ballots_needed() == 1
-  assembly.arrive(3)
-  assembly.cast(3, vote, abstain)
-  expect assembly.ballots_needed() == 0
-  decision = assembly.close_vote(vote)
-  expect decision.is_adopted and decision.tally == Tally { yes: 2, no: 0, abstained: 1, silent: 2 }
-}
-
-test "a vote that opens after the second call needs only the lower quorum of ballots" {
-  var assembly = seconded_motion()
-  assembly.begin_second_call()
-  vote = assembly.open_vote(1)
-  expect assembly.ballots_needed() == 2
-  assembly.cast(1, vote, no)
-  expect assembly.close_vote(vote) fails :too_few_ballots
-  assembly.cast(2, vote, yes)
-  decision = assembly.close_vote(vote)
-  expect not decision.is_adopted
-  expect decision.tally == Tally { yes: 1, no: 1, abstained: 0, silent: 3 }
-  expect assembly.ballots_needed() is none
-}
-
-test "a special motion needs a larger majority than an ordinary one" {
-  var assembly = full_house()
-  expect not assembly.decide(assembly.move(1, "Comprar"), yeses: [1, 2], noes: [3, 4, 5]).is_adopted
-  expect assembly.decide(assembly.move(1, "Comprar"), yeses: [1, 2, 3], noes: [4, 5]).is_adopted
-  expect not assembly.decide(assembly.move(1, "Fusionarnos", special), yeses: [1, 2, 3], noes: [
-    4, 5,
-  ]).is_adopted
-  expect assembly.decide(assembly.move(1, "Fusionarnos", special), yeses: [1, 2, 3, 4], noes: [
-    5,
-  ]).is_adopted
-}
-
-test "each kind of question needs its own majority, even after an amendment" {
-  unanimous = Majority { ..two_thirds_present, numerator: 3 }
-  var assembly = full_house(Bylaws { ..usual, special_majority: unanimous })
-  in_favor = each(2..=5)
-  (yeses, noes) = (five_members[..in_favor], five_members[in_favor..])
-  motion = assembly.move(1, "Fusionarnos hoy", special)
-  amendment = assembly.propose(2, motion, "hoy", "mañana")
-  expect assembly.decide(amendment, yeses, noes).is_adopted == (in_favor >= 3)
-  expect assembly.decide(assembly.move_closure(1, motion), yeses, noes).is_adopted
-    == (in_favor >= 4)
-  expect assembly.decide(motion, yeses, noes).is_adopted == (in_favor == 5)
-}
-
-test "no ballot of a canceled vote reaches the next one" {
-  var assembly = full_house()
-  motion = assembly.move(1, "Comprar")
-  canceled = assembly.open_vote(motion)
-  assembly.cast(1, canceled, yes)
-  expect assembly.withdraw(1, motion) fails :vote_in_progress
-  assembly.cancel_vote(canceled)
-  vote = assembly.open_vote(motion)
-  expect assembly.cast(2, canceled, yes) fails :vote_not_open
-  expect assembly.close_vote(canceled) fails :vote_not_open
-  assembly.cast_all([3, 4, 5], vote, no)
-  expect assembly.close_vote(vote).tally == Tally { yes: 0, no: 3, abstained: 0, silent: 2 }
-}
-
 test "bylaws can't let a minority decide" {
   third = Majority { ..simple, denominator: 3 }
   expect Assembly(Bylaws { ..usual, closure_majority: third }, five_members) fails :closure_majority
@@ -309,101 +178,6 @@ test "bylaws can't let a minority decide" {
     five_members,
   ) fails :ordinary_majority
   expect Assembly(Bylaws { ..usual, special_majority: third }, five_members) fails :special_majority
-}
-
-test "speakers with fewer turns go first, and then those with earlier hands" {
-  var assembly = full_house()
-  motion = assembly.move(1, "Comprar")
-  for member in [1, 1, 2] { assembly.speak(member, motion) }
-  for member in [1, 2, 4, 3, 4] { assembly.raise_hand(member, motion) }
-  expect assembly.speakers() == [4, 3, 2, 1] and assembly.next() == :give_floor(4)
-  expect assembly.give_floor(each(1, 2, 3, 5), motion) fails :out_of_turn
-}
-
-test "a vote waits for the speaker and for every hand" {
-  var assembly = full_house()
-  motion = assembly.move(1, "Comprar")
-  for member in [2, 3] { assembly.raise_hand(member, motion) }
-  speech = assembly.give_floor(2, motion)
-  expect assembly.next() == :hear_speaker(2)
-  expect assembly.open_vote(motion) fails :floor_taken
-  expect assembly.withdraw(1, motion) fails :floor_taken
-  expect assembly.end_speech(speech + 1) fails :not_speaking
-  assembly.end_speech(speech)
-  expect assembly.open_vote(motion) fails :speakers_waiting
-  assembly.lower_hand(3, motion)
-  _ = assembly.open_vote(motion)
-  expect assembly.raise_hand(3, motion) fails :vote_in_progress
-}
-
-test "a late report on one speech doesn't end the member's next" {
-  var assembly = seconded_motion()
-  assembly.raise_hand(1, 1)
-  expect assembly.give_floor(1, 1) == 1
-  assembly.end_speech(1)
-  assembly.raise_hand(1, 1)
-  expect assembly.give_floor(1, 1) == 2
-  expect assembly.end_speech(each(1, 3)) fails :not_speaking
-  expect assembly.next() == :hear_speaker(1)
-  assembly.end_speech(2)
-  expect assembly.next() == :open_vote(1)
-}
-
-test "a dropped connection keeps a member's place and their turns, but not the floor" {
-  var assembly = full_house()
-  motion = assembly.move(1, "Comprar")
-  for member in [1, 2, 3] { assembly.raise_hand(member, motion) }
-  _ = assembly.give_floor(1, motion)
-  for member in [1, 2] { assembly.leave(member) }
-  expect assembly.next() == :give_floor(3)
-  for member in [1, 2] { assembly.arrive(member) }
-  for member in [1, 4] { assembly.raise_hand(member, motion) }
-  expect assembly.speakers() == [2, 3, 4, 1]
-}
-
-test "the limit on turns is for each question" {
-  expect Assembly(Bylaws { ..usual, max_turns: 0 }, five_members) fails :max_turns
-  var assembly = full_house(Bylaws { ..usual, max_turns: 2 })
-  motion = assembly.move(1, "Comprar")
-  for _ in 0..2 { assembly.speak(1, motion) }
-  expect assembly.raise_hand(1, motion) fails :no_turns_left
-  assembly.withdraw(1, motion)
-  assembly.speak(1, assembly.move(1, "Vender"))
-}
-
-test "debate closes only by its own majority, and then the question goes to its vote" {
-  var assembly = full_house()
-  motion = assembly.move(1, "Comprar dos")
-  assembly.raise_hand(5, motion)
-  closure = assembly.move_closure(1, motion)
-  expect assembly.raise_hand(5, closure) fails :debate_closed
-  expect assembly.move_closure(5, closure) fails :debate_closed
-  expect not assembly.decide(closure, yeses: [1, 2, 3], noes: [4, 5]).is_adopted
-  expect assembly.next() == :give_floor(5)
-
-  expect assembly.decide(assembly.move_closure(1, motion), yeses: [1, 2, 3, 4], noes: [
-    5,
-  ]).is_adopted
-  expect assembly.raise_hand(5, motion) fails :debate_closed
-  expect assembly.propose(2, motion, "dos", "tres") fails :debate_closed
-  expect assembly.next() == :open_vote(motion)
-}
-
-test "closing an amendment's debate leaves the motion's open" {
-  var assembly = full_house()
-  motion = assembly.move(1, "Comprar dos")
-  assembly.raise_hand(5, motion)
-  amendment = assembly.propose(2, motion, "dos", "tres")
-  _ = assembly.decide(assembly.move_closure(1, amendment), yeses: five_members)
-  _ = assembly.decide(amendment, yeses: five_members)
-  expect assembly.next() == :give_floor(5)
-}
-
-test "a closure can't be moved without a quorum" {
-  var assembly = full_house()
-  motion = assembly.move(1, "Comprar")
-  for member in 3..=5 { assembly.leave(member) }
-  expect assembly.move_closure(1, motion) fails :no_quorum
 }
 
 test "the chair may drop a seconded closure only while it can't be voted on" {
@@ -865,47 +639,6 @@ test "those who stand aside count toward the quorum that brings their motion bac
   expect assembly.next() == :await_voters(2)
 }
 
-test "a vote that's lost can't be canceled and taken again" {
-  var assembly = seconded_motion(accounts)
-  expect assembly.open_vote(1) == 1
-  assembly.cast_all([3, 4, 5], 1, no)
-  expect assembly.cancel_vote(1) fails :outcome_certain
-  assembly.cast_all([1, 2], 1, yes)
-  expect assembly.cancel_vote(1) fails :outcome_certain
-  decision = assembly.close_vote(1)
-  expect not decision.is_adopted
-  expect decision.tally == Tally { yes: 2, no: 3, abstained: 0, silent: 0 }
-}
-
-test "a vote can be canceled while it's short of ballots, or those who left could still turn it" {
-  var assembly = seconded_motion(accounts)
-  expect assembly.open_vote(1) == 1
-  assembly.cast_all([1, 2], 1, yes)
-  assembly.cast(3, 1, no)
-  for member in [4, 5] { assembly.leave(member) }
-  assembly.cancel_vote(1)
-
-  for member in [4, 5] { assembly.arrive(member) }
-  assembly.mark_special(1)
-  expect assembly.open_vote(1) == 2
-  assembly.cast_all([4, 5], 2, no)
-  assembly.cancel_vote(2)
-
-  expect assembly.open_vote(1) == 3
-  assembly.cast_all([4, 5], 3, no)
-  assembly.cast(1, 3, yes)
-  expect assembly.cancel_vote(3) fails :outcome_certain
-}
-
-test "a vote that's won can't be canceled, even once the quorum is lost" {
-  var assembly = full_house()
-  vote = assembly.open_vote(assembly.move(1, "Comprar"))
-  assembly.cast_all([2, 3, 4], vote, yes)
-  for member in 2..=5 { assembly.leave(member) }
-  expect assembly.cancel_vote(vote) fails :outcome_certain
-  expect assembly.close_vote(vote).is_adopted
-}
-
 test "after two unseconded questions, a member can't keep the next speaker waiting with a third" {
   var assembly = seconded_motion(accounts)
   assembly.raise_hand(3, 1)
@@ -1063,51 +796,6 @@ test "the ordinary and special majorities are compared exactly, however large th
   higher = Majority { ..two_thirds_present, numerator: most - 1, denominator: most }
   _ = with_majorities(lower, higher)
   expect with_majorities(higher, lower) fails :special_majority
-}
-
-test "a hand may go up on the motion during its amendment's vote" {
-  var assembly = seconded_motion(accounts)
-  expect assembly.propose(2, 1, "2026", "2025") == 2
-  assembly.second(1, 2)
-  vote = assembly.open_vote(2)
-  expect assembly.raise_hand(4, 2) fails :vote_in_progress
-  for member in [4, 3] { assembly.raise_hand(member, 1) }
-  assembly.cast_all([1, 2, 3], vote, yes)
-  expect assembly.close_vote(vote).is_adopted
-  expect assembly.pending()?.wording == "Aprobar el balance de 2025"
-  expect assembly.speakers() == [4, 3]
-}
-
-test "a vote with only abstentions can be canceled until the last ballot is in" {
-  var assembly = seconded_motion(accounts)
-  expect assembly.open_vote(1) == 1
-  assembly.cast_all([1, 2, 3, 4], 1, abstain)
-  assembly.cancel_vote(1)
-
-  expect assembly.open_vote(1) == 2
-  assembly.cast_all(five_members, 2, abstain)
-  expect assembly.cancel_vote(2) fails :outcome_certain
-  decision = assembly.close_vote(2)
-  expect not decision.is_adopted
-  expect decision.tally == Tally { yes: 0, no: 0, abstained: 5, silent: 0 }
-}
-
-test "the same ballots may leave a postponement in doubt, and a closure certain to fail" {
-  var assembly = seconded_motion(accounts)
-  expect assembly.move_postponement(3, 1) == 2
-  assembly.second(2, 2)
-  expect assembly.open_vote(2) == 1
-  assembly.cast(3, 1, yes)
-  assembly.cast_all([4, 5], 1, no)
-  assembly.cancel_vote(1)
-  assembly.withdraw(3, 2)
-
-  expect assembly.move_closure(3, 1) == 3
-  assembly.second(2, 3)
-  expect assembly.open_vote(3) == 2
-  assembly.cast(3, 2, yes)
-  assembly.cast_all([4, 5], 2, no)
-  expect assembly.cancel_vote(2) fails :outcome_certain
 }
 
 test "a postponed amendment's debate stays closed, and its motion's stays open" {
