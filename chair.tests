@@ -1,3 +1,5 @@
+// The helpers that the tests in assembly/ share, and the tests of `new`.
+
 import ./rules/majority { Majority }
 
 const simple = Majority { comparison: :more_than, numerator: 1, denominator: 2, base: :votes_cast }
@@ -32,6 +34,8 @@ const small_caller = Bylaws {
 }
 
 const five_members = [1, 2, 3, 4, 5]
+
+const accounts = "Aprobar el balance de 2026"
 
 // The numbers that C passes.
 const yes = Int(Choice.yes)
@@ -89,14 +93,26 @@ fn Assembly.speak(edit self, member: Member, question: QuestionId) {
   @end_speech(@give_floor(member, question))
 }
 
-test "a quorum that's empty or out of reach is refused" {
-  expect Assembly(Bylaws { ..usual, quorum: each(-1, 0, 6) }, five_members) fails :quorum
-  expect Assembly(usual, [1, 2, 2]) fails :quorum
-  expect Assembly(usual, []) fails :quorum
-  expect Assembly(
-    Bylaws { ..usual, second_call_quorum: each(0, 4) },
-    five_members,
-  ) fails :second_call_quorum
+// Has member 3 move a postponement and member 2 second it, and adopts it by 3 to 2.
+fn Assembly.vote_to_postpone(edit self, question: QuestionId) {
+  postponement = @move_postponement(3, question)
+  @second(2, postponement)
+  expect @decide(postponement, yeses: [1, 2, 3], noes: [4, 5]).is_adopted
+}
+
+// Returns the cause of each postponement on the list, and the ids of its questions.
+fn Assembly.listed(self) -> List<(Cause, List<QuestionId>)> {
+  List.filled_by(@postponed_count(), position => {
+    motion = @postponed_at(position) else panic("the count is the list's size")
+    (motion.cause, motion.questions.map(question => question.id))
+  })
+}
+
+// ---- Bylaws ----
+
+// Returns an assembly under bylaws with these majorities.
+fn with_majorities(ordinary_majority: Majority, special_majority: Majority) -> Assembly {
+  Assembly(Bylaws { ..usual, ordinary_majority, special_majority }, five_members)
 }
 
 test "bylaws are accepted at both ends of each range" {
@@ -113,9 +129,14 @@ test "bylaws are accepted at both ends of each range" {
   expect Assembly(bylaws, five_members).quorum() == quorum
 }
 
-test "a negative depth of amendments is refused" {
-  bylaws = Bylaws { ..usual, max_amendment_depth: each(-1, Int.min_value()) }
-  expect Assembly(bylaws, five_members) fails :max_amendment_depth
+test "a quorum that's empty or out of reach is refused" {
+  expect Assembly(Bylaws { ..usual, quorum: each(-1, 0, 6) }, five_members) fails :quorum
+  expect Assembly(usual, [1, 2, 2]) fails :quorum
+  expect Assembly(usual, []) fails :quorum
+  expect Assembly(
+    Bylaws { ..usual, second_call_quorum: each(0, 4) },
+    five_members,
+  ) fails :second_call_quorum
 }
 
 test "bylaws can't ask for more seconds than there are other members" {
@@ -123,6 +144,15 @@ test "bylaws can't ask for more seconds than there are other members" {
     Bylaws { ..usual, seconds_needed: each(-1, 5) },
     five_members,
   ) fails :seconds_needed
+}
+
+test "bylaws have to allow each member a turn to speak" {
+  expect Assembly(Bylaws { ..usual, max_turns: 0 }, five_members) fails :max_turns
+}
+
+test "a negative depth of amendments is refused" {
+  bylaws = Bylaws { ..usual, max_amendment_depth: each(-1, Int.min_value()) }
+  expect Assembly(bylaws, five_members) fails :max_amendment_depth
 }
 
 test "bylaws can't let a minority decide" {
@@ -133,28 +163,6 @@ test "bylaws can't let a minority decide" {
     five_members,
   ) fails :ordinary_majority
   expect Assembly(Bylaws { ..usual, special_majority: third }, five_members) fails :special_majority
-}
-
-// Has member 3 move a postponement and member 2 second it, and adopts it by 3 to 2.
-fn Assembly.vote_to_postpone(edit self, question: QuestionId) {
-  postponement = @move_postponement(3, question)
-  @second(2, postponement)
-  expect @decide(postponement, yeses: [1, 2, 3], noes: [4, 5]).is_adopted
-}
-
-// Returns the cause of each postponement on the list, and the ids of its questions.
-fn Assembly.listed(self) -> List<(Cause, List<QuestionId>)> {
-  List.filled_by(@postponed_count(), position => {
-    motion = @postponed_at(position) else panic("the count is the list's size")
-    (motion.cause, motion.questions.map(question => question.id))
-  })
-}
-
-const accounts = "Aprobar el balance de 2026"
-
-// Returns an assembly under bylaws with these majorities.
-fn with_majorities(ordinary_majority: Majority, special_majority: Majority) -> Assembly {
-  Assembly(Bylaws { ..usual, ordinary_majority, special_majority }, five_members)
 }
 
 test "bylaws can't make a special motion easier to adopt than an ordinary one" {

@@ -10,7 +10,6 @@ test "speakers with fewer turns go first, and then those with earlier hands" {
 }
 
 test "the limit on turns is for each question" {
-  expect Assembly(Bylaws { ..usual, max_turns: 0 }, five_members) fails :max_turns
   var assembly = full_house(Bylaws { ..usual, max_turns: 2 })
   motion = assembly.move(1, "Comprar")
   for _ in 0..2 { assembly.speak(1, motion) }
