@@ -299,6 +299,15 @@ static void test_a_long_backlog_comes_back_in_order(void) {
 
 // The library has no lock, so a server with threads holds its own around each call.
 static pthread_mutex_t lock = PTHREAD_MUTEX_INITIALIZER;
+
+// Runs `work` on one thread for each connection, all at once, and waits for them to finish.
+static void run_on_each_thread(void *(*work)(void *), chair_Assembly *assembly) {
+  pthread_t threads[connection_count];
+  for (int i = 0; i < connection_count; i++)
+    CHECK(pthread_create(&threads[i], NULL, work, assembly) == 0);
+  for (int i = 0; i < connection_count; i++) pthread_join(threads[i], NULL);
+}
+
 static int ballots_accepted;
 
 static void *vote_for_everyone(void *assembly) {
@@ -316,10 +325,7 @@ static void *vote_for_everyone(void *assembly) {
 static void test_members_who_vote_on_several_threads_count_once(void) {
   chair_Assembly assembly = crowded_house();
   ACCEPTED(chair_Assembly_open_vote(&assembly, 1));
-  pthread_t threads[connection_count];
-  for (int i = 0; i < connection_count; i++)
-    CHECK(pthread_create(&threads[i], NULL, vote_for_everyone, &assembly) == 0);
-  for (int i = 0; i < connection_count; i++) pthread_join(threads[i], NULL);
+  run_on_each_thread(vote_for_everyone, &assembly);
 
   chair_Decision decision = ACCEPTED(chair_Assembly_close_vote(&assembly, 1)).ok;
   CHECK(ballots_accepted == crowd_size && decision.tally.yes == crowd_size);
@@ -340,10 +346,7 @@ static void *stand_odd_members_aside(void *assembly) {
 
 static void test_half_a_crowd_that_stands_aside_on_several_threads_isnt_counted(void) {
   chair_Assembly assembly = crowded_house();
-  pthread_t threads[connection_count];
-  for (int i = 0; i < connection_count; i++)
-    CHECK(pthread_create(&threads[i], NULL, stand_odd_members_aside, &assembly) == 0);
-  for (int i = 0; i < connection_count; i++) pthread_join(threads[i], NULL);
+  run_on_each_thread(stand_odd_members_aside, &assembly);
 
   ACCEPTED(chair_Assembly_open_vote(&assembly, 1));
   for (int member = 0; member < crowd_size; member += 2) {
@@ -375,10 +378,7 @@ static void *postpone_and_resume(void *assembly) {
 static void test_a_motion_that_several_threads_postpone_and_resume_is_never_doubled(void) {
   chair_Assembly assembly = seconded_motion();
   for (int member = 3; member <= 5; member++) ACCEPTED(chair_Assembly_leave(&assembly, member));
-  pthread_t threads[connection_count];
-  for (int i = 0; i < connection_count; i++)
-    CHECK(pthread_create(&threads[i], NULL, postpone_and_resume, &assembly) == 0);
-  for (int i = 0; i < connection_count; i++) pthread_join(threads[i], NULL);
+  run_on_each_thread(postpone_and_resume, &assembly);
 
   CHECK(postponements_accepted > 0 && resumptions_accepted == postponements_accepted);
   chair_drop_Assembly(&assembly);
@@ -418,10 +418,7 @@ static void test_members_who_stall_on_several_threads_get_two_tries_each(void) {
   bylaws.seconds_needed = 1;
   chair_Assembly assembly = crowded_house_under(&bylaws);
   ACCEPTED(chair_Assembly_second(&assembly, 1, 1));
-  pthread_t threads[connection_count];
-  for (int i = 0; i < connection_count; i++)
-    CHECK(pthread_create(&threads[i], NULL, move_closures_for_everyone, &assembly) == 0);
-  for (int i = 0; i < connection_count; i++) pthread_join(threads[i], NULL);
+  run_on_each_thread(move_closures_for_everyone, &assembly);
 
   CHECK(closures_accepted == 2 * crowd_size);
   CHECK(chair_Assembly_next(&assembly).kind == chair_Next_open_vote);
