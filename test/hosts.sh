@@ -14,13 +14,16 @@ fail() {
 aborting=$(sed -n 's|^// \([^ ]*\) may stop: .* in its entry point.*|\1|p' dist/c/chair.h | paste -sd ' ' -)
 [ "$aborting" = Assembly.new ] || fail "only Assembly.new aborts on a bad value, not: $aborting"
 
+# Builds one program from hosts/c/, with memory sanitizers, into dist/.
 compile() {
   cc -Wall -Wextra -Werror -O1 -g -fsanitize=address,undefined -fno-sanitize-recover=all \
-    -iquote dist/c "hosts/c/$1.c" dist/c/chair_rt.c dist/c/libchair.a -pthread -o "dist/$1"
+    -iquote dist/c "hosts/c/$1.c" dist/c/chair_rt.c dist/c/libchair.a -pthread -o "dist/${1##*/}"
 }
 
-compile tests
-dist/tests
+for topic in values crowds threads; do
+  compile "tests/$topic"
+  "dist/$topic"
+done
 
 compile meeting
 sed -n 's/^> //p' hosts/c/sample.txt | dist/meeting > dist/sample.txt
