@@ -29,15 +29,20 @@ compile meeting
 sed -n 's/^> //p' hosts/c/sample.txt | dist/meeting > dist/sample.txt
 diff -u hosts/c/sample.txt dist/sample.txt
 
-# Has member 1 move these words, given as a printf format, and the assembly adopt them. It prints
-# the caller's answers, without the reports.
-adopt() {
+# With members 1 to 5 present, has member 1 move the first words, given as a printf format, and
+# member 2 second them. It sends the rest as reports, and prints the answers from the motion on.
+answers() {
+  format=$1
+  shift
   {
-    printf 'arrive %s\n' 1 2 3
-    printf "move 1 $1\n"
-    printf '%s\n' 'second 2 1' 'open 1' 'yes 1 1' 'yes 2 1' 'yes 3 1' 'close 1'
-  } | dist/meeting | LC_ALL=C grep -av '^> '
+    printf 'arrive %s\n' 1 2 3 4 5
+    printf "move 1 $format\n"
+    printf '%s\n' 'second 2 1' "$@"
+  } | dist/meeting | LC_ALL=C grep -av '^> ' | tail -n +6
 }
+
+# The same, with the reports that adopt the motion.
+adopt() { answers "$1" 'open 1' 'yes 1 1' 'yes 2 1' 'yes 3 1' 'close 1'; }
 
 # Whether the answers have this line, which is given as a printf format too.
 has_line() { LC_ALL=C grep -aqxF "$(printf "$1")"; }
@@ -62,17 +67,6 @@ for code in $(seq 0 9) $(seq 11 255); do
   adopt "$words" | has_line "$expected" || fail "a motion with byte $code gives: $expected"
 done
 
-# Has member 1 move the first words and member 2 second them, and then sends the rest as reports. It
-# prints the caller's answers to just those.
-after_motion() {
-  motion=$1
-  shift
-  {
-    printf 'arrive %s\n' 1 2 3 4 5
-    printf '%s\n' "move 1 $motion" 'second 2 1' "$@"
-  } | dist/meeting | sed '1,/^> second 2 1$/d' | sed '1d; /^> /d'
-}
-
 # Whatever passage a member means to replace, and with whatever words, the amendment is just that one.
 # If a bar in either would let the line mean another, the member is told that it wasn't taken.
 motion='AB|C|D'
@@ -84,13 +78,16 @@ for start in $(seq ${#motion}); do
         *'|'*) expected="can't read that line" ;;
         *) expected="if adopted: ${motion%%"$passage"*}$words${motion#*"$passage"}" ;;
       esac
-      after_motion "$motion" "amend 2 1 $passage|$words" | has_line "$expected" ||
+      answers "$motion" "amend 2 1 $passage|$words" | has_line "$expected" ||
         fail "replacing '$passage' with '$words' in $motion gives: $expected"
     done
   done
 done
 
-[ "$(after_motion 'Plan A|B' 'amend 2 1 A|B|C' 'amend 2 1 Plan|Opción')" = "can't read that line
+[ "$(answers 'Plan A|B' 'amend 2 1 A|B|C' 'amend 2 1 Plan|Opción')" = "question 1
+next: 1 more to second
+next: vote on question 1
+can't read that line
 next: vote on question 1
 question 2
 if adopted: Opción A|B

@@ -1,5 +1,5 @@
-// Runs long, disorderly meetings through the library and through a plain model of SPEC.md and
-// NOTES.md, which shares only the library's data types.
+// Runs long, disorderly meetings through the library and through a plain model of the rules in
+// README.md and NOTES.md, which shares only the library's data types.
 
 import random
 import /chair { Assembly, Cause, Next }
@@ -717,14 +717,19 @@ test "a member with no support takes the turn from the next speaker at most twic
 
   assembly.raise_hand(3, debated)
   loner = pick(edit rng, [1, 2, 4])
-  model = Model { bylaws, roll_size: 5, quorum: bylaws.quorum }
+
+  // This test looks only at the harm, so it mustn't rest on the model's own count of unseconded
+  // questions. The model stays empty, and is only here because `random_report` and `deliver` take
+  // one. So each report gets its question from the library. `deliver` consults the model only when
+  // the floor is given or a vote is closed, and neither happens here.
+  empty_model = Model { bylaws, roll_size: 5, quorum: bylaws.quorum }
   var interruptions = 0
   for _ in 0..500 {
-    drawn = random_report(edit rng, model)
+    drawn = random_report(edit rng, empty_model)
     if drawn.verb is :give_floor { continue }
     passage = Passage { ..drawn.passage, question: assembly.pending()?.id else 0 }
     was_due = assembly.next() == :give_floor(3)
-    deliver(edit assembly, Report { ..drawn, member: loner, passage }, model) catch _ {}
+    deliver(edit assembly, Report { ..drawn, member: loner, passage }, empty_model) catch _ {}
     if was_due and assembly.next() != :give_floor(3) { interruptions += 1 }
   }
 
