@@ -1,21 +1,104 @@
 # Assembly Chair's Assistant
 
-A library for a cooperative's C meeting server. It keeps the stack of motions, amendments and
-speakers, applies adopted amendments to the wording, and tells the chair what's in order next. The
-server keeps the connections, the clock and the minutes.
+This library keeps the order of business in a cooperative's assembly. A meeting server, written in
+C, reports who arrives, who wants to speak, what's proposed and how members vote. The library keeps
+the stack of motions, amendments and speakers, applies adopted amendments to the wording, and tells
+the chair what's in order next. The server keeps the connections, the clock and the minutes.
+
+## How a meeting goes
+
+The *roll* lists the members, and the *bylaws* are the assembly's settings. Both are fixed when it
+begins. A vote needs a *quorum*, which is the number of members who must be present. The bylaws may
+allow a lower one after a *second call*.
+
+A *question* is anything that the assembly is asked to decide. There are four kinds:
+- A *motion* is a proposal, such as to buy two notebooks. It's *ordinary*, or it's *special*, as a
+  merger is, and then needs the bylaws' special majority.
+- An *amendment* would replace a *passage* of a motion's wording, or of another amendment's.
+- A *closure* would end the debate on a motion or an amendment, and go to its vote.
+- A *postponement* would put a motion and its amendments on a list, until the chair *resumes* it.
+
+The member who proposes a question is its *mover*. It's debated, amended or voted on only once
+enough other members *second* it. Unsettled questions lie in a stack, with the motion at the bottom.
+The one on top is *pending*, and has to be settled first. It may also end without a vote, if its
+mover *withdraws* it or the chair *drops* it.
+
+A member with an interest in a motion may *stand aside* from it. A vote's *voters* are the members
+who are present when it opens, apart from any who stand aside from it.
 
 ## Build it and try it
 
-    stet release chair.stet --lib c -o out
-    cc -O2 -iquote out hosts/c/meeting.c out/chair_rt.c out/libchair.a -pthread -o out/meeting
-    sed -n 's/^> //p' hosts/c/sample.txt | out/meeting
+These commands build the library and [the small caller](hosts/c/meeting.c), which stands in for the
+server and is the code to start from. Its bylaws have members 1 to 5, a quorum of 3 and one second.
 
-That plays [a short meeting](hosts/c/sample.txt) through [the small caller](hosts/c/meeting.c),
-which is the code to start from. Run `out/meeting` alone to type your own reports. Ship
-out/chair.licenses.txt with the server, since the library has some of Unicode's tables.
+```sh
+stet release chair.stet --lib c -o out
+cc -O2 -iquote out hosts/c/meeting.c out/chair_rt.c out/libchair.a -pthread -o out/meeting
+```
 
-The small caller's `amend M Q OLD WORDS|NEW WORDS` takes just one bar, so neither the old words nor
-the new can have one. A line with more gets "can't read that line". The library has no such limit.
+In this meeting, member 1 moves to buy two notebooks, and member 2 amends that to three. A report
+gives the member's number first, and then the question's or the vote's.
+
+```sh
+printf '%s\n' 'arrive 1' 'arrive 2' 'arrive 3' \
+  'move 1 Comprar dos notebooks' 'second 2 1' \
+  'amend 2 1 dos|tres' 'second 3 2' \
+  'open 2' 'no 1 1' 'yes 2 1' 'yes 3 1' 'close 1' \
+  'open 1' 'yes 1 2' 'yes 2 2' 'yes 3 2' 'close 2' | out/meeting
+```
+
+The caller repeats each report after a `>`, and then prints the answer and what's in order next.
+
+```text
+> arrive 1
+next: a motion
+> arrive 2
+next: a motion
+> arrive 3
+next: a motion
+> move 1 Comprar dos notebooks
+question 1
+next: 1 more to second
+> second 2 1
+next: vote on question 1
+> amend 2 1 dos|tres
+question 2
+if adopted: Comprar tres notebooks
+next: 1 more to second
+> second 3 2
+next: vote on question 2
+> open 2
+vote 1
+next: ballots for vote 1
+> no 1 1
+next: ballots for vote 1
+> yes 2 1
+next: ballots for vote 1
+> yes 3 1
+next: close vote 1
+> close 1
+adopted: tres
+yes 2, no 1, abstained 0, silent 0
+next: vote on question 1
+> open 1
+vote 2
+next: ballots for vote 2
+> yes 1 2
+next: ballots for vote 2
+> yes 2 2
+next: ballots for vote 2
+> yes 3 2
+next: close vote 2
+> close 2
+adopted: Comprar tres notebooks
+yes 3, no 0, abstained 0, silent 0
+next: a motion
+```
+
+Run `out/meeting` alone to type your own reports, which are listed at the top of its source.
+[A longer meeting](hosts/c/sample.txt) also has speakers, closures, postponements and refusals. The
+small caller's `amend` takes just one bar, so neither the old words nor the new can have one. A line
+with more gets "can't read that line". The library has no such limit.
 
 ## Calling it
 
@@ -68,14 +151,11 @@ The server has to:
 - Use only the header's constants for a majority's `comparison` and `base` in the bylaws, since any
   other value there aborts the process, as running out of memory does. Bad ballots, matters, ids,
   offsets and UTF-8 are refused.
+- Ship out/chair.licenses.txt, since the library has some of Unicode's tables.
 - Log the accepted reports, if a meeting must survive a restart. The library saves nothing, but the
   same reports in the same order give the same state and ids.
 
 ## What's proved
-
-A *question* is a motion, an amendment, a closure (a motion to end debate) or a postponement. The
-*pending* one is on top of the stack. A vote's *voters* are the members who are present when it
-opens, apart from any who stand aside from it.
 
 For any bylaws that are accepted, and any order of reports:
 - **Amendments first.** An amendment lies directly above the question that it changes, no deeper

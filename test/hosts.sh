@@ -29,6 +29,12 @@ compile meeting
 sed -n 's/^> //p' hosts/c/sample.txt | dist/meeting > dist/sample.txt
 diff -u hosts/c/sample.txt dist/sample.txt
 
+# README.md's example prints just what the page shows.
+sed -n '/^printf /,/out\/meeting$/p' README.md | sed 's|out/meeting|dist/meeting|' > dist/example.sh
+sh dist/example.sh > dist/example.txt
+[ -s dist/example.txt ] || fail "README.md has an example"
+sed -n '/^```text$/,/^```$/p' README.md | sed '1d; $d' | diff -u - dist/example.txt
+
 # With members 1 to 5 present, has member 1 move the first words, given as a printf format, and
 # member 2 second them. It sends the rest as reports, and prints the answers from the motion on.
 answers() {
