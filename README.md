@@ -157,80 +157,98 @@ The server has to:
 
 ## What's proved
 
-For any bylaws that are accepted, and any order of reports:
+`stet prove` shows that these rules hold for any bylaws that are accepted, and any order of reports.
+To find a rule's claims, look for its name in [chair.stet](chair.stet).
+
+The generated out/chair.h lists the claims that begin with `every pub method` as "not proved". That
+label is wrong. They're proved for each call that edits an assembly, as `stet prove --list-claims`
+shows, and code that breaks one can't be released.
+
+### Questions and their wording
 - **Amendments first.** An amendment lies directly above the question that it changes, no deeper
   than the bylaws allow. Only the pending question can be voted on, withdrawn or dropped.
-- **Quorum.** A vote opens only with the quorum present and at least that many voters. It can be
-  opened exactly when `next` says so.
-- **Enough ballots.** No question is decided on fewer ballots than the quorum that its vote opened
-  with, counting abstentions. `ballots_needed` says how many are missing, and it's 0 whenever `next`
-  says to close a vote.
-- **Counted once.** Only members on the roll are present, and arriving or seconding twice adds
-  nothing. Each voter can cast one ballot, while they're present and the vote is open. The tally
-  counts just those, and no ballot is lost unless the vote is canceled.
-- **Certain votes stand.** Only closing ends a vote that has enough ballots, and that would come out
-  the same however its other voters voted, even those who have left. Any other vote can be canceled.
-- **New voices first.** Nobody gets the floor again while a present member's hand is up for a first
-  turn on that question. `speakers` lists the present members whose hands are up on the pending
-  question, once each. The fewest turns go first, and then the earliest hand, and only the first on
-  the list can get the floor. A hand keeps its place until it's lowered or called, or the question
-  or its debate ends. No vote opens on a question while a present member's hand is up on it.
 - **Faithful wording.** A question has the words that it was moved with, until an adopted amendment
   replaces exactly its passage, as `wording_if_adopted` showed. `find_passage` finds a text exactly
   when the pending question has those bytes in just one place, which may be inside a longer word. A
   passage that was chosen before the wording last changed is refused. A motion is never blank,
   however the votes on its amendments go.
-- **Majority.** A special motion needs the special majority, however it's amended, and a closure
-  needs the closure majority. An ordinary motion, an amendment or a postponement needs the ordinary
-  one. Nothing is rounded, and nothing is adopted without more yeses than noes.
-- **Becoming special.** `mark_special` makes the motion special for good, and changes nothing else
-  about any question. No question's majority changes during its vote.
-- **Special is never easier.** Any tally that reaches the special majority reaches the ordinary one.
-- **Harmless refusals.** A refused report changes nothing.
+- **Movers.** A question is in the name of the member who moved it. Only they can withdraw it, and
+  they can't second it.
+
+### Speaking
+- **New voices first.** Nobody gets the floor again while a present member's hand is up for a first
+  turn on that question. `speakers` lists the present members whose hands are up on the pending
+  question, once each. The fewest turns on that question go first, and then the earliest hand, and
+  only the first on the list can get the floor. A hand keeps its place until it's lowered or called,
+  or the question or its debate ends. No vote opens on a question while someone has the floor, or a
+  present member's hand is up on it.
 - **Speeches.** A speech ends when the server ends it by its own number, or its speaker leaves,
   amends, moves a closure or a postponement, or withdraws. Nothing else cuts it short, and it never
   carries over to another question.
-- **Movers.** A question is in the name of the member who moved it. Only they can withdraw it, and
-  they can't second it.
-- **No stalling alone.** An amendment, a closure or a postponement that's dropped or withdrawn without
-  its seconds counts against its mover, on the question just under it. After two, they can move no
-  more on that question. Nothing else adds to the count or lowers it, and it doesn't affect whether
-  they may speak, second or vote.
-- **Dropping.** The chair can drop a seconded closure or postponement only if the quorum is missing
-  and no vote is open. The hands and turns under a dropped question stay as they were.
-- **Dropped only if hopeless.** The chair can drop a seconded motion or amendment exactly when `next`
-  says to. That's when its debate is over and the quorum is present, but the members on the roll who
-  don't stand aside are too few for either quorum. `next` never says to wait for voters then.
-- **No escape by withdrawing.** Once a closure on a question is adopted, only its vote ends it, unless
-  the roll can't decide it and the chair drops it. It may be postponed first. A seconded question
-  can't be withdrawn or dropped while a present member other than its mover has a hand up on it.
+
+### Voting
+- **Quorum.** A vote opens only with the quorum present and at least that many voters. It can be
+  opened exactly when `next` says so. No question is decided on fewer ballots than the quorum that
+  its vote opened with, counting abstentions. `ballots_needed` says how many are missing, and it's 0
+  whenever `next` says to close a vote.
+- **Counted once.** Only members on the roll are present, and arriving or seconding twice adds
+  nothing. Each voter can cast one ballot, while they're present and the vote is open. The tally
+  counts just those, and no ballot is changed, or lost unless the vote is canceled.
+- **Majority.** A special motion needs the special majority, however it's amended, and a closure
+  needs the closure majority. An ordinary motion, an amendment or a postponement needs the ordinary
+  one. Nothing is rounded, and nothing is adopted without more yeses than noes. Any tally that
+  reaches the special majority reaches the ordinary one. `mark_special` makes the motion special for
+  good, and changes nothing else about any question. No question's majority changes during its vote.
+- **Certain votes stand.** Only closing ends a vote that has enough ballots, and that would come out
+  the same however its other voters voted, even those who have left. Any other vote can be canceled.
+- **Standing aside.** From the time that a member stands aside, they have no ballot on that motion
+  or its amendments, and are in no part of those tallies. An amendment that was decided earlier
+  stands, even if their ballot decided it. Only `stand_aside` makes them stand aside, and it lasts
+  as long as the motion does, even through a postponement. It ends no speech, and changes no hand or
+  turn. They still count as present, may move, second and speak, and vote on a closure, a
+  postponement and any other motion. Nobody stands aside from a new motion.
+
+### Postponing
+- **Postponed by vote.** While the quorum is present, a motion is postponed only by an adopted
+  postponement, which names that motion. A rejected one changes nothing under it.
 - **Kept whole.** A postponed motion goes to the end of the list with all of its unsettled
   amendments, and with the cause. It stays there unchanged until it's resumed, and no question is
   ever in two places. Resuming puts back just the stack that left, with the same wordings, seconds,
   hands and turns, and the rest of the list keeps its order. So its amendments are still settled
   first, and nobody gets a fresh turn. Any other report that names a postponed question is refused.
-- **Postponed by vote.** While the quorum is present, a motion is postponed only by an adopted
-  postponement, which names that motion. A rejected one changes nothing under it.
 - **Coming back first.** With nothing pending and the quorum present, `next` names the earliest
   motion on the list that was postponed for want of a quorum, if there is one. No other can then be
   moved or resumed.
-- **Standing aside.** From the time that a member stands aside, they have no ballot on that motion
-  or its amendments, and are in no part of those tallies. An amendment that was decided earlier
-  stands, even if their ballot decided it. Only `stand_aside` makes them stand aside, and it lasts
-  as long as the motion does, even through a postponement.
-- **Still a member.** Standing aside ends no speech, and changes no hand or turn. Whether a member
-  may move, second or speak doesn't depend on it. They still vote on a closure, a postponement and
-  any other motion, and nobody stands aside from a new one.
+
+### Withdrawing and dropping
+- **No escape by withdrawing.** Once a closure on a question is adopted, only its vote ends it,
+  unless the roll can't decide it and the chair drops it. It may be postponed first. A seconded
+  question can't be withdrawn or dropped while a present member other than its mover has a hand up
+  on it.
+- **Dropped only if hopeless.** The chair can drop a question that lacks its seconds. A seconded
+  closure or postponement can be dropped only if the quorum is missing and no vote is open. A
+  seconded motion or amendment can be dropped exactly when `next` says to. That's when its debate is
+  over and the quorum is present, but the members on the roll who don't stand aside are too few for
+  either quorum. `next` never says to wait for voters then. The hands and turns under a dropped
+  question stay as they were.
+- **No stalling alone.** An amendment, a closure or a postponement that's dropped or withdrawn
+  without its seconds counts against its mover, on the question just under it. After two, they can
+  move no more on that question. Nothing else adds to the count or lowers it, and it doesn't affect
+  whether they may speak, second or vote.
+
+### Every report
+- **Harmless refusals.** A refused report changes nothing.
+- **Fresh ids.** No question gets an earlier question's id, and the same goes for speeches and
+  votes.
 
 It's also proved that the library doesn't refuse what's in order:
 - Bylaws are accepted exactly when each setting is in the range that
   [rules/bylaws.stet](rules/bylaws.stet) gives, each majority is one that a unanimous vote reaches
   and a tie doesn't, and the special one isn't found to be easier than the ordinary one.
 - Each report is accepted exactly when it's in order. A `claim` at the top of its function in
-  [chair.stet](chair.stet) says when that is.
+  [assembly/](assembly) says when that is.
 - `next` always names the step that's due, and the right number of missing seconds, members or
   voters.
-- No question gets an earlier question's id, and the same goes for speeches and votes.
 
 ## Where the proofs stop
 
@@ -259,3 +277,15 @@ It's also proved that the library doesn't refuse what's in order:
 
 Long random meetings also compare the library with a plain model of the procedure. They use rolls of
 1 to 6 members, and vary every setting of the bylaws.
+
+## Working on it
+
+[chair.stet](chair.stet) has the assembly, and the claims that hold whatever is reported. Its calls
+are in [assembly/](assembly), a file for each topic, with their tests beside them. They're built on
+the small types in [rules/](rules). The plain model is in [tests/model.tests](tests/model.tests),
+and the tests from C are in [hosts/c/tests/](hosts/c/tests). These two commands check everything:
+
+```sh
+stet prove --thorough
+stet test --thorough --scripts
+```

@@ -51,8 +51,8 @@ pub type Assembly {
   speeches_begun: Int = 0,
   votes_opened: Int = 0,
 }
-  // **A sound stack.** The same holds of a stack whether it's before the assembly or postponed.
-  // The claims below rest on this, and `is_well_stacked` lists what it means.
+  // A stack is sound, whether it's before the assembly or postponed. The rules below rest on this,
+  // and `is_well_stacked` lists what it means.
   claim is_well_stacked(@stack, @bylaws)
   claim every kept in @postponed { is_well_stacked(kept.stack, @bylaws) }
   claim @floor is :free or @stack.size > 0
@@ -125,8 +125,9 @@ pub type Assembly {
     stacks_agree_on(old @stack, @stack, business => business.seconders)
   }
 
-  // **Majority.** A question stays what it was moved as, so amending it never lowers its majority.
-  // See also `new`, `mark_special`, `move_closure`, `close_vote` and `Majority.is_reached`.
+  // **Majority** and **Movers.** A question stays what it was moved as, and by whom. So amending it
+  // never lowers its majority. See also `new`, `mark_special`, `move_closure`, `close_vote` and
+  // `Majority.is_reached`, and for movers, `is_well_stacked`, `second` and `withdraw`.
   claim every pub method except [mark_special] {
     stacks_agree_on(old @stack, @stack, business => {
       Question { id, mover, purpose, .. } = business.question
@@ -219,6 +220,7 @@ pub type Assembly {
   }
 
   // **Kept whole.** Nothing else touches the list, and each exception claims just what it moves.
+  // `next`, `move` and `resume` also claim **Coming back first.**
   claim every pub method except [close_vote, postpone_without_quorum, resume] {
     identical(@postponed, old @postponed)
   }
@@ -290,7 +292,7 @@ export fn Assembly.new(bylaws: Bylaws, roll: [Member]) -> Assembly fails BadByla
     every member: Member { result.attendance.roll.has(member) == roll.has(member) }
   }
 
-  // **Special is never easier.** A vote that adopts a special motion would adopt an ordinary one.
+  // **Majority.** A vote that adopts a special motion would adopt an ordinary one.
   claim if succeeds {
     every tally: Tally {
       if bylaws.special_majority.is_reached(tally) { bylaws.ordinary_majority.is_reached(tally) }

@@ -75,7 +75,7 @@ export fn Assembly.next(self) -> Next {
   // **Dropped only if hopeless.** The chair is never told to wait for voters who can't exist.
   claim if result is :await_voters(_) { @roll_could_decide() }
 
-  // **Enough ballots.** The chair is never told to close a vote that can't be closed.
+  // **Quorum.** The chair is never told to close a vote that can't be closed.
   claim if result is :close_vote(_) { @ballots_needed() == 0 }
 
   if @motion_due_back() is some(motion) { return :resume(motion) }

@@ -140,7 +140,8 @@ spec fn Assembly.is_resumption_due(self) -> Bool {
   @members_missing() <= 0 and any kept in @postponed { kept.cause is :for_want_of_quorum }
 }
 
-// Whether this is the earliest motion on the list that was postponed for want of a quorum.
+// **Coming back first.** Whether this is the earliest motion on the list that was postponed for
+// want of a quorum.
 spec fn Assembly.comes_back_first(self, motion: QuestionId) -> Bool {
   any position, kept in @postponed {
     kept.motion_id() == motion

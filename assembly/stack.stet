@@ -87,7 +87,7 @@ spec fn is_well_stacked(stack: [Business], bylaws: Bylaws) -> Bool {
       and (role is :main(_)) == (level == 0)
       // Amendments are never stacked deeper than the bylaws allow.
       and (question.purpose is not :amendment(_) or level <= bylaws.max_amendment_depth)
-      // A mover never supplies their own second.
+      // **Movers.** A mover never supplies their own second.
       and not seconders.has(question.mover)
       // Nothing is moved on a question that could still be dropped for lack of seconds.
       and (seconders.size >= bylaws.seconds_needed

@@ -17,7 +17,7 @@ export fn Assembly.stand_aside(edit self, member: Member, motion: QuestionId) fa
     }
   }
 
-  // **Still a member.** No speech ends, and no hand, turn or other motion is touched.
+  // **Standing aside.** No speech ends, and no hand, turn or other motion is touched.
   claim identical(self, Assembly { ..old self, stack: @stack })
   claim stacks_agree_on(old @stack, @stack, business => Business { ..business, role: :subsidiary })
 

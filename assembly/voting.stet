@@ -27,7 +27,7 @@ export fn Assembly.open_vote(edit self, question: QuestionId) -> VoteId fails Re
       and every member: Member { vote.voters.has(member) == (old self).may_vote(member) }
   }
 
-  // **Still a member.** A present member is left out only of what they themselves stand aside from.
+  // **Standing aside.** A present member is left out only of what they themselves stand aside from.
   claim if succeeds and @floor is :voting(vote) {
     every member in @attendance.present {
       if not @is_standing_aside(member) or not @is_motion_or_amendment_pending() {
@@ -78,7 +78,7 @@ export fn Assembly.cast(edit self, member: Member, vote: VoteId, choice: Int) fa
 
 // If a vote is open, returns how many more ballots it needs before it can be closed.
 export fn Assembly.ballots_needed(self) -> Int? {
-  // **Enough ballots.**
+  // **Quorum.**
   claim if @floor is :voting(vote) {
     result is some(needed)
       and needed
@@ -109,7 +109,7 @@ export fn Assembly.close_vote(edit self, vote: VoteId) -> Decision fails Refusal
     }
   }
 
-  // **Enough ballots.** The minutes never show a question that was decided by too few members.
+  // **Quorum.** The minutes never show a question that was decided by too few members.
   claim if succeeds and old @floor is :voting(open) {
     result.tally.yes + result.tally.no + result.tally.abstained >= open.quorum
   }
