@@ -49,6 +49,7 @@ README.md defines the terms, and says what's proved and what's only tested.
 ### Speaking
 - The mover has no special place among the speakers.
 - A hand may go up on a question under the pending one, even during the pending one's vote.
+- While someone has the floor, no other member may move or withdraw a question.
 - The turn of a speaker who leaves still counts.
 - Speeches are numbered from 1 through the whole assembly, and not afresh for each question.
 

@@ -17,14 +17,16 @@ A *question* is anything that the assembly is asked to decide. There are four ki
 - An *amendment* would replace a *passage* of a motion's wording, or of another amendment's.
 - A *closure* would end the debate on a motion or an amendment, and go to its vote.
 - A *postponement* would put a motion and its amendments on a list, until the chair *resumes* it.
+  When the quorum is missing, the chair may postpone a motion without a vote.
 
 The member who proposes a question is its *mover*. It's debated, amended or voted on only once
 enough other members *second* it. Unsettled questions lie in a stack, with the motion at the bottom.
 The one on top is *pending*, and has to be settled first. It may also end without a vote, if its
 mover *withdraws* it or the chair *drops* it.
 
-A member with an interest in a motion may *stand aside* from it. A vote's *voters* are the members
-who are present when it opens, apart from any who stand aside from it.
+Members raise a hand to speak on a question, and the chair gives them the *floor* in turn. A member
+with an interest in a motion may *stand aside* from it. A vote's *voters* are the members who are
+present when it opens, apart from any who stand aside from it.
 
 ## Build it and try it
 
@@ -141,8 +143,9 @@ The server has to:
   has that many and the missing ballots couldn't change its outcome.
 - Keep the number that `give_floor` returns, and pass it to `end_speech`. Any other number is
   refused, so a late report never ends another speech.
-- Set any further limit on stalling. The library's limit of two unseconded questions doesn't cover
-  main motions, or bylaws that need no seconds.
+- Set any further limit on stalling. The library stops a member after two amendments, closures or
+  postponements on one question have gone without their seconds. That doesn't cover the motions
+  themselves, or bylaws that need no seconds.
 - Hold a lock around each call, if threads share an assembly.
 - Go by a wording's size, and escape it for the screen or the minutes. It's kept just as it was
   moved, with any zero bytes and control characters.
@@ -225,11 +228,11 @@ shows, and code that breaks one can't be released.
   unless the roll can't decide it and the chair drops it. It may be postponed first. A seconded
   question can't be withdrawn or dropped while a present member other than its mover has a hand up
   on it.
-- **Dropped only if hopeless.** The chair can drop a question that lacks its seconds. A seconded
-  closure or postponement can be dropped only if the quorum is missing and no vote is open. A
-  seconded motion or amendment can be dropped exactly when `next` says to. That's when its debate is
-  over and the quorum is present, but the members on the roll who don't stand aside are too few for
-  either quorum. `next` never says to wait for voters then. The hands and turns under a dropped
+- **Dropped only if hopeless.** The chair can drop a pending question that lacks its seconds. A
+  seconded closure or postponement can be dropped only if the quorum is missing and no vote is open.
+  A seconded motion or amendment can be dropped exactly when `next` says to. That's when its debate
+  is over and the quorum is present, but the members on the roll who don't stand aside are too few
+  for either quorum. `next` never says to wait for voters then. The hands and turns under a dropped
   question stay as they were.
 - **No stalling alone.** An amendment, a closure or a postponement that's dropped or withdrawn
   without its seconds counts against its mover, on the question just under it. After two, they can

@@ -220,7 +220,8 @@ pub type Assembly {
   }
 
   // **Kept whole.** Nothing else touches the list, and each exception claims just what it moves.
-  // `next`, `move` and `resume` also claim **Coming back first.**
+  // See also `close_vote`, and all of assembly/postponing.stet. `next`, `move` and `resume` claim
+  // **Coming back first.**
   claim every pub method except [close_vote, postpone_without_quorum, resume] {
     identical(@postponed, old @postponed)
   }
